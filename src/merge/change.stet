@@ -1,0 +1,53 @@
+// The changes that sites make, and the one rule that says when a change cancels another.
+import ./value { Place, Value }
+
+// A site's position in the program's list of sites.
+pub type Site = Size
+
+// The `number`th update that `site` made, counted from 1.
+pub data UpdateId { site: Site, number: Int }
+
+UpdateId is Ordered
+
+// A version vector: how many of each site's updates somebody has applied.
+pub data Version { counts: List<Int> = [] }
+
+pub fn Version.count(self, site: Site) -> Int { @counts.get(site) else 0 }
+
+pub fn Version.covers(self, id: UpdateId) -> Bool { 1 <= id.number <= @count(id.site) }
+
+// Where an update came from. `seen` is what its author had applied, `time` is its position in the
+// story, and `call` is the operation that made it, as the story wrote it.
+pub data Origin { id: UpdateId, seen: Version, time: Int, call: Text }
+
+// Which wins when something is removed at one site, and added or edited at another.
+pub type Bias = add_wins | remove_wins
+
+pub type Action =
+  | adjust(Int)   // add to a counter
+  | write(Value)  // set a register
+  | add           // put the last key of the place in a set or a map
+  | remove(Bias)  // take that key out, with all that's under it
+
+// The `index`th change of an update.
+pub data Change { origin: Frozen<Origin>, index: Size, place: Place, action: Action }
+
+// Returns whether the author of this change knew of `other` when making it.
+pub fn Change.saw(self, other: Change) -> Bool {
+  if @origin.id == other.origin.id {
+    other.index < @index
+  } else {
+    @origin.seen.covers(other.origin.id)
+  }
+}
+
+// Returns whether `other` has no effect on any copy that also has this change. It looks only at
+// the two changes, which is why the order that they arrive in can't matter.
+pub fn Change.cancels(self, other: Change) -> Bool {
+  match @action {
+    :adjust(_) => false
+    :write(_) | :add => other.place == @place and @saw(other)
+    :remove(:add_wins) => other.place.starts_with(@place) and @saw(other)
+    :remove(:remove_wins) => other.place.starts_with(@place) and not other.saw(self)
+  }
+}
