@@ -10,11 +10,33 @@ pub data UpdateId { site: Site, number: Int }
 UpdateId is Ordered
 
 // A version vector: how many of each site's updates somebody has applied.
-pub data Version { counts: List<Int> = [] }
+pub data Version { counts: List<Size> = [] }
 
-pub fn Version.count(self, site: Site) -> Int { @counts.get(site) else 0 }
+pub fn Version.count(self, site: Site) -> Size { @counts.get(site) else 0 }
 
 pub fn Version.covers(self, id: UpdateId) -> Bool { 1 <= id.number <= @count(id.site) }
+
+pub fn Version.includes(self, other: Version) -> Bool {
+  claim result == every site: Site { other.count(site) <= @count(site) }
+
+  for site, count in other.counts {
+    invariant every earlier in 0..site { other.count(earlier) <= @count(earlier) }
+
+    if count > @count(site) { return false }
+  }
+
+  true
+}
+
+// Counts one more update from `site`.
+pub fn Version.advance(edit self, site: Site) {
+  claim every other: Site {
+    @count(other) == (old self).count(other) + if other == site { 1 } else { 0 }
+  }
+
+  if site >= @counts.size { @counts.grow_to(site + 1, 0) }
+  @counts[site] += 1
+}
 
 // Where an update came from. `seen` is what its author had applied, `time` is its position in the
 // story, and `call` is the operation that made it, as the story wrote it.

@@ -2,7 +2,7 @@ import ./change { Action, Origin, UpdateId, Version }
 import ./value { Key }
 
 // The only change in a site's next update, after the updates that `seen` counts.
-fn made(site: Size, seen: [Int], keys: [Str], action: Action) -> Frozen<Change> {
+fn made(site: Size, seen: [Size], keys: [Str], action: Action) -> Frozen<Change> {
   origin = Origin {
     id: UpdateId { site, number: seen[site] + 1 },
     seen: Version { counts: seen },
