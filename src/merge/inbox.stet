@@ -49,6 +49,11 @@ pub spec fn Inbox.holds(self, update: Frozen<Update>) -> Bool {
 }
 
 pub fn Inbox.has_received(self, id: UpdateId) -> Bool {
+  claim result
+    == (@applied.any(update => update.origin.id == id)
+      or @waiting.any(update => update.origin.id == id))
+
+  proof ids_follow_counts(@applied)
   @version.covers(id) or @waiting.any(update => update.origin.id == id)
 }
 

@@ -1,0 +1,97 @@
+// One site's copy of the data. It knows nothing of other sites but the updates that it's given.
+import ./change { Action, Change, Origin, Site, UpdateId }
+import ./inbox { Inbox, Update }
+import ./store { Store }
+import ./value { Place }
+
+pub type Replica { pub readonly inbox: Inbox, pub readonly store: Store }
+  claim has_just_the_changes_of(@store, @inbox.applied)
+
+pub spec fn has_just_the_changes_of(kept: Store, updates: [Frozen<Update>]) -> Bool {
+  every change: Frozen<Change> {
+    kept.applied.has(change) == any update in updates { update.changes.has(change) }
+  }
+}
+
+pub fn Replica.new() -> Replica { Replica { inbox: Inbox.new(), store: Store.new() } }
+
+pub fn Replica.receive(edit self, update: Frozen<Update>) {
+  spec is_new = not (old self).inbox.has_received(update.origin.id)
+
+  // Receiving an update twice changes nothing.
+  claim @inbox.has_received(update.origin.id)
+  claim is_new or identical(self, old self)
+
+  // It gains this update, and no other is gained or lost.
+  claim every other: Frozen<Update> {
+    @inbox.holds(other) == ((old self).inbox.holds(other) or (is_new and other == update))
+  }
+
+  known = @inbox.applied.size
+  @inbox.receive(update)
+  proof inbox.ids_follow_counts(@inbox.applied)
+  for at in known..@inbox.applied.size {
+    invariant has_just_the_changes_of(@store, @inbox.applied[..at])
+    invariant is_new or identical(@store, old @store)
+
+    apply_update(edit @store, @inbox.applied[at])
+  }
+}
+
+fn apply_update(edit kept: Store, update: Update) {
+  proved require every change in kept.applied { change.origin.id != update.origin.id }
+  claim kept.applied == old kept.applied + update.changes
+
+  for index, change in update.changes {
+    invariant kept.applied == old kept.applied + update.changes[..index]
+
+    kept.apply(change)
+  }
+}
+
+// Sites that have received the same updates hold identical data, whatever the delivery order.
+pub proof fn same_updates_same_data(a: Replica, b: Replica) {
+  require every update: Frozen<Update> { a.inbox.holds(update) == b.inbox.holds(update) }
+  claim a.store.standing == b.store.standing
+
+  inbox.same_received_same_applied(a.inbox, b.inbox)
+  store.same_changes_same_data(a.store, b.store)
+}
+
+// An edit replaces only values its author had seen, unless the type declares that removals win.
+// Even then, it only reaches what's at or under its own place.
+pub proof fn nothing_unseen_is_replaced(replica: Replica, lost: Frozen<Change>) {
+  require replica.store.applied.has(lost), not replica.store.standing.has(lost)
+  require lost.action is not :remove(_)
+  claim any winner in replica.store.applied {
+    lost.place.starts_with(winner.place)
+      and (winner.origin.seen.covers(lost.origin.id)
+        or (winner.origin.id == lost.origin.id and lost.index < winner.index)
+        or winner.action is :remove(:remove_wins))
+  }
+}
+
+// An update in the making. Its changes go to a store of its own, so that an operation reads what it
+// has written, and one that's refused leaves no trace.
+pub type Draft { pub readonly update: Update, pub readonly store: Store }
+  claim every change in @store.applied {
+    change.origin.id != @update.origin.id or change.index < @update.changes.size
+  }
+
+pub fn Replica.draft(self, site: Site, time: Int, call: Str) -> Draft {
+  // An update never says that its author saw one that the author hadn't applied, or the reverse.
+  claim every id: UpdateId {
+    result.update.origin.seen.covers(id) == any update in @inbox.applied { update.origin.id == id }
+  }
+
+  proof inbox.ids_follow_counts(@inbox.applied)
+  id = UpdateId { site, number: @inbox.version.count(site) + 1 }
+  origin = Frozen.of(Origin { id, seen: @inbox.version, time, call })
+  Draft { update: Update { origin, changes: [] }, store: @store }
+}
+
+pub fn Draft.make(edit self, place: Place, action: Action) {
+  change = Frozen.of(Change { origin: @update.origin, index: @update.changes.size, place, action })
+  @store.apply(change)
+  @update.changes.push(change)
+}
