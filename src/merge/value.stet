@@ -43,3 +43,23 @@ pub fn Key.value(self, scalar: Scalar) -> Value {
 
 // Two members of a set, or two keys of a map, never share a place.
 pub proof fn keys_lose_nothing(value: Value) { claim value.key().value(value.scalar()) == value }
+
+// A value is shown as a program would write it.
+pub Value is Shown {
+  fn text(self) -> Text {
+    match self {
+      :int(number) => "{number}"
+      :text(text) => "\"{text.replace("\\", "\\\\").replace("\"", "\\\"")}\""
+      :bool(is_true) => "{is_true}"
+    }
+  }
+}
+
+// Puts values in order, without repeats.
+pub fn as_set(values: [Value]) -> List<Value> {
+  var members = values.sorted_by(value => value.key())
+  members.dedup()
+  members
+}
+
+pub fn set_text(members: [Value]) -> Text { "\{{members.map(member => "{member}").join(", ")}}" }

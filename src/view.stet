@@ -1,0 +1,109 @@
+// Reads the changes that stand as counters, registers, sets, maps and records.
+import ./merge/change { Change }
+import ./merge/store { Store }
+import ./merge/value { Key, Value, as_set, set_text }
+import ./shape { Shape, Winner }
+
+// One part of one copy's data: the changes that stand at or under a place `depth` keys long.
+pub data View { shape: Shape, changes: [Frozen<Change>], depth: Size }
+
+pub fn of(kept: Store, state: Shape, place: [Key]) -> View {
+  from kept
+
+  View { shape: state.at(place), changes: under(kept.standing, place), depth: place.size }
+}
+
+// `changes` has to be sorted by place.
+pub fn under(changes: [Frozen<Change>], place: [Key]) -> [Frozen<Change>] {
+  from changes
+
+  rest = changes[changes.partition_point(change => change.place[..] < place)..]
+  rest[..rest.partition_point(change => change.place.starts_with(place))]
+}
+
+// A counter's value. Sites that each stay within 64 bits can pass that together.
+pub fn View.total(self) -> i128 {
+  @changes.sum(change => if change.action is :adjust(amount) { i128(amount) } else { i128(0) })
+}
+
+pub fn written(change: Change) -> Value {
+  :write(value) = change.action else panic("a register is only written")
+  value
+}
+
+// Returns the writes that count, out of a register's competing ones.
+pub fn winners(writes: [Frozen<Change>], winner: Winner) -> List<Frozen<Change>> {
+  // A write is only hidden if the type declares a winner, and then some other write is shown.
+  claim if winner is :keep_all { result == writes }
+  claim result.is_empty() == writes.is_empty()
+  claim every write in result { writes.has(write) }
+
+  best = match winner {
+    :keep_all => none
+    :latest => writes.max_by(write => write.origin.time)
+    :highest => writes.max_by(write => written(write).key())
+    :lowest => writes.min_by(write => written(write).key())
+    :site(site) => writes.first_where(write => write.origin.id.site == site)
+  }
+
+  if best is some(write) { [write] } else { copy writes }
+}
+
+// A register's values, a set's members or a map's keys, in order.
+pub fn View.members(self) -> List<Value> {
+  match @shape {
+    :register(_, winner) => as_set(winners(@changes, winner).map(write => written(write)))
+    :set(scalar, _) | :map(scalar, _, _) =>
+      @entries().map(entry => entry[0].place[@depth].value(scalar))
+    :counter | :record(_) => panic("counters and records have no members")
+  }
+}
+
+// The changes under each key. If this part is itself a map's entry, its own addition has no key.
+fn View.entries(self) -> List<[Frozen<Change>]> {
+  inside = @changes[@changes.partition_point(change => change.place.size == @depth)..]
+  inside.chunks_by(change => change.place[@depth])
+}
+
+// This part on one line. A map shows just its keys.
+pub fn View.summary(self) -> Text {
+  match @shape {
+    :counter => "{@total()}"
+    :register(_, _) => match @members() {
+      [] => "no value"
+      [value] => "{value}"
+      values => "{set_text(values)} (competing)"
+    }
+    :set(_, _) | :map(_, _, _) => set_text(@members())
+    :record(_) => "\{}"
+  }
+}
+
+// All of a copy's data, as an indented outline.
+pub fn outline(kept: Store, state: Shape) -> List<Text> {
+  var lines = List<Text>()
+  for (label, key) in of(kept, state, []).parts() {
+    add_outline(edit lines, kept, state, [key], label)
+  }
+
+  lines
+}
+
+fn add_outline(edit lines: List<Text>, kept: Store, state: Shape, place: List<Key>, label: Str) {
+  view = of(kept, state, place)
+  parts = view.parts()
+  heading = "{"  ".repeat(place.size - 1)}{label}:"
+  lines.push(if parts.is_empty() { "{heading} {view.summary()}" } else { heading })
+  for (name, key) in parts {
+    add_outline(edit lines, kept, state, copy place + [key], name)
+  }
+}
+
+// A record's fields or a map's entries, each with its label.
+fn View.parts(self) -> List<(Text, Key)> {
+  match @shape {
+    :record(fields) => List.filled_by(fields.size, number => (fields[number].name, Key { number }))
+    :map(_, _, _) => @members().map(member => ("{member}", member.key()))
+    :counter | :register(_, _) | :set(_, _) => []
+  }
+}
