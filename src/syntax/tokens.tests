@@ -1,0 +1,30 @@
+fn sources(source: Str) -> List<Text> { Tokens(source).all.map(token => "{token.source}") }
+
+fn mistake(source: Str) -> Text {
+  _ = Tokens(source) catch e { return "{e.line}:{e.column}: {e.message}" }
+  "none"
+}
+
+expect sources("a_1->b // no\n+=-2") == ["a_1", "->", "b", "+=", "-", "2", ""]
+expect mistake("a\n  \"open\nb\"") == "2:3: this text has no closing quote"
+expect mistake(`"a\n"`) == `1:3: the only escapes are \" and \\`
+expect mistake("\"a\tb\"") == "1:3: a text can't hold a control character or a direction mark"
+expect mistake("a ; b") == "1:3: this character can't be used outside quotes"
+expect mistake("2nd") == "1:1: a name can't start with a digit"
+
+test "a text holds any letters, escapes, and what looks like a comment" {
+  var tokens = Tokens(`"Zoë \"//\" \\"`)
+  expect tokens.text("") == `Zoë "//" \`
+}
+
+test "numbers reach both ends of 64 bits, and no further" {
+  var tokens = Tokens("-9223372036854775808 9223372036854775807 9223372036854775808")
+  expect tokens.number() == Int.min_value() and tokens.number() == Int.max_value()
+  expect tokens.number() fails ParseError { column: 42, .. }
+}
+
+test "source is quoted back on one line" {
+  var tokens = Tokens("size(a) // why\n   <= 2")
+  while tokens.peek().kind is not :end { tokens.skip() }
+  expect tokens.source_since(0) == "size(a) <= 2"
+}
