@@ -21,7 +21,8 @@ const symbols: List<Text> = [
   "!=",
   "<=",
   ">=",
-  "{", "}",
+  "\{",
+  "}",
   "(",
   ")",
   "[",

@@ -6,6 +6,7 @@ fn mistake(source: Str) -> Text {
 }
 
 expect sources("a_1->b // no\n+=-2") == ["a_1", "->", "b", "+=", "-", "2", ""]
+expect sources(`{}, `) == [`{`, `}`, ",", ""]
 expect mistake("a\n  \"open\nb\"") == "2:3: this text has no closing quote"
 expect mistake(`"a\n"`) == `1:3: the only escapes are \" and \\`
 expect mistake("\"a\tb\"") == "1:3: a text can't hold a control character or a direction mark"
