@@ -13,32 +13,7 @@ const digits = ascii_set("0123456789")
 const word_bytes = ascii_set_where(c => c is 'a'..='z' | 'A'..='Z' | '0'..='9' | '_')
 
 // A symbol comes before any that it starts with.
-const symbols: List<Text> = [
-  "->",
-  "+=",
-  "-=",
-  "==",
-  "!=",
-  "<=",
-  ">=",
-  "\{",
-  "}",
-  "(",
-  ")",
-  "[",
-  "]",
-  "<",
-  ">",
-  "=",
-  "+",
-  "-",
-  "*",
-  "/",
-  ",",
-  ":",
-  ".",
-  "#",
-]
+const symbols = `-> += -= == != <= >= { } ( ) [ ] < > = + - * / , : . #`
 
 pub fn Tokens.new(source: Str) -> Tokens {
   var input = scan.new(source, scan.Comments { line: "//" }), all = List<Token>()
@@ -63,7 +38,7 @@ fn scan_token(edit input: scan.Scanner) -> Kind {
     fail input.error_at(start, "a name can't start with a digit")
   }
 
-  for symbol in symbols {
+  for symbol in symbols.words() {
     if input.eat(symbol) { return :symbol }
   }
 
