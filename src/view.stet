@@ -59,6 +59,13 @@ pub fn View.members(self) -> List<Value> {
   }
 }
 
+// Gives the same answer as `members().has(member)`, without listing a large set or map.
+pub fn View.has(self, member: Value) -> Bool {
+  if @shape is :register(_, _) { return @members().has(member) }
+  first = @changes.first() else return false
+  not under(@changes, first.place[..@depth] + [member.key()]).is_empty()
+}
+
 // The changes under each key. If this part is itself a map's entry, its own addition has no key.
 fn View.entries(self) -> List<[Frozen<Change>]> {
   inside = @changes[@changes.partition_point(change => change.place.size == @depth)..]

@@ -1,0 +1,143 @@
+// Works out expressions against one copy's data.
+import ./expression { Collection, Expression, Operator, Quantifier }
+import ./merge/store { Store }
+import ./merge/value { Place, Value, as_set, set_text }
+import ./shape { Shape }
+import ./view
+
+// An expression has no answer in this data, as when it reads a register that has competing values.
+pub data NoAnswer { reason: Text }
+
+// If `reads` is a Set, every place that's read is added to it.
+pub data Reader {
+  data: read Store,
+  state: read Shape,
+  locals: List<Value> = [],
+  here: Str = "",
+  reads: Set<Place>? = none,
+}
+
+pub fn Reader.value(edit self, expression: Expression) -> Value {
+  match expression {
+    :literal(value) => value
+    :local(index) => @locals[index]
+    :here => :text(@here)
+    :stored(address) => @stored_value(@place(address))
+    :inverse(test) => :bool(not @holds(test))
+    :chain(first, rest) => @chain(first, rest)
+    :has(collection, member) => :bool(@has(collection, @value(member)))
+    :size(collection) => :int(@members(collection).size)
+    :same(left, right) => :bool(@members(left) == @members(right))
+    :quantified(quantifier, _, collection, body) =>
+      @quantify(quantifier, @members(collection), body)
+  }
+}
+
+pub fn Reader.holds(edit self, test: Expression) -> Bool {
+  :bool(holds) = @value(test) else panic("the parser checked that this is a bool")
+  holds
+}
+
+pub fn Reader.number(edit self, expression: Expression) -> Int { as_number(@value(expression)) }
+
+fn as_number(value: Value) -> Int {
+  :int(number) = value else panic("the parser checked that this is an int")
+  number
+}
+
+pub fn Reader.place(edit self, address: [Expression]) -> Place {
+  address.map(key => @value(key).key())
+}
+
+// In order, and without repeats.
+pub fn Reader.members(edit self, collection: Collection) -> List<Value> {
+  match collection {
+    :listed(members) => as_set(members.map(member => @value(member)))
+    :stored(address) => {
+      place = @place(address)
+      @note_read(place)
+      view.of(@data, @state, place).members()
+    }
+  }
+}
+
+fn Reader.has(edit self, collection: Collection, member: Value) -> Bool {
+  :stored(address) = collection else return @members(collection).has(member)
+  place = @place(address)
+  @note_read(place)
+  view.of(@data, @state, place).has(member)
+}
+
+fn Reader.note_read(edit self, place: Place) {
+  if edit @reads is some(reads) { reads.add(place) }
+}
+
+fn Reader.stored_value(edit self, place: Place) -> Value {
+  @note_read(place)
+  part = view.of(@data, @state, place)
+  if part.shape is :counter {
+    total = Int.of(part.total())
+      else fail NoAnswer { reason: "{@state.name_of(place)} doesn't fit in 64 bits" }
+    return :int(total)
+  }
+
+  match part.members() {
+    [value] => value
+    [] => fail NoAnswer { reason: "{@state.name_of(place)} has no value" }
+    values => fail NoAnswer {
+      reason: "{@state.name_of(place)} has the competing values {set_text(values)}",
+    }
+  }
+}
+
+fn Reader.chain(edit self, first: Expression, rest: [(Operator, Expression)]) -> Value {
+  var left = @value(first)
+  for (operator, operand) in rest {
+    if (operator, left) is (:either, :bool(true)) | (:both, :bool(false)) { break }
+    left = operate(left, operator, @value(operand))
+  }
+
+  left
+}
+
+// For `and` and `or`, the left side has already failed to settle the answer.
+fn operate(left: Value, operator: Operator, right: Value) -> Value {
+  number = match operator {
+    :either | :both => return right
+    :equal => return :bool(left == right)
+    :unequal => return :bool(left != right)
+    :less => return :bool(left.key() < right.key())
+    :at_most => return :bool(left.key() <= right.key())
+    :greater => return :bool(left.key() > right.key())
+    :at_least => return :bool(left.key() >= right.key())
+    :plus => as_number(left).checked_add(as_number(right))
+    :minus => as_number(left).checked_sub(as_number(right))
+    :times => as_number(left).checked_mul(as_number(right))
+    :divided => as_number(left).checked_div(as_number(right))
+  }
+
+  if number is some(exact) { return :int(exact) }
+  problem = if right is :int(0) { "divides by zero" } else { "doesn't fit in 64 bits" }
+  fail NoAnswer { reason: "{left} {operator.symbol} {right} {problem}" }
+}
+
+fn Reader.quantify(edit self, quantifier: Quantifier, members: [Value], body: Expression) -> Value {
+  match quantifier {
+    :all => :bool(members.all(member => @value_for(member, body) is :bool(true)))
+    :any => :bool(members.any(member => @value_for(member, body) is :bool(true)))
+    :count => :int(members.count(member => @value_for(member, body) is :bool(true)))
+    :sum => {
+      var total: i128 = 0
+      for member in members { total += as_number(@value_for(member, body)) }
+      :int(Int.of(total) else fail NoAnswer { reason: "the sum {total} doesn't fit in 64 bits" })
+    }
+  }
+}
+
+// A failure leaves the variable behind, so a Reader isn't used again after one.
+fn Reader.value_for(edit self, member: Value, body: Expression) -> Value {
+  @locals.push(member)
+  value = @value(body)
+  _ = @locals.pop()
+  value
+}
