@@ -38,9 +38,7 @@ pub fn Reader.holds(edit self, test: Expression) -> Bool {
   holds
 }
 
-pub fn Reader.number(edit self, expression: Expression) -> Int { as_number(@value(expression)) }
-
-fn as_number(value: Value) -> Int {
+pub fn as_number(value: Value) -> Int {
   :int(number) = value else panic("the parser checked that this is an int")
   number
 }

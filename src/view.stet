@@ -26,8 +26,13 @@ pub fn View.total(self) -> i128 {
   @changes.sum(change => if change.action is :adjust(amount) { i128(amount) } else { i128(0) })
 }
 
+// A register's competing writes.
+pub fn View.writes(self) -> List<Frozen<Change>> {
+  @changes.filter(change => change.action is :write(_))
+}
+
 pub fn written(change: Change) -> Value {
-  :write(value) = change.action else panic("a register is only written")
+  :write(value) = change.action else panic("only a write has a value")
   value
 }
 
@@ -52,7 +57,7 @@ pub fn winners(writes: [Frozen<Change>], winner: Winner) -> List<Frozen<Change>>
 // A register's values, a set's members or a map's keys, in order.
 pub fn View.members(self) -> List<Value> {
   match @shape {
-    :register(_, winner) => as_set(winners(@changes, winner).map(write => written(write)))
+    :register(_, winner) => as_set(winners(@writes(), winner).map(write => written(write)))
     :set(scalar, _) | :map(scalar, _, _) =>
       @entries().map(entry => entry[0].place[@depth].value(scalar))
     :counter | :record(_) => panic("counters and records have no members")

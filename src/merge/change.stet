@@ -68,7 +68,9 @@ pub fn Change.saw(self, other: Change) -> Bool {
 pub fn Change.cancels(self, other: Change) -> Bool {
   match @action {
     :adjust(_) => false
-    :write(_) | :add => other.place == @place and @saw(other)
+    // A map's entry can be a register or a counter, which then shares a place with its addition.
+    :write(_) => other.action is :write(_) and other.place == @place and @saw(other)
+    :add => other.action is :add and other.place == @place and @saw(other)
     :remove(:add_wins) => other.place.starts_with(@place) and @saw(other)
     :remove(:remove_wins) => other.place.starts_with(@place) and not other.saw(self)
   }
