@@ -48,10 +48,13 @@ pub spec fn Inbox.holds(self, update: Frozen<Update>) -> Bool {
   @applied.has(update) or @waiting.has(update)
 }
 
+pub spec fn Inbox.holds_id(self, id: UpdateId) -> Bool {
+  (any update in @applied { update.origin.id == id })
+    or any update in @waiting { update.origin.id == id }
+}
+
 pub fn Inbox.has_received(self, id: UpdateId) -> Bool {
-  claim result
-    == (@applied.any(update => update.origin.id == id)
-      or @waiting.any(update => update.origin.id == id))
+  claim result == @holds_id(id)
 
   proof ids_follow_counts(@applied)
   @version.covers(id) or @waiting.any(update => update.origin.id == id)

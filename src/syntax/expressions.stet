@@ -93,6 +93,8 @@ fn operator_at(input: Tokens, level: Level) -> Operator? {
 }
 
 fn Scope.parse_chain(self, edit input: Tokens, level: Level) -> Term {
+  max_depth 4 * max_nesting  // Each pair of parentheses goes through four levels of operators.
+
   first = @parse_operand(edit input, level)
   scalar: Scalar = if level is :disjunction | :conjunction { :bool } else { :int }
   var rest = List<(Operator, Expression)>()

@@ -1,0 +1,96 @@
+// Every site's copy, and which sites are in contact. Updates move between copies only here.
+import ./merge/change { Site, UpdateId }
+import ./merge/inbox { Update }
+import ./merge/replica { Replica }
+
+// Two sites are in contact if they're on the same network.
+pub type Fleet { pub readonly replicas: List<Replica>, pub readonly networks: List<Int> }
+  where replicas.size == networks.size
+
+// All sites start in contact.
+pub fn Fleet.new(sites: Size) -> Fleet {
+  Fleet { replicas: List.filled(sites, Replica.new()), networks: List.filled(sites, 0) }
+}
+
+pub fn Fleet.reaches(self, sites: [Site], other: Site) -> Bool {
+  sites.any(site => @networks[site] == @networks[other])
+}
+
+// The networks that these sites are on, each as a list of all its sites.
+pub fn Fleet.groups(self, sites: [Site]) -> List<List<Site>> {
+  reached = List<Site>.filled_by(@networks.size, site => site).filter(site => @reaches(sites, site))
+  reached.group_by(site => @networks[site]).values()
+}
+
+pub fn Fleet.disconnect(edit self, site: Site) {
+  claim every other in 0..@networks.size { other == site or @networks[other] != @networks[site] }
+  claim identical(@replicas, old @replicas)
+
+  @networks[site] = (@networks.max() else 0) + 1
+}
+
+// Lets these sites, and all that are in contact with them, share what they have from now on.
+pub fn Fleet.connect(edit self, sites: [Site]) {
+  @exchange(sites)
+  joined = @networks[sites[0]]
+  @networks = List.filled_by(@networks.size, other => if @reaches(sites, other) {
+    joined
+  } else {
+    @networks[other]
+  })
+}
+
+// Lets them share what they have now, and stay apart.
+pub fn Fleet.exchange(edit self, sites: [Site]) {
+  @deliver(sites.flat_map(site => @received_by(site)), sites)
+}
+
+// An update that's still waiting is passed on too.
+pub fn Fleet.received_by(self, site: Site) -> List<Frozen<Update>> {
+  claim every update: Frozen<Update> { result.has(update) == @replicas[site].inbox.holds(update) }
+
+  @replicas[site].inbox.applied + @replicas[site].inbox.waiting
+}
+
+// Finds an update at the site that made it.
+pub fn Fleet.find(self, id: UpdateId) -> Frozen<Update>? {
+  @replicas[id.site].inbox.applied.first_where(update => update.origin.id == id)
+}
+
+pub fn Fleet.deliver(edit self, updates: [Frozen<Update>], sites: [Site]) {
+  // The updates reach every site that's in contact with one of these, and no other site changes.
+  claim @networks == old @networks
+  claim every site in 0..@replicas.size {
+    if @reaches(sites, site) {
+      has_gained(@replicas[site], (old @replicas)[site], updates)
+    } else {
+      identical(@replicas[site], (old @replicas)[site])
+    }
+  }
+
+  for site in 0..@replicas.size {
+    if @reaches(sites, site) { receive_all(edit @replicas[site], updates) }
+  }
+}
+
+// It has received these updates, has lost none that it had, and has no others.
+pub spec fn has_gained(after: Replica, before: Replica, updates: [Frozen<Update>]) -> Bool {
+  (every update in updates { after.inbox.holds_id(update.origin.id) })
+    and every update: Frozen<Update> {
+      if before.inbox.holds(update) {
+        after.inbox.holds(update)
+      } else {
+        updates.has(update) or not after.inbox.holds(update)
+      }
+    }
+}
+
+fn receive_all(edit replica: Replica, updates: [Frozen<Update>]) {
+  claim has_gained(replica, old replica, updates)
+
+  for at, update in updates {
+    invariant has_gained(replica, old replica, updates[..at])
+
+    replica.receive(update)
+  }
+}
