@@ -1,0 +1,69 @@
+import ../merge/change { UpdateId }
+import ../program { Event }
+
+const header = `
+  sites shore, ship
+  state { towels: counter }
+  operation order(item: text, amount: int, is_urgent: bool) { towels += amount }
+  `
+
+fn events(rest: Str) -> List<Event> {
+  parse("{header}\n{rest}").stories.flat_map(story => story.steps.map(step => step.event))
+}
+
+fn mistake(rest: Str) -> Text {
+  _ = events(rest) catch e { return "{e.line}:{e.column}: {e.message}" }
+  "none"
+}
+
+test "each kind of step" {
+  steps = `
+    story "a" {
+      "At sea." disconnect all  ship: order("soap", -2, true)  ship -> shore
+      deliver ship#1 to shore  exchange ship, shore  connect all  show  expect ship: true
+    }
+    `
+  expect events(steps) == [
+    :narrate("At sea."),
+    :disconnect([0, 1]),
+    :perform(1, 0, [:text("soap"), :int(-2), :bool(true)]),
+    :send(1, 0),
+    :deliver(UpdateId { site: 1, number: 1 }, 0),
+    :exchange([1, 0]),
+    :connect([0, 1]),
+    :show,
+    :check(1, :literal(:bool(true))),
+  ]
+}
+
+test "the setup begins every story" {
+  expect events(`setup { show } story "a" { "x" } story "b" {}`) == [:show, :narrate("x"), :show]
+}
+
+expect mistake("") == "4:1: expected `operation`, `setup` or `story`, but found the end of the file"
+expect mistake(`story "a" {} story "a" {}`) == "4:20: there's already a story with this name"
+
+expect mistake(`story "a" {} setup {}`)
+  == "4:14: expected `story` or the end of the file, but found `setup`"
+
+expect mistake(`operation order() {}`) == "4:11: there's already an operation named `order`"
+expect mistake(`story "a" { moon: order() }`) == "4:13: there's no site named `moon`"
+expect mistake(`story "a" { ship: sink() }`) == "4:19: there's no operation named `sink` above"
+
+expect mistake(`story "a" { ship: order("a") }`)
+  == "4:28: expected `,` and an int for `amount`, but found `)`"
+
+expect mistake(`story "a" { ship: order("a", 1, 1) }`)
+  == "4:33: expected a bool for `is_urgent`, but found `1`"
+
+expect mistake(`story "a" { connect ship, ship }`) == "4:21: this takes two or more sites, or `all`"
+
+expect mistake(`story "a" { deliver ship#0 to shore }`)
+  == "4:26: a site's updates are numbered from 1"
+
+expect mistake("story \"a\" \{ expect ship: {"(".repeat(999)}")
+  .ends_with("this is nested more than 200 deep")
+
+test "a file may start with a byte-order mark" {
+  expect parse("\u{feff}{header} story \"a\" \{}").stories.size == 1
+}

@@ -1,0 +1,111 @@
+// Parses the steps of a story.
+import ../merge/change { Site, UpdateId }
+import ../merge/value { Scalar, Value }
+import ../operation { Operation }
+import ../program { Event, Step }
+import ./expressions { Scope }
+import ./tokens { Tokens }
+import ./types { Types }
+
+pub fn parse_steps(
+  edit input: Tokens,
+  names: Types,
+  scope: Scope,
+  operations: [Operation],
+) -> List<Step> {
+  var steps = List<Step>()
+  input.consume("\{")
+  while not input.eat("}") {
+    start = input.position
+    event = parse_event(edit input, names, scope, operations)
+    steps.push(Step { event, source: input.source_since(start) })
+  }
+
+  steps
+}
+
+fn parse_event(edit input: Tokens, names: Types, scope: Scope, operations: [Operation]) -> Event {
+  if input.peek().kind is :text(_) {
+    :narrate(input.text("a text"))
+  } else if input.peek(1).source == ":" {
+    parse_call(edit input, names, operations)
+  } else if input.peek(1).source == "->" {
+    from = names.parse_site(edit input)
+    input.consume("->")
+    :send(from, names.parse_site(edit input))
+  } else if input.eat("disconnect") {
+    :disconnect(parse_site_list(edit input, names))
+  } else if input.eat("connect") {
+    :connect(parse_meeting(edit input, names))
+  } else if input.eat("exchange") {
+    :exchange(parse_meeting(edit input, names))
+  } else if input.eat("deliver") {
+    site = names.parse_site(edit input)
+    input.consume("#")
+    start = input.position
+    number = input.number()
+    if number < 1 {
+      fail input.error_at(start, "a site's updates are numbered from 1")
+    }
+
+    input.consume("to")
+    :deliver(UpdateId { site, number }, names.parse_site(edit input))
+  } else if input.eat("show") {
+    :show
+  } else if input.eat("expect") {
+    site = names.parse_site(edit input)
+    input.consume(":")
+    :check(site, scope.parse_value(edit input, :bool))
+  } else {
+    fail input.unexpected(
+      "`SITE: operation(…)`, `SITE -> SITE`, disconnect, connect, exchange, deliver, show, expect or `}`"
+    )
+  }
+}
+
+fn parse_site_list(edit input: Tokens, names: Types) -> List<Site> {
+  if input.eat("all") { return List.filled_by(names.sites.size, site => site) }
+  var sites: List<Site> = [names.parse_site(edit input)]
+  while input.eat(",") { sites.push_unique(names.parse_site(edit input)) }
+  sites
+}
+
+fn parse_meeting(edit input: Tokens, names: Types) -> List<Site> {
+  start = input.position
+  sites = parse_site_list(edit input, names)
+  if sites.size < 2 {
+    fail input.error_at(start, "this takes two or more sites, or `all`")
+  }
+
+  sites
+}
+
+// site: operation(argument, …)
+fn parse_call(edit input: Tokens, names: Types, operations: [Operation]) -> Event {
+  site = names.parse_site(edit input)
+  input.consume(":")
+  start = input.position
+  name = input.word("an operation's name")
+  index = operations.find_where(operation => operation.name == name)
+    else fail input.error_at(start, "there's no operation named `{name}` above")
+
+  var arguments = List<Value>()
+  input.consume("(")
+  for (parameter, scalar) in operations[index].parameters {
+    wanted = "{scalar.noun} for `{parameter}`"
+    if not arguments.is_empty() and not input.eat(",") { fail input.unexpected("`,` and {wanted}") }
+    arguments.push(parse_argument(edit input, scalar, wanted))
+  }
+
+  input.consume(")")
+  :perform(site, index, arguments)
+}
+
+fn parse_argument(edit input: Tokens, scalar: Scalar, wanted: Str) -> Value {
+  match scalar {
+    :text => :text(input.text(wanted))
+    :int if input.peek().kind is :number or input.peek().source == "-" => :int(input.number())
+    :bool if input.peek().source is "true" | "false" => :bool(input.word(wanted) == "true")
+    :int | :bool => fail input.unexpected(wanted)
+  }
+}
