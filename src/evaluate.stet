@@ -33,9 +33,21 @@ pub fn Reader.value(edit self, expression: Expression) -> Value {
   }
 }
 
-pub fn Reader.holds(edit self, test: Expression) -> Bool {
+fn Reader.holds(edit self, test: Expression) -> Bool {
   :bool(holds) = @value(test) else panic("the parser checked that this is a bool")
   holds
+}
+
+// Returns why `test` doesn't hold, or none if it does. One that has no answer doesn't hold.
+pub fn Reader.problem_with(edit self, test: Expression) -> Text? {
+  holds = @holds(test) catch e { return e.reason }
+  if holds { none } else { "it's false" }
+}
+
+// Each place that was read, with what it holds.
+pub fn Reader.readings(self) -> List<Text> {
+  reads = @reads else panic("this Reader was made to keep its reads")
+  reads.map(place => "{@state.name_of(place)} is {view.of(@data, @state, place).summary()}")
 }
 
 pub fn as_number(value: Value) -> Int {

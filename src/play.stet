@@ -1,0 +1,159 @@
+// Plays a story at every site, and reports what happens.
+import ./evaluate { Reader }
+import ./expression { Expression }
+import ./fleet { Fleet }
+import ./merge/change { Site, UpdateId, Version }
+import ./merge/inbox { Inbox }
+import ./merge/value { Value }
+import ./operation { Operation }
+import ./program { Program, Step, Story }
+import ./view
+import ./wording { site_names, sites_that, update_name, update_names }
+
+// `failed_steps` counts the expectations that weren't met, and the steps that couldn't be played.
+pub data Report { text: Text = "", failed_steps: Int = 0 }
+
+pub fn Report.has_problems(self) -> Bool { @failed_steps > 0 }
+
+type Player { program: read Program, fleet: Fleet, report: Report = Report {} }
+
+pub fn play(program: Program, story: Story) -> Report {
+  var player = Player { program, fleet: Fleet(program.sites.size) }
+  player.say(0, "story {Value.text(story.name)}")
+  for time, step in story.steps { player.play_step(step, time) }
+  player.say(1, "in the end")
+  player.show_copies()
+  player.say(1, "result: {verdict(player.report)}")
+  player.report
+}
+
+fn verdict(report: Report) -> Text {
+  if report.has_problems() { "{report.failed_steps.with_noun("step")} failed" } else { "ok" }
+}
+
+fn Player.say(edit self, indent: Size, line: Str) {
+  @report.text.add("{"  ".repeat(indent)}{line}\n")
+}
+
+fn Player.fail_step(edit self, reason: Str) {
+  @say(2, "FAILED: {reason}")
+  @report.failed_steps += 1
+}
+
+fn Player.play_step(edit self, step: Step, time: Int) {
+  if step.event is :narrate(text) { return @say(1, "-- {text}") }
+  @say(1, step.source)
+  match step.event {
+    :narrate(_) => {}
+    :perform(site, index, arguments) => @perform(site, @program.operations[index], arguments, time)
+    :disconnect(sites) => for site in sites { @fleet.disconnect(site) }
+    :connect(sites) => @meet(sites, (edit fleet) => fleet.connect(sites))
+    :exchange(sites) => @meet(sites, (edit fleet) => fleet.exchange(sites))
+    :send(from, to) => @meet([to], (edit fleet) => fleet.deliver(fleet.received_by(from), [to]))
+    :deliver(id, to) => {
+      update =
+        @fleet.find(id) else return @fail_step("{update_name(@program, id)} hasn't been made")
+      @meet([to], (edit fleet) => fleet.deliver([update], [to]))
+    }
+    :show => @show_copies()
+    :check(site, test) => @check(site, test)
+  }
+}
+
+fn Player.perform(edit self, site: Site, operation: Operation, arguments: [Value], time: Int) {
+  call = "{operation.name}({arguments.map(argument => "{argument}").join(", ")})"
+  draft = @fleet.replicas[site].draft(site, time, call)
+  update = operation.run(arguments, draft, @program.state, @program.sites[site]) catch e {
+    return @say(2, "refused: {e.reason}")
+  }
+
+  if update.changes.is_empty() { return @say(2, "changes nothing, so there's no update") }
+  others = @fleet.groups([site])[0].filter(other => other != site)
+  audience = if others.is_empty() {
+    "which stays at {@program.sites[site]}"
+  } else {
+    "which reaches {site_names(@program, others)}"
+  }
+
+  @say(2, "makes {update_name(@program, update.origin.id)}, {audience}")
+  @fleet.deliver([Frozen.of(update)], [site])
+}
+
+// Reports on a `transfer` that brings updates to the networks of `receivers`.
+fn Player.meet(edit self, receivers: [Site], transfer: fn(edit Fleet)) {
+  groups = @fleet.groups(receivers)
+  before = groups.map(group => @fleet.replicas[group[0]].inbox)
+  transfer(edit @fleet)
+  for at, group in groups { @report_arrivals(group, before[at]) }
+}
+
+fn Player.report_arrivals(edit self, group: [Site], before: Inbox) {
+  after = @fleet.replicas[group[0]].inbox
+  applied = after.applied[before.applied.size..].map(update => update.origin.id)
+  held = after.waiting.filter(update => not before.has_received(update.origin.id))
+  var lines = List<Text>()
+  if not applied.is_empty() {
+    lines.push(
+      "{sites_that(@program, group, "applies", "apply")} {update_names(@program, applied)}"
+    )
+  }
+
+  for update in held {
+    missing = ids_in(update.origin.seen).filter(id => not after.has_received(id))
+    name = update_name(@program, update.origin.id)
+    lines.push(
+      "{sites_that(@program, group, "holds", "hold")} {name} back, waiting for {update_names(@program, missing)}"
+    )
+  }
+
+  if lines.is_empty() {
+    lines.push("{sites_that(@program, group, "gets", "get")} nothing new")
+  }
+
+  for line in lines { @say(2, line) }
+}
+
+fn ids_in(version: Version) -> List<UpdateId> {
+  var ids = List<UpdateId>()
+  for site, count in version.counts {
+    for number in 1..=count { ids.push(UpdateId { site, number }) }
+  }
+
+  ids
+}
+
+fn Player.check(edit self, site: Site, test: Expression) {
+  data = @fleet.replicas[site].store
+  var reader = Reader { data, state: @program.state, reads: Set() }
+  problem = reader.problem_with(test) else return
+  readings = reader.readings()
+  @fail_step(problem)
+  for reading in readings { @say(3, reading) }
+}
+
+// Sites are shown together if they have applied the same updates and their data reads the same.
+fn Player.show_copies(edit self) {
+  made = ids_in(Version {
+    counts: List.filled_by(
+      @program.sites.size,
+      site => @fleet.replicas[site].inbox.version.count(site),
+    ),
+  })
+
+  var copies = Map<(List<UpdateId>, List<Text>), List<Site>>()
+  for site, replica in @fleet.replicas {
+    lacking = made.filter(id => not replica.inbox.version.covers(id))
+    copies.get_or_insert((lacking, view.outline(replica.store, @program.state)), []).push(site)
+  }
+
+  for (lacking, outline), sites in copies {
+    progress = if lacking.is_empty() {
+      "up to date"
+    } else {
+      "without {update_names(@program, lacking)}"
+    }
+
+    @say(2, "at {site_names(@program, sites)} ({progress})")
+    for line in outline { @say(3, line) }
+  }
+}

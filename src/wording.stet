@@ -1,0 +1,39 @@
+// How a report names sites and updates.
+import ./merge/change { Site, UpdateId }
+import ./program { Program }
+
+// As in "a, b and c".
+pub fn listed(items: [Text]) -> Text {
+  if items.size <= 1 { return items.join("") }
+  "{items[..items.size - 1].join(", ")} and {items[items.size - 1]}"
+}
+
+pub fn site_names(program: Program, sites: [Site]) -> Text {
+  listed(sites.map(site => program.sites[site]))
+}
+
+// Sites and what they do, as in "shore receives" or "shore and aurora receive".
+pub fn sites_that(program: Program, sites: [Site], singular: Str, plural: Str) -> Text {
+  "{site_names(program, sites)} {if sites.size == 1 { singular } else { plural }}"
+}
+
+pub fn update_name(program: Program, id: UpdateId) -> Text {
+  "{program.sites[id.site]}#{id.number}"
+}
+
+// As in "shore#2 and aurora#1-3".
+pub fn update_names(program: Program, ids: [UpdateId]) -> Text {
+  var runs = List<(UpdateId, Int)>()
+  for id in ids.sorted() {
+    if edit runs.last() is some(run) and run.0.site == id.site and run.1 + 1 == id.number {
+      run.1 = id.number
+    } else {
+      runs.push((id, id.number))
+    }
+  }
+
+  listed(runs.map(((first, last)) => {
+    name = update_name(program, first)
+    if last == first.number { name } else { "{name}-{last}" }
+  }))
+}
