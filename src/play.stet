@@ -1,7 +1,9 @@
 // Plays a story at every site, and reports what happens.
 import ./evaluate { Reader }
+import ./explain { explain }
 import ./expression { Expression }
 import ./fleet { Fleet }
+import ./meeting { Meeting, Side }
 import ./merge/change { Site, UpdateId, Version }
 import ./merge/inbox { Inbox }
 import ./merge/value { Value }
@@ -15,15 +17,27 @@ pub data Report { text: Text = "", failed_steps: Int = 0 }
 
 pub fn Report.has_problems(self) -> Bool { @failed_steps > 0 }
 
-type Player { program: read Program, fleet: Fleet, report: Report = Report {} }
+type Player {
+  program: read Program,
+  fleet: Fleet,
+  // For each update that the story delivers by itself, its author's copy just after making it.
+  // That's the other side of the merge, since the author may have moved on by the time that it
+  // arrives.
+  authors: Map<UpdateId, Side?>,
+  report: Report = Report {},
+}
 
 pub fn play(program: Program, story: Story) -> Report {
-  var player = Player { program, fleet: Fleet(program.sites.size) }
-  player.say(0, "story {Value.text(story.name)}")
+  var player = Player { program, fleet: Fleet(program.sites.size), authors: Map() }
+  for step in story.steps {
+    if step.event is :deliver(id, _) { player.authors[id] = none }
+  }
+
+  player.report.add(0, "story {Value.text(story.name)}")
   for time, step in story.steps { player.play_step(step, time) }
-  player.say(1, "in the end")
+  player.report.add(1, "in the end")
   player.show_copies()
-  player.say(1, "result: {verdict(player.report)}")
+  player.report.add(1, "result: {verdict(player.report)}")
   player.report
 }
 
@@ -31,29 +45,28 @@ fn verdict(report: Report) -> Text {
   if report.has_problems() { "{report.failed_steps.with_noun("step")} failed" } else { "ok" }
 }
 
-fn Player.say(edit self, indent: Size, line: Str) {
-  @report.text.add("{"  ".repeat(indent)}{line}\n")
-}
+fn Report.add(edit self, indent: Size, line: Str) { @text.add("{"  ".repeat(indent)}{line}\n") }
 
 fn Player.fail_step(edit self, reason: Str) {
-  @say(2, "FAILED: {reason}")
+  @report.add(2, "FAILED: {reason}")
   @report.failed_steps += 1
 }
 
 fn Player.play_step(edit self, step: Step, time: Int) {
-  if step.event is :narrate(text) { return @say(1, "-- {text}") }
-  @say(1, step.source)
+  if step.event is :narrate(text) { return @report.add(1, "-- {text}") }
+  @report.add(1, step.source)
   match step.event {
     :narrate(_) => {}
     :perform(site, index, arguments) => @perform(site, @program.operations[index], arguments, time)
     :disconnect(sites) => for site in sites { @fleet.disconnect(site) }
-    :connect(sites) => @meet(sites, (edit fleet) => fleet.connect(sites))
-    :exchange(sites) => @meet(sites, (edit fleet) => fleet.exchange(sites))
-    :send(from, to) => @meet([to], (edit fleet) => fleet.deliver(fleet.received_by(from), [to]))
+    :connect(sites) => @meet(sites, [], (edit fleet) => fleet.connect(sites))
+    :exchange(sites) => @meet(sites, [], (edit fleet) => fleet.exchange(sites))
+    :send(from, to) =>
+      @meet([to], [from], (edit fleet) => fleet.deliver(fleet.received_by(from), [to]))
     :deliver(id, to) => {
       update =
         @fleet.find(id) else return @fail_step("{update_name(@program, id)} hasn't been made")
-      @meet([to], (edit fleet) => fleet.deliver([update], [to]))
+      @meet([to], [], (edit fleet) => fleet.deliver([update], [to]))
     }
     :show => @show_copies()
     :check(site, test) => @check(site, test)
@@ -64,10 +77,13 @@ fn Player.perform(edit self, site: Site, operation: Operation, arguments: [Value
   call = "{operation.name}({arguments.map(argument => "{argument}").join(", ")})"
   draft = @fleet.replicas[site].draft(site, time, call)
   update = operation.run(arguments, draft, @program.state, @program.sites[site]) catch e {
-    return @say(2, "refused: {e.reason}")
+    return @report.add(2, "refused: {e.reason}")
   }
 
-  if update.changes.is_empty() { return @say(2, "changes nothing, so there's no update") }
+  if update.changes.is_empty() {
+    return @report.add(2, "changes nothing, so there's no update")
+  }
+
   others = @fleet.groups([site])[0].filter(other => other != site)
   audience = if others.is_empty() {
     "which stays at {@program.sites[site]}"
@@ -75,16 +91,38 @@ fn Player.perform(edit self, site: Site, operation: Operation, arguments: [Value
     "which reaches {site_names(@program, others)}"
   }
 
-  @say(2, "makes {update_name(@program, update.origin.id)}, {audience}")
+  @report.add(2, "makes {update_name(@program, update.origin.id)}, {audience}")
   @fleet.deliver([Frozen.of(update)], [site])
+  if edit @authors.get(update.origin.id) is some(author) {
+    author = Side(
+      "{@program.sites[site]} as of {update_name(@program, update.origin.id)}",
+      @fleet.replicas[site],
+    )
+  }
 }
 
-// Reports on a `transfer` that brings updates to the networks of `receivers`.
-fn Player.meet(edit self, receivers: [Site], transfer: fn(edit Fleet)) {
+// Reports on a `transfer` that brings updates to the networks of `receivers`, and leaves them all
+// with the same ones. `senders` only give.
+fn Player.meet(edit self, receivers: [Site], senders: [Site], transfer: fn(edit Fleet)) {
   groups = @fleet.groups(receivers)
   before = groups.map(group => @fleet.replicas[group[0]].inbox)
+  var copies = (groups + @fleet.groups(senders)).map(group => {
+    Side(site_names(@program, group), @fleet.replicas[group[0]])
+  })
+
   transfer(edit @fleet)
   for at, group in groups { @report_arrivals(group, before[at]) }
+
+  merged = @fleet.replicas[receivers[0]]
+  for update in merged.inbox.applied[before[0].applied.size..] {
+    if @authors.get(update.origin.id) is some(some(author)) { copies.push(author) }
+  }
+
+  meeting = Meeting(copies, merged.store)
+  for explanation in explain(@program, meeting) {
+    @report.add(2, "merge: {explanation.headline}")
+    for detail in explanation.details { @report.add(3, detail) }
+  }
 }
 
 fn Player.report_arrivals(edit self, group: [Site], before: Inbox) {
@@ -110,7 +148,7 @@ fn Player.report_arrivals(edit self, group: [Site], before: Inbox) {
     lines.push("{sites_that(@program, group, "gets", "get")} nothing new")
   }
 
-  for line in lines { @say(2, line) }
+  for line in lines { @report.add(2, line) }
 }
 
 fn ids_in(version: Version) -> List<UpdateId> {
@@ -128,7 +166,7 @@ fn Player.check(edit self, site: Site, test: Expression) {
   problem = reader.problem_with(test) else return
   readings = reader.readings()
   @fail_step(problem)
-  for reading in readings { @say(3, reading) }
+  for reading in readings { @report.add(3, reading) }
 }
 
 // Sites are shown together if they have applied the same updates and their data reads the same.
@@ -153,7 +191,7 @@ fn Player.show_copies(edit self) {
       "without {update_names(@program, lacking)}"
     }
 
-    @say(2, "at {site_names(@program, sites)} ({progress})")
-    for line in outline { @say(3, line) }
+    @report.add(2, "at {site_names(@program, sites)} ({progress})")
+    for line in outline { @report.add(3, line) }
   }
 }

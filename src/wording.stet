@@ -1,5 +1,5 @@
 // How a report names sites and updates.
-import ./merge/change { Site, UpdateId }
+import ./merge/change { Change, Site, UpdateId }
 import ./program { Program }
 
 // As in "a, b and c".
@@ -24,7 +24,7 @@ pub fn update_name(program: Program, id: UpdateId) -> Text {
 // As in "shore#2 and aurora#1-3".
 pub fn update_names(program: Program, ids: [UpdateId]) -> Text {
   var runs = List<(UpdateId, Int)>()
-  for id in ids.sorted() {
+  for id in Set.of(ids).keys().sorted() {
     if edit runs.last() is some(run) and run.0.site == id.site and run.1 + 1 == id.number {
       run.1 = id.number
     } else {
@@ -36,4 +36,11 @@ pub fn update_names(program: Program, ids: [UpdateId]) -> Text {
     name = update_name(program, first)
     if last == first.number { name } else { "{name}-{last}" }
   }))
+}
+
+// The updates that these changes belong to, as in `shore#2 book("Ann") and aurora#1 book("Bo")`.
+pub fn calls(program: Program, changes: [Frozen<Change>]) -> Text {
+  var origins = changes.map(change => change.origin).sorted_by(origin => origin.time)
+  origins.dedup_by(origin => origin.id)
+  listed(origins.map(origin => "{update_name(program, origin.id)} {origin.call}"))
 }

@@ -1,0 +1,146 @@
+// Explains what a merge decided, wherever sites changed the same thing without seeing each other.
+import ./meeting { Meeting }
+import ./merge/change { Bias, Change }
+import ./merge/value { Key, as_set }
+import ./program { Program }
+import ./shape { Winner }
+import ./view { View, under, winners, written }
+import ./wording { calls, listed, update_names }
+
+pub data Explanation { headline: Text, details: List<Text> }
+
+pub fn explain(program: Program, meeting: Meeting) -> List<Explanation> {
+  var explanations = List<Explanation>()
+  news = meeting.news().sorted_by(change => change.place[..])
+  for changes in news.chunks_by(change => change.place[..]) {
+    spot = Spot { program, meeting, place: changes[0].place, news: under(news, changes[0].place) }
+    if spot.explain_removal() is some(explanation) { explanations.push(explanation) }
+    if spot.explain_contents() is some(explanation) { explanations.push(explanation) }
+  }
+
+  explanations
+}
+
+// A place that changed. `news` is the changes at or under it that some side didn't have.
+type Spot { program: read Program, meeting: read Meeting, place: [Key], news: [Frozen<Change>] }
+
+fn Spot.name(self) -> Text { @program.state.name_of(@place) }
+
+fn Spot.is_member(self) -> Bool { @program.state.at(@place[..@place.size - 1]) is :set(_, _) }
+
+fn Spot.explain_contents(self) -> Explanation? {
+  if @is_member() { return none }
+  part = view.of(@meeting.merged, @program.state, @place)
+  match part.shape {
+    :counter => @explain_counter(part)
+    :register(_, winner) => @explain_register(part, winner)
+    :record(_) => @explain_record(part)
+    :set(_, _) | :map(_, _, _) => none
+  }
+}
+
+fn Spot.explain_counter(self, part: View) -> Explanation? {
+  adjustments = part.changes.filter(change => {
+    change.action is :adjust(_) and not @meeting.sides.all(side => side.has(change))
+  })
+
+  if not @meeting.brings_together(adjustments) { return none }
+  details = adjustments.chunks_by(change => change.origin.id.site).map(changes => {
+    amount = View { ..part, changes }.total()
+    "{if amount < 0 { "" } else { "+" }}{amount} from {update_names(@program, changes.map(change => change.origin.id))}"
+  })
+
+  Explanation {
+    headline: "{@name()} is {part.total()}, since a counter adds up every site's changes",
+    details,
+  }
+}
+
+fn Spot.explain_register(self, part: View, winner: Winner) -> Explanation? {
+  writes = part.writes()
+  if not @meeting.brings_together(writes) or as_set(writes.map(write => written(write))).size < 2 {
+    return none
+  }
+
+  kept = part.members()
+  reason = match winner {
+    :keep_all => "the register keeps all competing values"
+    :latest => "the latest value wins"
+    :highest => "the highest value wins"
+    :lowest => "the lowest value wins"
+    :site(site) if winners(writes, winner).size == 1 => "{@program.sites[site]} wins"
+    :site(site) => "only {@program.sites[site]} wins, and none of the values is its own"
+  }
+
+  details = writes.map(write => {
+    "{if kept.has(written(write)) { "kept" } else { "lost" }} {written(write)} from {calls(@program, [write])}"
+  })
+
+  Explanation { headline: "{@name()} is {part.summary()}, since {reason}", details }
+}
+
+// Two sites that each make "request 7" probably meant two requests.
+fn Spot.explain_record(self, part: View) -> Explanation? {
+  additions = part.changes.filter(change => change.place.size == @place.size)
+  if not @meeting.brings_together(additions) { return none }
+  Explanation {
+    headline: "{@name()} combines entries that were added separately under the same key",
+    details: ["added by {calls(@program, additions)}"],
+  }
+}
+
+fn Spot.explain_removal(self) -> Explanation? {
+  removals =
+    @news.filter(change => change.place.size == @place.size and change.action is :remove(_))
+  :remove(bias) = (try removals.first()).action else panic("these are all removals")
+  rivals = @contenders(bias)
+    .filter(change => removals.any(removal => @meeting.brings_together([removal, change])))
+  if rivals.is_empty() { return none }
+
+  removers = calls(
+    @program,
+    removals.filter(removal => rivals.any(rival => @meeting.brings_together([removal, rival]))),
+  )
+  verb = if @is_member() { "added" } else { "changed" }
+  if bias is :remove_wins {
+    return Explanation {
+      headline: "{@name()} loses what was {verb} without seeing its removal, since removals win",
+      details: ["removed by {removers}", "discarded from {calls(@program, rivals)}"],
+    }
+  }
+
+  var details: List<Text> = [
+    "removed by {removers}",
+    "{verb} meanwhile by {calls(@program, rivals)}",
+  ]
+  losses = @losses(removals)
+  if not losses.is_empty() {
+    details.push("the removal still took what it had seen of {listed(losses)}")
+  }
+
+  Explanation { headline: "{@name()} survives its removal, since additions win", details }
+}
+
+// The changes that may have beaten a removal here, or that one may have beaten.
+fn Spot.contenders(self, bias: Bias) -> List<Frozen<Change>> {
+  match bias {
+    :add_wins => copy under(@meeting.merged.standing, @place)
+    :remove_wins => @stood_before()
+  }
+}
+
+fn Spot.stood_before(self) -> List<Frozen<Change>> {
+  @meeting.sides.flat_map(side => copy under(side.data.standing, @place))
+}
+
+// The parts of this entry that some side still had, and that these removals cancel.
+fn Spot.losses(self, removals: [Frozen<Change>]) -> List<Text> {
+  lost = @stood_before().filter(change => {
+    (change.place.size > @place.size or change.action is not :add)
+      and removals.any(removal => removal.cancels(change))
+  })
+
+  var places = lost.map(change => change.place).sorted()
+  places.dedup()
+  places.map(place => @program.state.name_of(place))
+}

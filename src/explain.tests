@@ -1,0 +1,127 @@
+import ./play { play }
+import ./syntax/parser { parse }
+
+// Plays a story, and returns just the explanations in its report.
+fn explained(declarations: Str, steps: Str) -> Text {
+  program = parse("sites a, b, c {declarations} story \"s\" \{ {steps} }")
+  report = play(program, program.stories[0]).text
+  var kept = List<Str>(), is_inside = false
+  for line in report.lines() {
+    is_inside = line.starts_with("    merge: ") or (is_inside and line.starts_with("      "))
+    if is_inside { kept.push(line[4..].trim_prefix("merge: ")) }
+  }
+
+  kept.join("\n")
+}
+
+fn register(winner: Str) -> Text {
+  "state \{ deck: register<int, {winner}> } operation move(to: int) \{ deck = to }"
+}
+
+const two_moves = "a: move(1)  disconnect all  a: move(9)  b: move(4)  connect all"
+
+test "competing writes" {
+  expect explained(register("keep all"), two_moves) == `
+    deck is {4, 9} (competing), since the register keeps all competing values
+      kept 9 from a#2 move(9)
+      kept 4 from b#1 move(4)
+    `
+  expect explained(register("latest wins"), two_moves) == `
+    deck is 4, since the latest value wins
+      lost 9 from a#2 move(9)
+      kept 4 from b#1 move(4)
+    `
+  expect explained(register("highest wins"), two_moves)
+    .starts_with("deck is 9, since the highest value wins\n")
+  expect explained(register("lowest wins"), two_moves)
+    .starts_with("deck is 4, since the lowest value wins\n")
+  expect explained(register("a wins"), two_moves).starts_with("deck is 9, since a wins\n")
+  expect explained(register("c wins"), two_moves)
+    .starts_with("deck is \{4, 9} (competing), since only c wins, and")
+}
+
+test "catching up, agreeing and hearing old news need no explanation" {
+  rules = register("keep all")
+  expect explained(rules, "disconnect all  a: move(1)  a -> b  b: move(2)  connect all") == ""
+  expect explained(rules, "disconnect all  a: move(1)  b: move(1)  connect all") == ""
+  expect explained(rules, "disconnect all  a: move(1)  b: move(2)  a -> b  b -> c  connect all")
+      .count("deck is")
+    == 1
+}
+
+test "a merge is explained when a waiting update is let through" {
+  steps = "disconnect all  a: move(1)  a: move(2)  a: move(3)  b: move(4)  deliver a#2 to b  deliver a#1 to b"
+  expect explained(register("a wins"), steps) == `
+    deck is 2, since a wins
+      kept 2 from a#2 move(2)
+      lost 4 from b#1 move(4)
+    `
+}
+
+test "a counter" {
+  rules = "state \{ towels: counter } operation stock(n: int) \{ towels += n }"
+  expect explained(
+    rules,
+    "a: stock(9)  disconnect b  b: stock(-4)  a: stock(2)  b: stock(-3)  b -> c",
+  ) == `
+    towels is 4, since a counter adds up every site's changes
+      +2 from a#2
+      -7 from b#1-2
+    `
+}
+
+fn guests(bias: Str) -> Text {
+  """
+    state \{ guests: set<text, {bias}> }
+    operation book() \{ add "Ann" to guests }
+    operation cancel() \{ remove "Ann" from guests }
+    """
+}
+
+test "a set's member that's removed and added" {
+  steps = "a: book()  disconnect all  a: cancel()  b: book()  connect all"
+  expect explained(guests("add wins"), steps) == `
+    guests["Ann"] survives its removal, since additions win
+      removed by a#2 cancel()
+      added meanwhile by b#1 book()
+    `
+  expect explained(guests("remove wins"), steps) == `
+    guests["Ann"] loses what was added without seeing its removal, since removals win
+      removed by a#2 cancel()
+      discarded from b#1 book()
+    `
+  agreed = "a: book()  disconnect all  a: cancel()  b: book()  b: cancel()  connect all"
+  expect explained(guests(each("add wins", "remove wins")), agreed) == ""
+}
+
+fn talks(bias: Str) -> Text {
+  """
+    record Talk \{ room: register<text, keep all>  seats: counter }
+    state \{ talks: map<int, Talk, {bias}> }
+    operation open() \{ talks[1].room = "Spa" }
+    operation book() \{ talks[1].seats += 1 }
+    operation cancel() \{ remove 1 from talks }
+    """
+}
+
+test "a map's entry that's removed and changed" {
+  steps = "a: open()  disconnect all  a: cancel()  b: book()  connect all"
+  expect explained(talks("add wins"), steps) == `
+    talks[1] survives its removal, since additions win
+      removed by a#2 cancel()
+      changed meanwhile by b#1 book()
+      the removal still took what it had seen of talks[1].room
+    `
+  expect explained(talks("remove wins"), steps) == `
+    talks[1] loses what was changed without seeing its removal, since removals win
+      removed by a#2 cancel()
+      discarded from b#1 book()
+    `
+}
+
+test "two entries with one key" {
+  expect explained(talks("add wins"), "disconnect all  a: open()  b: book()  connect all") == `
+    talks[1] combines entries that were added separately under the same key
+      added by a#1 open() and b#1 book()
+    `
+}
