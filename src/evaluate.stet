@@ -44,10 +44,8 @@ pub fn Reader.problem_with(edit self, test: Expression) -> Text? {
   if holds { none } else { "it's false" }
 }
 
-// Each place that was read, with what it holds.
-pub fn Reader.readings(self) -> List<Text> {
-  reads = @reads else panic("this Reader was made to keep its reads")
-  reads.map(place => "{@state.name_of(place)} is {view.of(@data, @state, place).summary()}")
+pub fn Reader.places_read(self) -> List<Place> {
+  (@reads else panic("this Reader was made to keep its reads")).keys()
 }
 
 pub fn as_number(value: Value) -> Int {

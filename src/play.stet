@@ -1,7 +1,9 @@
 // Plays a story at every site, and reports what happens.
+import ./condition { Case }
 import ./evaluate { Reader }
 import ./explain { explain }
 import ./expression { Expression }
+import ./findings { broken_in, report_leftovers, report_meeting, report_operation }
 import ./fleet { Fleet }
 import ./meeting { Meeting, Side }
 import ./merge/change { Site, UpdateId, Version }
@@ -9,13 +11,9 @@ import ./merge/inbox { Inbox }
 import ./merge/value { Value }
 import ./operation { Operation }
 import ./program { Program, Step, Story }
+import ./report { Report }
 import ./view
-import ./wording { site_names, sites_that, update_name, update_names }
-
-// `failed_steps` counts the expectations that weren't met, and the steps that couldn't be played.
-pub data Report { text: Text = "", failed_steps: Int = 0 }
-
-pub fn Report.has_problems(self) -> Bool { @failed_steps > 0 }
+import ./wording { reading, site_names, sites_that, update_name, update_names }
 
 type Player {
   program: read Program,
@@ -24,7 +22,7 @@ type Player {
   // That's the other side of the merge, since the author may have moved on by the time that it
   // arrives.
   authors: Map<UpdateId, Side?>,
-  report: Report = Report {},
+  report: Report = Report(),
 }
 
 pub fn play(program: Program, story: Story) -> Report {
@@ -37,19 +35,9 @@ pub fn play(program: Program, story: Story) -> Report {
   for time, step in story.steps { player.play_step(step, time) }
   player.report.add(1, "in the end")
   player.show_copies()
-  player.report.add(1, "result: {verdict(player.report)}")
+  report_leftovers(edit player.report, program, player.fleet.replicas)
+  player.report.add_verdict()
   player.report
-}
-
-fn verdict(report: Report) -> Text {
-  if report.has_problems() { "{report.failed_steps.with_noun("step")} failed" } else { "ok" }
-}
-
-fn Report.add(edit self, indent: Size, line: Str) { @text.add("{"  ".repeat(indent)}{line}\n") }
-
-fn Player.fail_step(edit self, reason: Str) {
-  @report.add(2, "FAILED: {reason}")
-  @report.failed_steps += 1
 }
 
 fn Player.play_step(edit self, step: Step, time: Int) {
@@ -64,8 +52,8 @@ fn Player.play_step(edit self, step: Step, time: Int) {
     :send(from, to) =>
       @meet([to], [from], (edit fleet) => fleet.deliver(fleet.received_by(from), [to]))
     :deliver(id, to) => {
-      update =
-        @fleet.find(id) else return @fail_step("{update_name(@program, id)} hasn't been made")
+      update = @fleet.find(id)
+        else return @report.add_failure("{update_name(@program, id)} hasn't been made")
       @meet([to], [], (edit fleet) => fleet.deliver([update], [to]))
     }
     :show => @show_copies()
@@ -92,7 +80,9 @@ fn Player.perform(edit self, site: Site, operation: Operation, arguments: [Value
   }
 
   @report.add(2, "makes {update_name(@program, update.origin.id)}, {audience}")
+  before = @broken_at(site)
   @fleet.deliver([Frozen.of(update)], [site])
+  report_operation(edit @report, @program, before, @fleet.replicas[site].store)
   if edit @authors.get(update.origin.id) is some(author) {
     author = Side(
       "{@program.sites[site]} as of {update_name(@program, update.origin.id)}",
@@ -106,6 +96,7 @@ fn Player.perform(edit self, site: Site, operation: Operation, arguments: [Value
 fn Player.meet(edit self, receivers: [Site], senders: [Site], transfer: fn(edit Fleet)) {
   groups = @fleet.groups(receivers)
   before = groups.map(group => @fleet.replicas[group[0]].inbox)
+  broken = groups.map(group => (site_names(@program, group), @broken_at(group[0])))
   var copies = (groups + @fleet.groups(senders)).map(group => {
     Side(site_names(@program, group), @fleet.replicas[group[0]])
   })
@@ -123,6 +114,8 @@ fn Player.meet(edit self, receivers: [Site], senders: [Site], transfer: fn(edit 
     @report.add(2, "merge: {explanation.headline}")
     for detail in explanation.details { @report.add(3, detail) }
   }
+
+  report_meeting(edit @report, @program, meeting, broken)
 }
 
 fn Player.report_arrivals(edit self, group: [Site], before: Inbox) {
@@ -164,9 +157,12 @@ fn Player.check(edit self, site: Site, test: Expression) {
   data = @fleet.replicas[site].store
   var reader = Reader { data, state: @program.state, reads: Set() }
   problem = reader.problem_with(test) else return
-  readings = reader.readings()
-  @fail_step(problem)
-  for reading in readings { @report.add(3, reading) }
+  @report.add_failure(problem)
+  for place in reader.places_read() { @report.add(3, reading(@program, data, place)) }
+}
+
+fn Player.broken_at(self, site: Site) -> Set<Case> {
+  broken_in(@program, @fleet.replicas[site].store)
 }
 
 // Sites are shown together if they have applied the same updates and their data reads the same.
@@ -193,5 +189,6 @@ fn Player.show_copies(edit self) {
 
     @report.add(2, "at {site_names(@program, sites)} ({progress})")
     for line in outline { @report.add(3, line) }
+    for case in @broken_at(sites[0]) { @report.add(3, "! breaks {case.name(@program.conditions)}") }
   }
 }

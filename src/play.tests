@@ -76,7 +76,7 @@ test "a refused operation leaves no trace, and the story goes on after a failed 
         FAILED: shore#1 hasn't been made
       expect shore: towels < 0
         FAILED: it's false
-          towels is 0
+          towels: 0
       in the end
         at shore, aurora and borealis (up to date)
           towels: 0

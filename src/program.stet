@@ -1,4 +1,5 @@
 // A whole program, parsed and checked.
+import ./condition { Condition }
 import ./expression { Expression }
 import ./merge/change { Site, UpdateId }
 import ./merge/value { Value }
@@ -9,6 +10,7 @@ pub data Program {
   sites: List<Text>,
   state: Shape,
   operations: List<Operation> = [],
+  conditions: List<Condition> = [],
   stories: List<Story> = [],
 }
 

@@ -1,6 +1,9 @@
-// How a report names sites and updates.
+// How a report names sites, updates and data.
 import ./merge/change { Change, Site, UpdateId }
+import ./merge/store { Store }
+import ./merge/value { Place }
 import ./program { Program }
+import ./view
 
 // As in "a, b and c".
 pub fn listed(items: [Text]) -> Text {
@@ -43,4 +46,13 @@ pub fn calls(program: Program, changes: [Frozen<Change>]) -> Text {
   var origins = changes.map(change => change.origin).sorted_by(origin => origin.time)
   origins.dedup_by(origin => origin.id)
   listed(origins.map(origin => "{update_name(program, origin.id)} {origin.call}"))
+}
+
+// What a place holds, on one line.
+pub fn summary(program: Program, data: Store, place: Place) -> Text {
+  view.of(data, program.state, place).summary()
+}
+
+pub fn reading(program: Program, data: Store, place: Place) -> Text {
+  "{program.state.name_of(place)}: {summary(program, data, place)}"
 }

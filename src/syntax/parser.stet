@@ -1,4 +1,5 @@
 // Parses a whole program, in one pass. So a name is declared above where it's used.
+import ../condition { Condition }
 import ../program { Program, Step, Story }
 import ./expressions { Scope, reserved }
 import ./operations { parse_operation }
@@ -29,7 +30,7 @@ fn parse_program(edit input: Tokens) -> Program {
 
   if input.peek().source != "story" {
     fail input.unexpected(
-      if setup.is_empty() { "`operation`, `setup` or `story`" } else { "`story`" }
+      if setup.is_empty() { "`operation`, `condition`, `setup` or `story`" } else { "`story`" }
     )
   }
 
@@ -41,13 +42,26 @@ fn parse_program(edit input: Tokens) -> Program {
 // Returns false if no declaration comes next.
 fn parse_declaration(edit input: Tokens, edit program: Program, scope: Scope) -> Bool {
   start = input.position + 1
-  if not input.eat("operation") { return false }
-  operation = parse_operation(edit input, scope)
-  if program.operations.any(other => other.name == operation.name) {
-    fail input.error_at(start, "there's already an operation named `{operation.name}`")
+  if input.eat("operation") {
+    operation = parse_operation(edit input, scope)
+    if program.operations.any(other => other.name == operation.name) {
+      fail input.error_at(start, "there's already an operation named `{operation.name}`")
+    }
+
+    program.operations.push(operation)
+  } else if input.eat("condition") {
+    name = input.text("the condition's name, in quotes")
+    if program.conditions.any(other => other.name == name) {
+      fail input.error_at(start, "there's already a condition with this name")
+    }
+
+    input.consume("\{")
+    program.conditions.push(Condition { name, test: scope.parse_value(edit input, :bool) })
+    input.consume("}")
+  } else {
+    return false
   }
 
-  program.operations.push(operation)
   true
 }
 

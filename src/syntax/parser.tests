@@ -40,11 +40,18 @@ test "the setup begins every story" {
   expect events(`setup { show } story "a" { "x" } story "b" {}`) == [:show, :narrate("x"), :show]
 }
 
-expect mistake("") == "4:1: expected `operation`, `setup` or `story`, but found the end of the file"
+expect mistake("")
+  == "4:1: expected `operation`, `condition`, `setup` or `story`, but found the end of the file"
+
 expect mistake(`story "a" {} story "a" {}`) == "4:20: there's already a story with this name"
 
 expect mistake(`story "a" {} setup {}`)
   == "4:14: expected `story` or the end of the file, but found `setup`"
+
+expect mistake(`condition "a" { towels }`) == "4:17: expected a bool, but this is an int"
+
+expect mistake(`condition "a" { true } condition "a" { true }`)
+  == "4:34: there's already a condition with this name"
 
 expect mistake(`operation order() {}`) == "4:11: there's already an operation named `order`"
 expect mistake(`story "a" { moon: order() }`) == "4:13: there's no site named `moon`"

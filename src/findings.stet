@@ -1,0 +1,95 @@
+// Reports the conditions that an operation or a merge broke or mended.
+import ./condition { Case, broken_by_merging, broken_cases, mended, newly_broken }
+import ./meeting { Meeting }
+import ./merge/change { Change }
+import ./merge/replica { Replica }
+import ./merge/store { Store }
+import ./merge/value { Place }
+import ./program { Program }
+import ./report { Report }
+import ./wording { calls, listed, reading, summary }
+
+pub fn broken_in(program: Program, data: Store) -> Set<Case> {
+  broken_cases(program.conditions, program.state, data)
+}
+
+// No merge is needed for these. They usually mean that the operation lacks a `require`.
+pub fn report_operation(edit report: Report, program: Program, before: Set<Case>, data: Store) {
+  after = broken_in(program, data)
+  for case in newly_broken(before, after) {
+    (problem, places) = case.diagnose(program.conditions, program.state, data)
+    report.add_breach(
+      :operation,
+      program.conditions[case.condition].name,
+      case.name(program.conditions),
+    )
+    report.add(3, "now {problem}")
+    for place in places { report.add(3, reading(program, data, place)) }
+  }
+
+  for case in mended(before, after) { report.add(2, "mended: {case.name(program.conditions)}") }
+}
+
+// `receivers` has the name of each network that got the merged data, and what was broken there.
+pub fn report_meeting(
+  edit report: Report,
+  program: Program,
+  meeting: Meeting,
+  receivers: [(Text, Set<Case>)],
+) {
+  after = broken_in(program, meeting.merged)
+  culprits = broken_by_merging(meeting.sides.map(side => broken_in(program, side.data)), after)
+  for case in culprits { report_culprit(edit report, program, meeting, case) }
+
+  inherited = after.difference(Set.of(culprits))
+  for (name, before) in receivers {
+    for case in newly_broken(before, inherited) {
+      report.add(2, "arrives already broken at {name}: {case.name(program.conditions)}")
+    }
+
+    for case in mended(before, after) {
+      report.add(2, "mended at {name}: {case.name(program.conditions)}")
+    }
+  }
+}
+
+// A condition may be false of empty data, but no story ends well with one broken at any site.
+pub fn report_leftovers(edit report: Report, program: Program, replicas: [Replica]) {
+  var broken = Set<Case>()
+  for replica in replicas { broken.add_all(broken_in(program, replica.store)) }
+  leftovers =
+    broken.keys().filter(case => not report.has_breach_of(program.conditions[case.condition].name))
+  for case in leftovers {
+    report.add_breach(
+      :start,
+      program.conditions[case.condition].name,
+      case.name(program.conditions),
+    )
+  }
+}
+
+fn report_culprit(edit report: Report, program: Program, meeting: Meeting, case: Case) {
+  (problem, places) = case.diagnose(program.conditions, program.state, meeting.merged)
+  report.add_breach(
+    :merging,
+    program.conditions[case.condition].name,
+    case.name(program.conditions),
+  )
+  report.add(3, "it held {listed(meeting.sides.map(side => "at {side.name}"))}, but now {problem}")
+  for place in places {
+    report.add(3, reading(program, meeting.merged, place))
+    merged = summary(program, meeting.merged, place)
+    if meeting.sides.all(side => summary(program, side.data, place) == merged) { continue }
+    for side in meeting.sides {
+      report.add(4, "was {summary(program, side.data, place)} at {side.name}")
+    }
+  }
+
+  causes = meeting.news().filter(change => places.any(place => affects(change, place)))
+  report.add(3, "comes of {calls(program, causes)}")
+}
+
+// Adding or removing an entry counts as changing all that's in it.
+fn affects(change: Change, place: Place) -> Bool {
+  change.place.starts_with(place) or place.starts_with(change.place)
+}

@@ -1,0 +1,114 @@
+import ./play { play }
+import ./syntax/parser { parse }
+
+const talks = `
+  sites a, b, c
+  record Talk { seats: register<int, keep all>  guests: set<text, add wins> }
+  state { talks: map<int, Talk, add wins>  current: register<int, keep all> }
+  operation open(id: int, seats: int) { talks[id].seats = seats }
+  operation cancel(id: int) { remove id from talks }
+  operation book(id: int, guest: text) { add guest to talks[id].guests }
+  operation leave(id: int, guest: text) { remove guest from talks[id].guests }
+  operation start(id: int) { current = id }
+  `
+
+const room = `condition "room" { all(id in talks: size(talks[id].guests) <= talks[id].seats) }`
+
+fn report_of(conditions: Str, steps: Str) -> Report {
+  program = parse("{talks} {conditions} story \"s\" \{ {steps} }")
+  play(program, program.stories[0])
+}
+
+// Just the first line of each finding, and the verdict.
+fn findings(conditions: Str, steps: Str) -> List<Text> {
+  lines = report_of(conditions, steps).text.lines().map(line => "{line.trim()}")
+  lines.filter(
+    line => ["BROKEN", "mended", "arrives", "result"].any(word => line.starts_with(word))
+  )
+}
+
+const last_seat = `a: open(1, 1)  disconnect all  a: book(1, "Ann")  b: book(1, "Bo")`
+
+test "a merge that breaks a condition is shown with each side's data, and the updates to blame" {
+  report = report_of(room, "{last_seat}  a: open(2, 5)  connect all")
+  expect report.has_problems() and report.text.contains("      ! breaks \"room\" for id = 1\n")
+  expect report.text.contains(`
+        BROKEN BY MERGING: "room" for id = 1
+          it held at a and at b, but now it's false
+          talks[1].guests: {"Ann", "Bo"}
+            was {"Ann"} at a
+            was {"Bo"} at b
+          talks[1].seats: 1
+          comes of a#2 book(1, "Ann") and b#1 book(1, "Bo")
+      in the end
+    `)
+}
+
+test "a breach is blamed once, however it then spreads" {
+  expect findings(room, "{last_seat}  a -> b  b -> c  c: leave(1, \"Bo\")  connect all") == [
+    `BROKEN BY MERGING: "room" for id = 1`,
+    `arrives already broken at c: "room" for id = 1`,
+    `mended: "room" for id = 1`,
+    `mended at b: "room" for id = 1`,
+    `result: "room" broke by merging`,
+  ]
+}
+
+test "a merge isn't blamed for what an operation broke, and that doesn't hide another case" {
+  expect findings(room, "a: open(2, 0)  {last_seat}  b: book(2, \"Cy\")  connect a, b") == [
+    `BROKEN BY THIS OPERATION: "room" for id = 2`,
+    `BROKEN BY MERGING: "room" for id = 1`,
+    `arrives already broken at a: "room" for id = 2`,
+    `result: "room" broke without any merge; "room" broke by merging`,
+  ]
+}
+
+test "a site that's merely behind doesn't excuse a merge" {
+  steps = `a: open(1, 0)  a: book(1, "Ann")  disconnect c  a: open(1, 2)  disconnect b`
+  expect findings(room, "{steps} a: book(1, \"Bo\")  b: book(1, \"Cy\")  connect all")
+    .has(`BROKEN BY MERGING: "room" for id = 1`)
+}
+
+test "a late update is judged by its author's copy at the time" {
+  broke_later = `b: book(1, "Cy")  deliver b#1 to a`
+  expect report_of(room, "{last_seat}  {broke_later}").text
+    .contains("it held at a and at b as of b#1, but")
+
+  mended_later = `a: open(1, 0)  disconnect all  b: book(1, "Bo")  b: leave(1, "Bo")  a: start(1)  deliver b#1 to a`
+  expect findings(room, mended_later).last() == `result: "room" broke without any merge`
+}
+
+test "three sites may break together what no two would" {
+  steps = `a: open(1, 2)  disconnect all  a: book(1, "Ann")  b: book(1, "Bo")  c: book(1, "Cy")`
+  expect not report_of(room, "{steps}  exchange a, b").has_problems()
+  expect report_of(room, "{steps}  exchange all").text.contains("it held at a, at b and at c, but")
+}
+
+test "a condition that's left without an answer is broken" {
+  expect report_of(
+    room,
+    "a: open(1, 1)  disconnect b  a: open(1, 2)  b: open(1, 3)  connect all",
+  ).text.contains("but now talks[1].seats has the competing values \{2, 3}")
+  expect report_of(
+    room,
+    "a: open(1, 1)  disconnect b  a: cancel(1)  b: book(1, \"Bo\")  connect all",
+  ).text.contains("but now talks[1].seats has no value")
+}
+
+test "a side where a condition had no answer didn't hold it" {
+  no_bo = `condition "no Bo" { all(guest in talks[current].guests: guest != "Bo") }`
+  expect findings(no_bo, "disconnect all  a: start(1)  b: book(1, \"Bo\")  connect a, b") == [
+    `mended: "no Bo"`,
+    `arrives already broken at a: "no Bo" for guest = "Bo"`,
+    `BROKEN FROM THE START: "no Bo" for guest = "Bo"`,
+    `BROKEN FROM THE START: "no Bo"`,
+    `result: "no Bo" was broken from the start, and still is`,
+  ]
+}
+
+test "a condition may start false, if the story mends it" {
+  busy = `condition "busy" { size(talks) > 0 }`
+  expect findings(busy, "a: open(1, 1)") == [`mended: "busy"`, "result: ok"]
+  expect findings(busy, "a: start(1)")
+    == [`BROKEN FROM THE START: "busy"`, `result: "busy" was broken from the start, and still is`]
+}

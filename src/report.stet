@@ -1,0 +1,41 @@
+// What a story prints, and whether it went well.
+import ./merge/value { Value }
+
+pub table Cause | heading: Str               | verdict: Str {
+  merging       | "BROKEN BY MERGING"        | "broke by merging"
+  operation     | "BROKEN BY THIS OPERATION" | "broke without any merge"
+  start         | "BROKEN FROM THE START"    | "was broken from the start, and still is"
+}
+
+pub type Report {
+  pub readonly text: Text = "",
+  breaches: Set<(Text, Cause)> = Set(),
+  failed_steps: Int = 0,
+}
+
+pub fn Report.new() -> Report { Report {} }
+
+pub fn Report.add(edit self, indent: Size, line: Str) { @text.add("{"  ".repeat(indent)}{line}\n") }
+
+// An expectation wasn't met, or a step couldn't be played.
+pub fn Report.add_failure(edit self, reason: Str) {
+  @add(2, "FAILED: {reason}")
+  @failed_steps += 1
+}
+
+pub fn Report.add_breach(edit self, cause: Cause, condition: Str, case: Str) {
+  @add(2, "{cause.heading}: {case}")
+  @breaches.add((condition, cause))
+}
+
+pub fn Report.has_breach_of(self, condition: Str) -> Bool {
+  @breaches.any(breach => breach.0 == condition)
+}
+
+pub fn Report.has_problems(self) -> Bool { @failed_steps > 0 or not @breaches.is_empty() }
+
+pub fn Report.add_verdict(edit self) {
+  var problems = @breaches.map(((condition, cause)) => "{Value.text(condition)} {cause.verdict}")
+  if @failed_steps > 0 { problems.push("{@failed_steps.with_noun("step")} failed") }
+  @add(1, "result: {if @has_problems() { problems.join("; ") } else { "ok" }}")
+}
