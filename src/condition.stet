@@ -1,6 +1,6 @@
 // Business conditions: where they fail, and whether a merge is to blame.
 import ./evaluate { Reader }
-import ./expression { Expression }
+import ./expression { Collection, Expression }
 import ./merge/store { Store }
 import ./merge/value { Place, Value }
 import ./shape { Shape }
@@ -89,36 +89,43 @@ pub fn broken_by_merging(sides: [Set<Case>], merged: Set<Case>) -> List<Case> {
   merged.keys().filter(case => not sides.any(side => case.fails_among(side)))
 }
 
-// Returns the names that a case's members go by, and the test that's applied to them.
-fn Case.parts(self, conditions: [Condition]) -> (List<Text>, read Expression) {
+// Returns the variable and the collection that each member comes from, and the test inside them.
+fn Case.parts(self, conditions: [Condition]) -> (List<(Text, Collection)>, read Expression) {
   from conditions
 
-  var names = List<Text>(), test: read Expression = conditions[@condition].test
+  var loops = List<(Text, Collection)>(), test: read Expression = conditions[@condition].test
   for _ in @members {
-    :quantified(_, name, _, body) = test else panic("each member comes from an `all`")
-    names.push(name)
+    :quantified(_, name, collection, body) = test else panic("each member comes from an `all`")
+    loops.push((name, collection))
     test = body
   }
 
-  (names, test)
+  (loops, test)
 }
 
 // As in `"no overbooking" for name = "Yoga"`.
 pub fn Case.name(self, conditions: [Condition]) -> Text {
-  (names, _) = @parts(conditions)
+  (loops, _) = @parts(conditions)
   title = "{Value.text(conditions[@condition].name)}"
-  bindings = List.filled_by(names.size, at => "{names[at]} = {@members[at]}")
+  bindings = List.filled_by(loops.size, at => "{loops[at].0} = {@members[at]}")
   if bindings.is_empty() { title } else { "{title} for {bindings.join(", ")}" }
 }
 
-// Returns why a case fails in this data, and the places that it read on the way.
-pub fn Case.diagnose(
-  self,
-  conditions: [Condition],
-  state: Shape,
-  data: Store,
-) -> (Text, List<Place>) {
+// `places` are those that the test read, and `sources` says where each member was found.
+pub data Diagnosis { problem: Text, places: List<Place>, sources: List<(Place, Value)> }
+
+// The case has to be broken in this data.
+pub fn Case.diagnose(self, conditions: [Condition], state: Shape, data: Store) -> Diagnosis {
+  (loops, test) = @parts(conditions)
+  var sources = List<(Place, Value)>()
+  for at, (_, collection) in loops {
+    :stored(address) = collection else continue
+    var outer = Reader { data, state, locals: copy @members[..at] }
+    place = outer.place(address) catch _ { panic("the member was found here") }
+    sources.push((place, @members[at]))
+  }
+
   var reader = Reader { data, state, locals: @members, reads: Set() }
-  problem = reader.problem_with(@parts(conditions).1) else panic("this case is broken")
-  (problem, reader.places_read())
+  problem = reader.problem_with(test) else panic("this case is broken")
+  Diagnosis { problem, places: reader.places_read(), sources }
 }

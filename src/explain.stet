@@ -135,6 +135,7 @@ fn Spot.stood_before(self) -> List<Frozen<Change>> {
 
 // The parts of this entry that some side still had, and that these removals cancel.
 fn Spot.losses(self, removals: [Frozen<Change>]) -> List<Text> {
+  if @is_member() { return [] }
   lost = @stood_before().filter(change => {
     (change.place.size > @place.size or change.action is not :add)
       and removals.any(removal => removal.cancels(change))
@@ -142,5 +143,10 @@ fn Spot.losses(self, removals: [Frozen<Change>]) -> List<Text> {
 
   var places = lost.map(change => change.place).sorted()
   places.dedup()
-  places.map(place => @program.state.name_of(place))
+  entry = @program.state.at(@place)
+  places.map(place => if place.size == @place.size {
+    "its value"
+  } else {
+    entry.name_of(place[@place.size..])
+  })
 }

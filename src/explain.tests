@@ -110,7 +110,7 @@ test "a map's entry that's removed and changed" {
     talks[1] survives its removal, since additions win
       removed by a#2 cancel()
       changed meanwhile by b#1 book()
-      the removal still took what it had seen of talks[1].room
+      the removal still took what it had seen of room
     `
   expect explained(talks("remove wins"), steps) == `
     talks[1] loses what was changed without seeing its removal, since removals win

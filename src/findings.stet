@@ -1,5 +1,5 @@
 // Reports the conditions that an operation or a merge broke or mended.
-import ./condition { Case, broken_by_merging, broken_cases, mended, newly_broken }
+import ./condition { Case, Diagnosis, broken_by_merging, broken_cases, mended, newly_broken }
 import ./meeting { Meeting }
 import ./merge/change { Change }
 import ./merge/replica { Replica }
@@ -7,6 +7,7 @@ import ./merge/store { Store }
 import ./merge/value { Place }
 import ./program { Program }
 import ./report { Report }
+import ./view
 import ./wording { calls, listed, reading, summary }
 
 pub fn broken_in(program: Program, data: Store) -> Set<Case> {
@@ -17,7 +18,7 @@ pub fn broken_in(program: Program, data: Store) -> Set<Case> {
 pub fn report_operation(edit report: Report, program: Program, before: Set<Case>, data: Store) {
   after = broken_in(program, data)
   for case in newly_broken(before, after) {
-    (problem, places) = case.diagnose(program.conditions, program.state, data)
+    Diagnosis { problem, places, .. } = case.diagnose(program.conditions, program.state, data)
     report.add_breach(
       :operation,
       program.conditions[case.condition].name,
@@ -69,7 +70,8 @@ pub fn report_leftovers(edit report: Report, program: Program, replicas: [Replic
 }
 
 fn report_culprit(edit report: Report, program: Program, meeting: Meeting, case: Case) {
-  (problem, places) = case.diagnose(program.conditions, program.state, meeting.merged)
+  Diagnosis { problem, places, sources } =
+    case.diagnose(program.conditions, program.state, meeting.merged)
   report.add_breach(
     :merging,
     program.conditions[case.condition].name,
@@ -85,8 +87,22 @@ fn report_culprit(edit report: Report, program: Program, meeting: Meeting, case:
     }
   }
 
-  causes = meeting.news().filter(change => places.any(place => affects(change, place)))
-  report.add(3, "comes of {calls(program, causes)}")
+  // A case also holds on a side that doesn't have its member, and then its arrival is a cause.
+  var involved = places
+  for (place, member) in sources {
+    lacking = meeting.sides.filter(side => not view.of(side.data, program.state, place).has(member))
+    for side in lacking {
+      report.add(3, "{member} wasn't in {program.state.name_of(place)} at {side.name}")
+    }
+
+    if lacking.is_empty() { continue }
+    involved.push(
+      if program.state.at(place) is :register(_, _) { place } else { copy place + [member.key()] }
+    )
+  }
+
+  causes = meeting.news().filter(change => involved.any(place => affects(change, place)))
+  report.add(3, "caused by {calls(program, causes)}")
 }
 
 // Adding or removing an entry counts as changing all that's in it.

@@ -39,7 +39,7 @@ test "a merge that breaks a condition is shown with each side's data, and the up
             was {"Ann"} at a
             was {"Bo"} at b
           talks[1].seats: 1
-          comes of a#2 book(1, "Ann") and b#1 book(1, "Bo")
+          caused by a#2 book(1, "Ann") and b#1 book(1, "Bo")
       in the end
     `)
 }
@@ -93,6 +93,14 @@ test "a condition that's left without an answer is broken" {
     room,
     "a: open(1, 1)  disconnect b  a: cancel(1)  b: book(1, \"Bo\")  connect all",
   ).text.contains("but now talks[1].seats has no value")
+}
+
+test "the update that brought an entry back is among the causes, though the test didn't read it" {
+  seated = `condition "seated" { all(id in talks: size(talks[id].seats) == 1) }`
+  report =
+    report_of(seated, `a: open(1, 1)  disconnect b  a: cancel(1)  b: book(1, "Bo")  connect all`)
+  expect report.text.contains("1 wasn't in talks at a+c\n")
+  expect report.text.contains(`caused by a#2 cancel(1) and b#1 book(1, "Bo")`)
 }
 
 test "a side where a condition had no answer didn't hold it" {

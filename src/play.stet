@@ -13,7 +13,7 @@ import ./operation { Operation }
 import ./program { Program, Step, Story }
 import ./report { Report }
 import ./view
-import ./wording { reading, site_names, sites_that, update_name, update_names }
+import ./wording { network_name, reading, site_names, sites_that, update_name, update_names }
 
 type Player {
   program: read Program,
@@ -98,7 +98,7 @@ fn Player.meet(edit self, receivers: [Site], senders: [Site], transfer: fn(edit 
   before = groups.map(group => @fleet.replicas[group[0]].inbox)
   broken = groups.map(group => (site_names(@program, group), @broken_at(group[0])))
   var copies = (groups + @fleet.groups(senders)).map(group => {
-    Side(site_names(@program, group), @fleet.replicas[group[0]])
+    Side(network_name(@program, group), @fleet.replicas[group[0]])
   })
 
   transfer(edit @fleet)

@@ -15,6 +15,11 @@ pub fn site_names(program: Program, sites: [Site]) -> Text {
   listed(sites.map(site => program.sites[site]))
 }
 
+// A network as one side of a merge, where "and" would be confusing, as in "shore+borealis".
+pub fn network_name(program: Program, sites: [Site]) -> Text {
+  sites.map(site => program.sites[site]).join("+")
+}
+
 // Sites and what they do, as in "shore receives" or "shore and aurora receive".
 pub fn sites_that(program: Program, sites: [Site], singular: Str, plural: Str) -> Text {
   "{site_names(program, sites)} {if sites.size == 1 { singular } else { plural }}"
