@@ -121,7 +121,9 @@ fn Player.meet(edit self, receivers: [Site], senders: [Site], transfer: fn(edit 
 fn Player.report_arrivals(edit self, group: [Site], before: Inbox) {
   after = @fleet.replicas[group[0]].inbox
   applied = after.applied[before.applied.size..].map(update => update.origin.id)
-  held = after.waiting.filter(update => not before.has_received(update.origin.id))
+  was_waiting = waiting_ids(before)
+  is_waiting = waiting_ids(after)
+  held = after.waiting.filter(update => not was_waiting.has(update.origin.id))
   var lines = List<Text>()
   if not applied.is_empty() {
     lines.push(
@@ -130,7 +132,8 @@ fn Player.report_arrivals(edit self, group: [Site], before: Inbox) {
   }
 
   for update in held {
-    missing = ids_in(update.origin.seen).filter(id => not after.has_received(id))
+    missing = ids_in(update.origin.seen)
+      .filter(id => not after.version.covers(id) and not is_waiting.has(id))
     name = update_name(@program, update.origin.id)
     lines.push(
       "{sites_that(@program, group, "holds", "hold")} {name} back, waiting for {update_names(@program, missing)}"
@@ -142,6 +145,11 @@ fn Player.report_arrivals(edit self, group: [Site], before: Inbox) {
   }
 
   for line in lines { @report.add(2, line) }
+}
+
+// Asking an inbox about each id in turn would search all that's waiting each time.
+fn waiting_ids(inbox: Inbox) -> Set<UpdateId> {
+  Set.of(inbox.waiting.map(update => update.origin.id))
 }
 
 fn ids_in(version: Version) -> List<UpdateId> {
