@@ -49,6 +49,59 @@ test "a program that can't be read is refused before any story is played" with s
   })
 }
 
+const last_seat: [u8] = embed "../examples/last-seat.meet"
+const activities: [u8] = embed "../examples/activities.meet"
+const supplies: [u8] = embed "../examples/supplies.meet"
+
+fn run_example(source: [u8]) -> CommandResult {
+  write_file("example.meet", source)
+  run_command("example.meet")
+}
+
+fn verdicts(run: CommandResult) -> List<Text> {
+  run.stdout.lines().filter_map(line => line.strip_prefix("  result: ")).map(verdict => "{verdict}")
+}
+
+test "the example in README.md" with scenarios {
+  expected = `
+    story "the last seat"
+      disconnect aurora
+      shore: book("Ann")
+        makes shore#1, which stays at shore
+      aurora: book("Bo")
+        makes aurora#1, which stays at aurora
+      connect aurora, shore
+        shore applies aurora#1
+        aurora applies shore#1
+        BROKEN BY MERGING: "no overbooking"
+          it held at shore and at aurora, but now it's false
+          guests: {"Ann", "Bo"}
+            was {"Ann"} at shore
+            was {"Bo"} at aurora
+          caused by shore#1 book("Ann") and aurora#1 book("Bo")
+      in the end
+        at shore and aurora (up to date)
+          guests: {"Ann", "Bo"}
+          ! breaks "no overbooking"
+      result: "no overbooking" broke by merging
+    `
+  with_tool(() => {
+    expect run_example(last_seat) == CommandResult { exit_code: 1, stdout: "{expected}\n" }
+  })
+}
+
+test "the activity list breaks in three ways, and the supply requests hold" with scenarios {
+  with_tool(() => {
+    expect verdicts(run_example(activities)) == [
+      `"no overbooking" broke by merging`,
+      `"one venue each" broke by merging`,
+      `"no overbooking" broke by merging; "one venue each" broke by merging`,
+    ]
+    sound = run_example(supplies)
+    expect sound.exit_code == 0 and verdicts(sound) == ["ok", "ok"]
+  })
+}
+
 test "a reader that goes away ends the tool with 141" with scenarios {
   with_tool(() => {
     process = start_command("a.meet")
