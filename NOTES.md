@@ -19,3 +19,27 @@
 5. An operation happens whole or not at all.
 6. Every condition that held on each side of a merge and fails after it is reported, and a merge
    is never blamed for one that was already broken.
+
+## Other rules
+
+- An author has "seen" every edit that its site has applied, including a register's values that a
+  winner hides. A hidden value can show later, if the winner is replaced by someone who hadn't
+  received the hidden one.
+- Under "remove wins", removing a member or a key that isn't there still beats unseen additions.
+- A map's entry lasts while its addition, or anything written in it, survives. Removing something
+  inside an entry doesn't bring a removed entry back.
+- Reading inside a missing entry gives 0, an empty collection or no value, and doesn't add it.
+- An operation that makes no edit makes no update, and takes no number.
+- A refused operation isn't a failure of the story. Delivering an update that hasn't been made is.
+  The story goes on after either.
+- A condition that breaks and is later mended still makes the command exit with 1.
+- A merge is judged on its result, and not after each update in it. A copy that's merely behind
+  another isn't one of its sides. For an update that's delivered by itself, the other side is its
+  author's copy just after making it.
+- A merge is explained where competing edits come together, and not again as the result spreads.
+- Updates that are waiting are passed on along with those that are applied.
+- A counter's total is printed exactly, even past 64 bits. Division rounds toward zero.
+- Texts are compared byte by byte. They can't hold control characters or direction marks, and
+  their only escapes are `\"` and `\\`. Names are ASCII.
+- A site can't be named `all`, `keep`, `latest`, `highest` or `lowest`.
+- Types, blocks and expressions nest at most 200 deep, so that the stack can't overflow.
