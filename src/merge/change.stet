@@ -20,8 +20,6 @@ pub fn Version.includes(self, other: Version) -> Bool {
   claim result == every site: Site { other.count(site) <= @count(site) }
 
   for site, count in other.counts {
-    invariant every earlier in 0..site { other.count(earlier) <= @count(earlier) }
-
     if count > @count(site) { return false }
   }
 

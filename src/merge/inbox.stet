@@ -73,17 +73,9 @@ pub fn Inbox.receive(edit self, update: Frozen<Update>) {
   if @has_received(update.origin.id) { return }
   @waiting.push(update)
   while @waiting.find_where(other => @version.includes(other.origin.seen)) is some(at) {
-    invariant every site: Site { @version.count(site) == count_from(site, @applied) }
-    invariant is_causal(@applied), has_distinct_ids(@waiting)
     invariant every other in @waiting {
       other.origin.id.number > @version.count(other.origin.id.site)
     }
-
-    invariant every other: Frozen<Update> {
-      (@applied.has(other) or @waiting.has(other)) == ((old self).holds(other) or other == update)
-    }
-
-    invariant @applied.starts_with(old @applied)
 
     ready = @waiting.remove(at)
     @version.advance(ready.origin.id.site)

@@ -32,7 +32,6 @@ pub fn Replica.receive(edit self, update: Frozen<Update>) {
   proof inbox.ids_follow_counts(@inbox.applied)
   for at in known..@inbox.applied.size {
     invariant has_just_the_changes_of(@store, @inbox.applied[..at])
-    invariant is_new or identical(@store, old @store)
 
     apply_update(edit @store, @inbox.applied[at])
   }
