@@ -153,9 +153,9 @@ Proved, for any updates in any order:
   that no side had.
 
 Only tested: parsing and type checking, evaluating expressions and conditions, that a refused
-operation leaves no trace, reading edits as totals, members and winners, which updates each step
-sends, which copies count as a merge's sides, and the explanations and all other output. Random
-stories are compared after every step with a separate, plain model.
+operation leaves no trace, that each type replaces, removes and shows just what the table above
+says, which updates each step sends, which copies count as a merge's sides, and the explanations and
+all other output. Random stories are compared after every step with a separate, plain model.
 
 Time grows with the square of a story's length. A thousand operations take about 0.1 s, 5,000 take
 3 s, and 20,000 a little over a minute.

@@ -61,7 +61,7 @@ pub fn Fleet.deliver(edit self, updates: [Frozen<Update>], sites: [Site]) {
   // The updates reach every site that's in contact with one of these, and no other site changes.
   claim @networks == old @networks
   claim every site in 0..@replicas.size {
-    if @reaches(sites, site) {
+    if sites.any(receiver => @networks.get(receiver) == @networks[site]) {
       has_gained(@replicas[site], (old @replicas)[site], updates)
     } else {
       identical(@replicas[site], (old @replicas)[site])

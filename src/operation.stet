@@ -33,6 +33,8 @@ pub fn Operation.run(
   state: Shape,
   here: Str,
 ) -> Update {
+  claim if succeeds { result.origin == (old draft).update.origin }
+
   var run = Run { draft, state, here, locals: arguments }
   run.block(@body) catch NoAnswer(e) { fail Refusal { reason: e.reason } }
   run.draft.update
@@ -58,12 +60,16 @@ fn Run.members(self, collection: Collection) -> List<Value> {
 }
 
 fn Run.block(edit self, statements: [Statement]) {
+  claim @draft.update.origin == old @draft.update.origin
+
   outer_locals = @locals.size
   for statement in statements { @statement(statement) }
   @locals.truncate(outer_locals)
 }
 
 fn Run.statement(edit self, statement: Statement) {
+  claim @draft.update.origin == old @draft.update.origin
+
   match statement {
     :demand(test, reason) => if @value(test) is :bool(false) { fail Refusal { reason } }
     :bind(expression) => @locals.push(@value(expression))

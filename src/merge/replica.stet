@@ -90,6 +90,8 @@ pub fn Replica.draft(self, site: Site, time: Int, call: Str) -> Draft {
 }
 
 pub fn Draft.make(edit self, place: Place, action: Action) {
+  claim @update.origin == old @update.origin
+
   change = Frozen.of(Change { origin: @update.origin, index: @update.changes.size, place, action })
   @store.apply(change)
   @update.changes.push(change)
