@@ -120,3 +120,16 @@ test "a condition may start false, if the story mends it" {
   expect findings(busy, "a: start(1)")
     == [`BROKEN FROM THE START: "busy"`, `result: "busy" was broken from the start, and still is`]
 }
+
+test "the author of an update that a merge lets through is a side, whichever site is named first" {
+  steps = `
+    a: open(1, 0)  disconnect all  c: start(1)  c: book(1, "Cy")
+    deliver c#1 to a  a: open(2, 1)  a: open(3, 1)  deliver c#2 to b
+    `
+  expect findings(room, "{steps}  {each("connect", "exchange")} {each("a, b", "b, a")}") == [
+    `BROKEN BY THIS OPERATION: "room" for id = 1`,
+    `arrives already broken at a: "room" for id = 1`,
+    `arrives already broken at b: "room" for id = 1`,
+    `result: "room" broke without any merge`,
+  ]
+}

@@ -104,7 +104,8 @@ fn Player.meet(edit self, receivers: [Site], senders: [Site], transfer: fn(edit 
   transfer(edit @fleet)
   for at, group in groups { @report_arrivals(group, before[at]) }
 
-  merged = @fleet.replicas[receivers[0]]
+  // Each network applies the updates in its own order, so this has to be the one in `before[0]`.
+  merged = @fleet.replicas[groups[0][0]]
   for update in merged.inbox.applied[before[0].applied.size..] {
     if @authors.get(update.origin.id) is some(some(author)) { copies.push(author) }
   }
