@@ -36,6 +36,8 @@
 - A merge is judged on its result, and not after each update in it. A copy that's merely behind
   another isn't one of its sides. For an update that's delivered by itself, the other side is its
   author's copy just after making it.
+- If an `all` has no answer, none of its members held it. If one of its members broke it, losing
+  its answer later isn't a new breach.
 - A merge is explained where competing edits come together, and not again as the result spreads.
 - Updates that are waiting are passed on along with those that are applied.
 - A counter's total is printed exactly, even past 64 bits. Division rounds toward zero.

@@ -49,41 +49,56 @@ fn add_broken(
   }
 }
 
-// A case also fails if an `all` that it's inside has no answer.
+// A case fails if it's broken itself, if an `all` that it's inside has no answer, or if it's an
+// `all` with a broken case inside it.
 pub spec fn is_broken(case: Case, broken: Set<Case>) -> Bool {
-  any size in 0..=case.members.size {
-    broken.has(Case { condition: case.condition, members: case.members[..size] })
+  any other in broken {
+    other.condition == case.condition
+      and every at in 0..min(case.members.size, other.members.size) {
+        case.members[at] == other.members[at]
+      }
   }
+}
+
+fn Case.is_inside(self, outer: Case) -> Bool {
+  @condition == outer.condition and @members.starts_with(outer.members)
 }
 
 pub fn Case.fails_among(self, broken: Set<Case>) -> Bool {
   claim result == is_broken(self, broken)
 
-  for size in 0..@members.size + 1 {
-    if broken.has(Case { condition: @condition, members: copy @members[..size] }) { return true }
-  }
-
-  false
+  broken.has(self) or broken.any(other => @is_inside(other) or other.is_inside(self))
 }
 
 pub fn newly_broken(before: Set<Case>, after: Set<Case>) -> List<Case> {
+  claim every case: Case {
+    result.has(case) == (after.has(case) and not is_broken(case, before))
+  }
+
   after.keys().filter(case => not case.fails_among(before))
 }
 
-// An `all` that gains an answer isn't mended if a case inside it is broken.
 pub fn mended(before: Set<Case>, after: Set<Case>) -> List<Case> {
-  before.keys().filter(case => {
-    not case.fails_among(after)
-      and not after.any(
-        other => other.condition == case.condition and other.members.starts_with(case.members)
-      )
-  })
+  claim every case: Case {
+    result.has(case) == (before.has(case) and not is_broken(case, after))
+  }
+
+  newly_broken(after, before)
 }
 
 // The cases that held on every side of a merge, and don't hold after it.
 pub fn broken_by_merging(sides: [Set<Case>], merged: Set<Case>) -> List<Case> {
   claim every case: Case {
     result.has(case) == (merged.has(case) and every side in sides { not is_broken(case, side) })
+  }
+
+  // A condition isn't blamed as a whole if any part of it was broken on some side.
+  claim every case in result {
+    every side in sides {
+      every other in side {
+        other.condition != case.condition or not case.members.is_empty()
+      }
+    }
   }
 
   merged.keys().filter(case => not sides.any(side => case.fails_among(side)))

@@ -13,6 +13,7 @@ const talks = `
   `
 
 const room = `condition "room" { all(id in talks: size(talks[id].guests) <= talks[id].seats) }`
+const no_bo = `condition "no Bo" { all(guest in talks[current].guests: guest != "Bo") }`
 
 fn report_of(conditions: Str, steps: Str) -> Report {
   program = parse("{talks} {conditions} story \"s\" \{ {steps} }")
@@ -104,13 +105,22 @@ test "the update that brought an entry back is among the causes, though the test
 }
 
 test "a side where a condition had no answer didn't hold it" {
-  no_bo = `condition "no Bo" { all(guest in talks[current].guests: guest != "Bo") }`
   expect findings(no_bo, "disconnect all  a: start(1)  b: book(1, \"Bo\")  connect a, b") == [
     `mended: "no Bo"`,
     `arrives already broken at a: "no Bo" for guest = "Bo"`,
     `BROKEN FROM THE START: "no Bo" for guest = "Bo"`,
     `BROKEN FROM THE START: "no Bo"`,
     `result: "no Bo" was broken from the start, and still is`,
+  ]
+}
+
+test "a side with a broken case didn't hold a condition that the merge leaves without an answer" {
+  steps = `a: start(1)  disconnect all  a: start(2)  a: book(2, "Bo")  b: start(3)  connect a, b`
+  expect findings(no_bo, steps) == [
+    `mended: "no Bo"`,
+    `BROKEN BY THIS OPERATION: "no Bo" for guest = "Bo"`,
+    `arrives already broken at b: "no Bo"`,
+    `result: "no Bo" broke without any merge`,
   ]
 }
 
