@@ -126,21 +126,25 @@ pub fn Case.name(self, conditions: [Condition]) -> Text {
   if bindings.is_empty() { title } else { "{title} for {bindings.join(", ")}" }
 }
 
-// `places` are those that the test read, and `sources` says where each member was found.
+// `places` are those that were read to find the members and to run the test, and `sources` has the
+// stored collection that each member was found in.
 pub data Diagnosis { problem: Text, places: List<Place>, sources: List<(Place, Value)> }
 
 // The case has to be broken in this data.
 pub fn Case.diagnose(self, conditions: [Condition], state: Shape, data: Store) -> Diagnosis {
   (loops, test) = @parts(conditions)
-  var sources = List<(Place, Value)>()
+  var reader = Reader { data, state, reads: Set() }, sources = List<(Place, Value)>()
   for at, (_, collection) in loops {
-    :stored(address) = collection else continue
-    var outer = Reader { data, state, locals: copy @members[..at] }
-    place = outer.place(address) catch _ { panic("the member was found here") }
-    sources.push((place, @members[at]))
+    match collection {
+      :stored(address) => sources.push((reader.place(address), @members[at]))
+      :listed(_) => _ = reader.members(collection)
+    } catch _ {
+      panic("the member was found here")
+    }
+
+    reader.locals.push(@members[at])
   }
 
-  var reader = Reader { data, state, locals: @members, reads: Set() }
   problem = reader.problem_with(test) else panic("this case is broken")
   Diagnosis { problem, places: reader.places_read(), sources }
 }

@@ -104,6 +104,24 @@ test "the update that brought an entry back is among the causes, though the test
   expect report.text.contains(`caused by a#2 cancel(1) and b#1 book(1, "Bo")`)
 }
 
+test "the update that chose which collection to go through is among the causes" {
+  steps = `a: start(1)  disconnect all  a: start(2)  b: book(2, "Bo")  connect a, b`
+  expect report_of(no_bo, steps).text.contains(`
+          current: 2
+            was 2 at a
+            was 1 at b
+          "Bo" wasn't in talks[2].guests at a
+          caused by a#2 start(2) and b#1 book(2, "Bo")
+      in the end
+    `)
+}
+
+test "the updates behind a listed member are its causes" {
+  few = `condition "few" { all(n in {size(talks)}: n < 2) }`
+  expect report_of(few, "disconnect all  a: open(1, 1)  b: open(2, 1)  connect a, b").text
+    .contains("caused by a#1 open(1, 1) and b#1 open(2, 1)\n")
+}
+
 test "a side where a condition had no answer didn't hold it" {
   expect findings(no_bo, "disconnect all  a: start(1)  b: book(1, \"Bo\")  connect a, b") == [
     `mended: "no Bo"`,
