@@ -1,4 +1,6 @@
 // Reads the changes that stand as counters, registers, sets, maps and records.
+part proofs/view
+
 import ./merge/change { Change }
 import ./merge/store { Store }
 import ./merge/value { Key, Value, as_set, set_text }
@@ -7,15 +9,39 @@ import ./shape { Shape, Winner }
 // One part of one copy's data: the changes that stand at or under a place `depth` keys long.
 pub data View { shape: Shape, changes: [Frozen<Change>], depth: Size }
 
+// The changes at this part itself come before those inside it.
+pub spec fn View.is_in_order(self) -> Bool {
+  every j in 0..@changes.size {
+    @changes[j].place.size >= @depth and every i in 0..j {
+      @changes[i].place.size == @depth or @changes[j].place.size > @depth
+    }
+  }
+}
+
 pub fn of(kept: Store, state: Shape, place: [Key]) -> View {
   from kept
+  claim result.is_in_order() and result.depth == place.size
+  claim every change: Frozen<Change> {
+    result.changes.has(change) == (kept.standing.has(change) and change.place.starts_with(place))
+  }
 
   View { shape: state.at(place), changes: under(kept.standing, place), depth: place.size }
+}
+
+pub spec fn is_sorted_by_place(changes: [Frozen<Change>]) -> Bool {
+  every j in 0..changes.size {
+    every i in 0..j { changes[i].place <= changes[j].place }
+  }
 }
 
 // `changes` has to be sorted by place.
 pub fn under(changes: [Frozen<Change>], place: [Key]) -> [Frozen<Change>] {
   from changes
+  claim if is_sorted_by_place(changes) {
+    every change: Frozen<Change> {
+      result.has(change) == (changes.has(change) and change.place.starts_with(place))
+    }
+  }
 
   rest = changes[changes.partition_point(change => change.place[..] < place)..]
   rest[..rest.partition_point(change => change.place.starts_with(place))]
@@ -28,6 +54,10 @@ pub fn View.total(self) -> i128 {
 
 // A register's competing writes.
 pub fn View.writes(self) -> List<Frozen<Change>> {
+  claim every change: Frozen<Change> {
+    result.has(change) == (@changes.has(change) and change.action is :write(_))
+  }
+
   @changes.filter(change => change.action is :write(_))
 }
 
@@ -36,12 +66,47 @@ pub fn written(change: Change) -> Value {
   value
 }
 
+// The order that "highest" and "lowest" go by. It's written apart from the keys that code sorts by.
+pub spec fn is_below(low: Value, high: Value) -> Bool {
+  match (low, high) {
+    (:int(a), :int(b)) => a < b
+    (:text(a), :text(b)) => a < b
+    (:bool(a), :bool(b)) => not a and b
+    else => false
+  }
+}
+
+// The type declares that `write` wins over `other`.
+pub spec fn beats(write: Change, other: Change, winner: Winner) -> Bool {
+  match winner {
+    :keep_all => false
+    :latest => write.origin.time > other.origin.time
+    :highest => write.action is :write(a) and other.action is :write(b) and is_below(b, a)
+    :lowest => write.action is :write(a) and other.action is :write(b) and is_below(a, b)
+    :site(site) => write.origin.id.site == site and other.origin.id.site != site
+  }
+}
+
 // Returns the writes that count, out of a register's competing ones.
 pub fn winners(writes: [Frozen<Change>], winner: Winner) -> List<Frozen<Change>> {
   // A write is only hidden if the type declares a winner, and then some other write is shown.
   claim if winner is :keep_all { result == writes }
   claim result.is_empty() == writes.is_empty()
   claim every write in result { writes.has(write) }
+  claim if winner is :site(site) {
+    if any write in writes { write.origin.id.site == site } {
+      result.size == 1
+    } else {
+      result == writes
+    }
+  }
+
+  claim if winner is :latest | :highest | :lowest { result.size <= 1 }
+
+  // What's shown is never a write that the type says loses.
+  claim every shown in result {
+    every other in writes { not beats(other, shown, winner) }
+  }
 
   best = match winner {
     :keep_all => none
@@ -56,6 +121,22 @@ pub fn winners(writes: [Frozen<Change>], winner: Winner) -> List<Frozen<Change>>
 
 // A register's values, a set's members or a map's keys, in order.
 pub fn View.members(self) -> List<Value> {
+  // A register shows the values of just the writes that count.
+  claim if @shape is :register(_, winner) {
+    every value: Value {
+      result.has(value) == any write in winners(@writes(), winner) { write.action == :write(value) }
+    }
+  }
+
+  // A set or a map shows just the keys that some change stands at or under.
+  claim if @shape is :set(scalar, _) | :map(scalar, _, _) and @is_in_order() {
+    every member: Value {
+      result.has(member) == any change in @changes {
+        change.place.size > @depth and change.place[@depth].value(scalar) == member
+      }
+    }
+  }
+
   match @shape {
     :register(_, winner) => as_set(winners(@writes(), winner).map(write => written(write)))
     :set(scalar, _) | :map(scalar, _, _) =>
@@ -73,7 +154,15 @@ pub fn View.has(self, member: Value) -> Bool {
 
 // The changes under each key. If this part is itself a map's entry, its own addition has no key.
 fn View.entries(self) -> List<[Frozen<Change>]> {
+  claim if @is_in_order() {
+    every change in @changes {
+      change.place.size == @depth
+        or any entry in result { entry[0].place[@depth] == change.place[@depth] }
+    }
+  }
+
   inside = @changes[@changes.partition_point(change => change.place.size == @depth)..]
+  proof if @is_in_order() { every_key_has_a_run(inside, @depth) }
   inside.chunks_by(change => change.place[@depth])
 }
 
