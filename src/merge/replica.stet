@@ -57,16 +57,46 @@ pub proof fn same_updates_same_data(a: Replica, b: Replica) {
   store.same_changes_same_data(a.store, b.store)
 }
 
-// An edit replaces only values its author had seen, unless the type declares that removals win.
-// Even then, it only reaches what's at or under its own place.
+// The author of `later` had applied `earlier`, or had made it earlier in the same update.
+pub spec fn had_seen(later: Change, earlier: Change) -> Bool {
+  if later.origin.id == earlier.origin.id {
+    earlier.index < later.index
+  } else {
+    1 <= earlier.origin.id.number <= later.origin.seen.count(earlier.origin.id.site)
+  }
+}
+
+// An edit replaces only values its author had seen. The one exception is a "remove wins" removal,
+// and that never takes an edit that had seen it. Only a removal reaches under its own place, or
+// takes anything from a counter.
 pub proof fn nothing_unseen_is_replaced(replica: Replica, lost: Frozen<Change>) {
   require replica.store.applied.has(lost), not replica.store.standing.has(lost)
   require lost.action is not :remove(_)
   claim any winner in replica.store.applied {
-    lost.place.starts_with(winner.place)
-      and (winner.origin.seen.covers(lost.origin.id)
-        or (winner.origin.id == lost.origin.id and lost.index < winner.index)
-        or winner.action is :remove(:remove_wins))
+    lost.place.starts_with(winner.place) and match winner.action {
+      :remove(:remove_wins) => not had_seen(lost, winner)
+      :remove(:add_wins) => had_seen(winner, lost)
+      :write(_) =>
+        had_seen(winner, lost) and lost.place == winner.place and lost.action is :write(_)
+      :add => had_seen(winner, lost) and lost.place == winner.place and lost.action is :add
+      :adjust(_) => false
+    }
+  }
+}
+
+// Keeping everything would obey that rule too. But what was overwritten or removed never shows.
+pub proof fn what_is_replaced_stays_gone(
+  replica: Replica,
+  kept: Frozen<Change>,
+  other: Frozen<Change>,
+) {
+  require replica.store.standing.has(kept), replica.store.applied.has(other)
+  claim if kept.action is :write(_) and other.action is :write(_) and kept.place == other.place {
+    not had_seen(other, kept)
+  }
+
+  claim if other.action is :remove(bias) and kept.place.starts_with(other.place) {
+    if bias is :remove_wins { had_seen(kept, other) } else { not had_seen(other, kept) }
   }
 }
 
