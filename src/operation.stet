@@ -1,7 +1,7 @@
 // Runs an operation at one site, and turns what it does into an update.
 import ./evaluate { NoAnswer, Reader, as_number }
 import ./expression { Address, Collection, Expression }
-import ./merge/change { Action, Bias }
+import ./merge/change { Action }
 import ./merge/inbox { Update }
 import ./merge/replica { Draft }
 import ./merge/value { Place, Scalar, Value }
@@ -17,13 +17,14 @@ pub type Statement =
   | adjust(Address, Expression)
   | write(Address, Expression)
   | add(Address)
-  | remove(Address, Bias)
+  | remove(Address)
   | branch(Expression, List<Statement>, List<Statement>)
   | repeat(Collection, List<Statement>)
 
 pub data Refusal { reason: Text }
 
 type Run { draft: Draft, state: read Shape, here: Str, locals: List<Value> }
+  claim @state.governs(@draft.update.changes)
 
 // Only the draft is changed, so a refusal can't leave part of an operation behind.
 pub fn Operation.run(
@@ -33,7 +34,9 @@ pub fn Operation.run(
   state: Shape,
   here: Str,
 ) -> Update {
+  proved require draft.update.changes.is_empty()
   claim if succeeds { result.origin == (old draft).update.origin }
+  claim if succeeds { state.governs(result.changes) }
 
   var run = Run { draft, state, here, locals: arguments }
   run.block(@body) catch NoAnswer(e) { fail Refusal { reason: e.reason } }
@@ -60,7 +63,7 @@ fn Run.members(self, collection: Collection) -> List<Value> {
 }
 
 fn Run.block(edit self, statements: [Statement]) {
-  claim @draft.update.origin == old @draft.update.origin
+  claim @draft.update.origin == old @draft.update.origin, identical(@state, old @state)
 
   outer_locals = @locals.size
   for statement in statements { @statement(statement) }
@@ -68,7 +71,7 @@ fn Run.block(edit self, statements: [Statement]) {
 }
 
 fn Run.statement(edit self, statement: Statement) {
-  claim @draft.update.origin == old @draft.update.origin
+  claim @draft.update.origin == old @draft.update.origin, identical(@state, old @state)
 
   match statement {
     :demand(test, reason) => if @value(test) is :bool(false) { fail Refusal { reason } }
@@ -76,7 +79,10 @@ fn Run.statement(edit self, statement: Statement) {
     :adjust(address, amount) => @put(@place(address), :adjust(as_number(@value(amount))))
     :write(address, value) => @put(@place(address), :write(@value(value)))
     :add(address) => @put(@place(address), :add)
-    :remove(address, bias) => @draft.make(@place(address), :remove(bias))
+    :remove(address) => {
+      place = @place(address)
+      @draft.make(place, :remove(@state.bias_for(place)))
+    }
     :branch(test, then, otherwise) =>
       @block(if @value(test) is :bool(true) { then } else { otherwise })
     :repeat(collection, body) => for member in @members(collection) {
@@ -90,6 +96,8 @@ fn Run.statement(edit self, statement: Statement) {
 // First adds any map entries that `place` is in and that are missing, so that they stay when their
 // contents are removed.
 fn Run.put(edit self, place: Place, action: Action) {
+  proved require action is not :remove(_)
+
   enclosing = if action is :add { place.size - 1 } else { place.size }
   for depth in 0..enclosing {
     entry = place[..=depth]

@@ -72,13 +72,13 @@ fn parse_membership(edit input: Tokens, scope: Scope) -> Statement {
   input.consume(if is_addition { "to" } else { "from" })
   start = input.position
   (address, shape) = scope.parse_address(edit input)
-  :set(wanted, bias) | :map(wanted, _, bias) =
+  :set(wanted, _) | :map(wanted, _, _) =
     shape else fail input.error_at(start, "expected a set or a map, but this is {shape.noun()}")
   if scalar != wanted {
     fail input.error_at(member_start, "expected {wanted.noun}, but this is {scalar.noun}")
   }
 
-  if is_addition { :add(address + [member]) } else { :remove(address + [member], bias) }
+  if is_addition { :add(address + [member]) } else { :remove(address + [member]) }
 }
 
 fn parse_assignment(edit input: Tokens, scope: Scope) -> Statement {
