@@ -1,15 +1,21 @@
-// Every site's copy, and which sites are in contact. Updates move between copies only here.
+// Every site's copy, and which sites are in contact. Updates are made and moved only here.
 import ./merge/change { Site, UpdateId }
 import ./merge/inbox { Update }
 import ./merge/replica { Replica }
+import ./merge/value { Value }
+import ./operation { Operation }
+import ./shape { Shape }
 
 // Two sites are in contact if they're on the same network.
-pub type Fleet { pub readonly replicas: List<Replica>, pub readonly networks: List<Int> }
-  where replicas.size == networks.size
+pub type Fleet {
+  pub readonly state: Shape,
+  pub readonly replicas: List<Replica>,
+  pub readonly networks: List<Int>,
+} where replicas.size == networks.size
 
 // All sites start in contact.
-pub fn Fleet.new(sites: Size) -> Fleet {
-  Fleet { replicas: List.filled(sites, Replica.new()), networks: List.filled(sites, 0) }
+pub fn Fleet.new(sites: Size, state: Shape) -> Fleet {
+  Fleet { state, replicas: List.filled(sites, Replica.new()), networks: List.filled(sites, 0) }
 }
 
 pub fn Fleet.reaches(self, sites: [Site], other: Site) -> Bool {
@@ -42,22 +48,50 @@ pub fn Fleet.connect(edit self, sites: [Site]) {
 
 // Lets them share what they have now, and stay apart.
 pub fn Fleet.exchange(edit self, sites: [Site]) {
-  @deliver(sites.flat_map(site => @received_by(site)), sites)
+  @pass_on(sites.flat_map(site => @received_by(site)), sites)
+}
+
+pub fn Fleet.send(edit self, from: Site, to: Site) { @pass_on(@received_by(from), [to]) }
+
+pub fn Fleet.deliver(edit self, id: UpdateId, to: Site) {
+  require @has_made(id)
+
+  update = @replicas[id.site].inbox.applied.first_where(update => update.origin.id == id)
+    else panic("a site keeps the updates that it made")
+  @pass_on([update], [to])
+}
+
+pub fn Fleet.has_made(self, id: UpdateId) -> Bool { @replicas[id.site].inbox.version.covers(id) }
+
+// Runs an operation at `site`, whose name is `here`. Returns its update, or none if it made no
+// edit.
+pub fn Fleet.perform(
+  edit self,
+  site: Site,
+  here: Str,
+  operation: Operation,
+  arguments: [Value],
+  time: Int,
+) -> Frozen<Update>? {
+  // An operation that's refused leaves no trace at any site.
+  claim if fails or result is none { identical(self, old self) }
+
+  call = "{operation.name}({arguments.map(argument => "{argument}").join(", ")})"
+  update =
+    Frozen.of(operation.run(arguments, @replicas[site].draft(site, time, call), @state, here))
+  if update.changes.is_empty() { return none }
+  @pass_on([update], [site])
+  update
 }
 
 // An update that's still waiting is passed on too.
-pub fn Fleet.received_by(self, site: Site) -> List<Frozen<Update>> {
+fn Fleet.received_by(self, site: Site) -> List<Frozen<Update>> {
   claim every update: Frozen<Update> { result.has(update) == @replicas[site].inbox.holds(update) }
 
   @replicas[site].inbox.applied + @replicas[site].inbox.waiting
 }
 
-// Finds an update at the site that made it.
-pub fn Fleet.find(self, id: UpdateId) -> Frozen<Update>? {
-  @replicas[id.site].inbox.applied.first_where(update => update.origin.id == id)
-}
-
-pub fn Fleet.deliver(edit self, updates: [Frozen<Update>], sites: [Site]) {
+fn Fleet.pass_on(edit self, updates: [Frozen<Update>], sites: [Site]) {
   // The updates reach every site that's in contact with one of these, and no other site changes.
   claim @networks == old @networks
   claim every site in 0..@replicas.size {

@@ -1,12 +1,25 @@
+import ./shape { Field }
+
+fn fleet_of(sites: Size) -> Fleet {
+  Fleet(sites, :record(Frozen.of([Field { name: "towels", shape: :counter }])))
+}
+
+// Adds one to the counter.
 fn Fleet.act(edit self, site: Site) {
-  @deliver([Frozen.of(@replicas[site].draft(site, 0, "").update)], [site])
+  stock = Operation {
+    name: "stock",
+    parameters: [],
+    body: [:adjust([:literal(:int(0))], :literal(:int(1)))],
+  }
+
+  _ = @perform(site, "", stock, [], 0)
 }
 
 // How many updates each site has applied.
 fn Fleet.counts(self) -> List<Int> { @replicas.map(replica => replica.inbox.applied.size) }
 
 fn apart(sites: Size) -> Fleet {
-  var fleet = Fleet(sites)
+  var fleet = fleet_of(sites)
   for site in 0..sites {
     fleet.disconnect(site)
     fleet.act(site)
@@ -16,7 +29,7 @@ fn apart(sites: Size) -> Fleet {
 }
 
 test "an update reaches just the sites that are in contact" {
-  var fleet = Fleet(3)
+  var fleet = fleet_of(3)
   fleet.act(0)
   fleet.disconnect(0)
   fleet.act(1)
@@ -44,9 +57,9 @@ test "an exchange leaves sites apart, and a ship carries others' updates" {
 test "an update that's waiting is passed on" {
   var fleet = apart(3)
   fleet.act(0)
-  fleet.deliver([try fleet.find(UpdateId { site: 0, number: 2 })], [1])
+  fleet.deliver(UpdateId { site: 0, number: 2 }, 1)
   fleet.connect([1, 2])
-  fleet.deliver([try fleet.find(UpdateId { site: 0, number: 1 })], [2])
+  fleet.deliver(UpdateId { site: 0, number: 1 }, 2)
   expect fleet.counts() == [2, 4, 4]
-  expect fleet.find(UpdateId { site: 0, number: 3 }) is none
+  expect not fleet.has_made(UpdateId { site: 0, number: 3 })
 }

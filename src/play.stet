@@ -26,7 +26,7 @@ type Player {
 }
 
 pub fn play(program: Program, story: Story) -> Report {
-  var player = Player { program, fleet: Fleet(program.sites.size), authors: Map() }
+  var player = Player { program, fleet: Fleet(program.sites.size, program.state), authors: Map() }
   for step in story.steps {
     if step.event is :deliver(id, _) { player.authors[id] = none }
   }
@@ -49,12 +49,13 @@ fn Player.play_step(edit self, step: Step, time: Int) {
     :disconnect(sites) => for site in sites { @fleet.disconnect(site) }
     :connect(sites) => @meet(sites, [], (edit fleet) => fleet.connect(sites))
     :exchange(sites) => @meet(sites, [], (edit fleet) => fleet.exchange(sites))
-    :send(from, to) =>
-      @meet([to], [from], (edit fleet) => fleet.deliver(fleet.received_by(from), [to]))
+    :send(from, to) => @meet([to], [from], (edit fleet) => fleet.send(from, to))
     :deliver(id, to) => {
-      update = @fleet.find(id)
-        else return @report.add_failure("{update_name(@program, id)} hasn't been made")
-      @meet([to], [], (edit fleet) => fleet.deliver([update], [to]))
+      if not @fleet.has_made(id) {
+        return @report.add_failure("{update_name(@program, id)} hasn't been made")
+      }
+
+      @meet([to], [], (edit fleet) => fleet.deliver(id, to))
     }
     :show => @show_copies()
     :check(site, test) => @check(site, test)
@@ -62,16 +63,12 @@ fn Player.play_step(edit self, step: Step, time: Int) {
 }
 
 fn Player.perform(edit self, site: Site, operation: Operation, arguments: [Value], time: Int) {
-  call = "{operation.name}({arguments.map(argument => "{argument}").join(", ")})"
-  draft = @fleet.replicas[site].draft(site, time, call)
-  update = operation.run(arguments, draft, @program.state, @program.sites[site]) catch e {
+  before = @broken_at(site)
+  made = @fleet.perform(site, @program.sites[site], operation, arguments, time) catch e {
     return @report.add(2, "refused: {e.reason}")
   }
 
-  if update.changes.is_empty() {
-    return @report.add(2, "changes nothing, so there's no update")
-  }
-
+  update = made else return @report.add(2, "changes nothing, so there's no update")
   others = @fleet.groups([site])[0].filter(other => other != site)
   audience = if others.is_empty() {
     "which stays at {@program.sites[site]}"
@@ -80,8 +77,6 @@ fn Player.perform(edit self, site: Site, operation: Operation, arguments: [Value
   }
 
   @report.add(2, "makes {update_name(@program, update.origin.id)}, {audience}")
-  before = @broken_at(site)
-  @fleet.deliver([Frozen.of(update)], [site])
   report_operation(edit @report, @program, before, @fleet.replicas[site].store)
   if edit @authors.get(update.origin.id) is some(author) {
     author = Side(
