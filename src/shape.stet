@@ -52,6 +52,10 @@ pub spec fn Shape.declares(self, place: [Key], bias: Bias) -> Bool {
   }
 }
 
+pub proof fn one_bias_each(state: Shape, place: [Key]) {
+  claim not (state.declares(place, :add_wins) and state.declares(place, :remove_wins))
+}
+
 // Each removal among these changes has the bias of the set or the map that it removes from.
 pub spec fn Shape.governs(self, changes: [Frozen<Change>]) -> Bool {
   every change in changes {

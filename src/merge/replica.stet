@@ -27,6 +27,8 @@ pub fn Replica.receive(edit self, update: Frozen<Update>) {
     @inbox.holds(other) == ((old self).inbox.holds(other) or (is_new and other == update))
   }
 
+  claim @inbox.applied.starts_with(old @inbox.applied)
+
   known = @inbox.applied.size
   @inbox.receive(update)
   proof inbox.ids_follow_counts(@inbox.applied)
