@@ -1,5 +1,7 @@
 // Reports the conditions that an operation or a merge broke or mended.
-import ./condition { Case, Diagnosis, broken_by_merging, broken_cases, mended, newly_broken }
+import ./condition {
+  Case, Diagnosis, broken_by_merging, broken_cases, is_broken, mended, newly_broken,
+}
 import ./meeting { Meeting }
 import ./merge/change { Change }
 import ./merge/replica { Replica }
@@ -31,6 +33,11 @@ pub fn report_operation(edit report: Report, program: Program, before: Set<Case>
   for case in mended(before, after) { report.add(2, "mended: {case.name(program.conditions)}") }
 }
 
+spec fn is_to_blame(program: Program, meeting: Meeting, case: Case) -> Bool {
+  broken_in(program, meeting.merged).has(case)
+    and every side in meeting.sides { not is_broken(case, broken_in(program, side.data)) }
+}
+
 // `receivers` has the name of each network that got the merged data, and what was broken there.
 pub fn report_meeting(
   edit report: Report,
@@ -38,6 +45,12 @@ pub fn report_meeting(
   meeting: Meeting,
   receivers: [(Text, Set<Case>)],
 ) {
+  // The merge is blamed for just the cases that fail after it, and held on each of its sides.
+  claim before report_culprit(_, _, _, case) { is_to_blame(program, meeting, case) }
+  claim every case in broken_in(program, meeting.merged) {
+    if is_to_blame(program, meeting, case) { report_culprit(case: case) called }
+  }
+
   after = broken_in(program, meeting.merged)
   culprits = broken_by_merging(meeting.sides.map(side => broken_in(program, side.data)), after)
   for case in culprits { report_culprit(edit report, program, meeting, case) }
@@ -70,6 +83,8 @@ pub fn report_leftovers(edit report: Report, program: Program, replicas: [Replic
 }
 
 fn report_culprit(edit report: Report, program: Program, meeting: Meeting, case: Case) {
+  claim report.has_problems()
+
   Diagnosis { problem, places, sources } =
     case.diagnose(program.conditions, program.state, meeting.merged)
   report.add_breach(

@@ -1,5 +1,5 @@
 // Copies that grew apart, and the copy that came of merging them.
-import ./merge/change { Change, Version }
+import ./merge/change { Change, Site, Version }
 import ./merge/replica { Replica }
 import ./merge/store { Store }
 
@@ -15,12 +15,46 @@ pub fn Side.has(self, change: Change) -> Bool { @version.covers(change.origin.id
 // A copy that's merely behind another isn't one of the sides, since it brings nothing to the merge.
 // So with one side, the others have only caught up with it.
 pub type Meeting { pub readonly sides: List<Side>, pub readonly merged: read Store }
+  claim every j in 0..@sides.size {
+    every i in 0..j {
+      not is_behind(@sides[i], @sides[j]) and not is_behind(@sides[j], @sides[i])
+    }
+  }
+
+// `ahead` has applied every update that `side` has, and perhaps more.
+pub spec fn is_behind(side: Side, ahead: Side) -> Bool {
+  every site: Site { side.version.count(site) <= ahead.version.count(site) }
+}
 
 pub fn Meeting.new(copies: [Side], merged: Store) -> Meeting {
   from merged
+  claim identical(result.merged, merged)
+
+  // The sides are some of the copies, and a copy is only left out if a side has all that it has.
+  claim every side in result.sides {
+    any given in copies { identical(side, given) }
+  }
+
+  claim every given in copies {
+    any side in result.sides { is_behind(given, side) }
+  }
 
   var sides = List<Side>()
-  for candidate in copies {
+  for at, candidate in copies {
+    invariant every side in sides {
+      any given in copies { identical(side, given) }
+    }
+
+    invariant every given in copies[..at] {
+      any side in sides { is_behind(given, side) }
+    }
+
+    invariant every j in 0..sides.size {
+      every i in 0..j {
+        not is_behind(sides[i], sides[j]) and not is_behind(sides[j], sides[i])
+      }
+    }
+
     if sides.any(side => side.version.includes(candidate.version)) { continue }
     sides.retain(side => not candidate.version.includes(side.version))
     sides.push(candidate)
@@ -31,6 +65,12 @@ pub fn Meeting.new(copies: [Side], merged: Store) -> Meeting {
 
 // The changes that some side didn't have, in the order of the story.
 pub fn Meeting.news(self) -> List<Frozen<Change>> {
+  claim every change: Frozen<Change> {
+    result.has(change)
+      == (@merged.applied.has(change)
+        and any side in @sides { not side.version.covers(change.origin.id) })
+  }
+
   news = @merged.applied.filter(change => not @sides.all(side => side.has(change)))
   news.sorted_by(change => (change.origin.time, change.index))
 }

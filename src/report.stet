@@ -12,6 +12,11 @@ pub type Report {
   breaches: Set<(Text, Cause)> = Set(),
   failed_steps: Int = 0,
 }
+  claim @failed_steps >= 0
+  // A problem is never forgotten, and nothing that was reported is taken back.
+  claim every method {
+    (@has_problems() or not (old self).has_problems()) and @text.starts_with(old @text)
+  }
 
 pub fn Report.new() -> Report { Report {} }
 
@@ -19,11 +24,15 @@ pub fn Report.add(edit self, indent: Size, line: Str) { @text.add("{"  ".repeat(
 
 // An expectation wasn't met, or a step couldn't be played.
 pub fn Report.add_failure(edit self, reason: Str) {
+  claim @has_problems()
+
   @add(2, "FAILED: {reason}")
   @failed_steps += 1
 }
 
 pub fn Report.add_breach(edit self, cause: Cause, condition: Str, case: Str) {
+  claim @has_problems()
+
   @add(2, "{cause.heading}: {case}")
   @breaches.add((condition, cause))
 }
