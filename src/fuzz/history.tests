@@ -3,7 +3,7 @@ import ./data { Data, Edit }
 import ./schema { Schema, site_names }
 
 // `seen` has updates' numbers, which are their positions in the History.
-pub data Made { site: Int, seen: Set<Int>, edits: List<Edit> }
+pub data Made { site: Int, call: Text, seen: Set<Int>, edits: List<Edit> }
 
 pub data History { schema: Schema, updates: List<Made> = [] }
 
@@ -32,6 +32,21 @@ pub fn History.names(self, updates: Set<Int>) -> Text {
 }
 
 pub fn History.name(self, update: Int) -> Text { @names(Set.of([update])) }
+
+// As in "b#1 op3() and a#2 op4()".
+pub fn History.calls(self, edits: [Edit]) -> Text {
+  updates = Set.of(edits.map(item => item.update)).keys().sorted()
+  listed(updates.map(update => "{@name(update)} {@updates[update].call}"))
+}
+
+// A copy that took part in a merge.
+pub data Side { name: Text, updates: Set<Int>, data: Data }
+
+pub fn History.side(self, name: Str, updates: Set<Int>) -> Side {
+  Side { name, updates, data: @data(updates) }
+}
+
+pub fn Side.has(self, item: Edit) -> Bool { @updates.has(item.update) }
 
 pub fn listed(items: [Text]) -> Text {
   var text = ""

@@ -4,14 +4,25 @@ import ../syntax/parser { parse }
 import ./history { Block }
 import ./world { Step, World, random_world }
 
+// The model names each side on a line of its own, and doesn't say why a test failed.
+fn facts_in(line: Str) -> List<Text> {
+  if line.starts_with("now ") { return [] }
+  rest = line.strip_prefix("it held ") else return [line]
+  sides = rest.cut_text(", but now ").0.replace(" and ", ", ")
+  sides.split_text(", ").map(side => "held {side}")
+}
+
 fn steps_in(report: Str) -> List<Step> {
   var steps = List<Step>()
   for line in report.lines()[1..] {
     if line.strip_prefix("      ") is some(detail) {
       edit blocks = steps[steps.size - 1].blocks
-      blocks[blocks.size - 1].details.push(detail)
+      blocks[blocks.size - 1].details.append(facts_in(detail))
     } else if line.strip_prefix("    ") is some(heading) {
-      steps[steps.size - 1].blocks.push(Block { heading })
+      lacks_answer = heading.starts_with("refused: f")  // The reason begins with a register's name.
+      steps[steps.size - 1].blocks.push(Block {
+        heading: if lacks_answer { "refused: no answer" } else { heading },
+      })
     } else {
       steps.push(Step { source: line.trim(), blocks: [] })
     }
@@ -20,20 +31,27 @@ fn steps_in(report: Str) -> List<Step> {
   steps
 }
 
-// The model doesn't say what order a step's findings come in.
+// The model doesn't say what order a step's findings come in, or a finding's details.
 fn lines_of(step: Step) -> List<Text> {
   blocks = step.blocks.filter(block => not block.heading.starts_with("merge: "))
-  blocks.sorted_by(block => block.heading[..]).flat_map(block => [block.heading] + block.details)
+  blocks
+    .sorted_by(block => block.heading[..])
+    .flat_map(
+      block => [block.heading]
+        + if step.source == "show" { block.details } else { block.details.sorted() }
+    )
 }
 
 fn check_program(seed: u64) -> World {
   world = random_world(seed)
   program = parse(world.source())
-  steps = steps_in(play(program, program.stories[0]).text)
+  report = play(program, program.stories[0])
+  steps = steps_in(report.text)
   for at, step in world.steps {
     expect (steps[at].source, lines_of(steps[at])) == (step.source, lines_of(step))
   }
 
+  expect report.has_problems() == world.has_problems()
   world
 }
 

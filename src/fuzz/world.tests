@@ -1,13 +1,16 @@
 // Makes up a story, and works out what the report should say about each step.
 import random
+import ./blame { after_merge, after_operation }
 import ./data { Data, Deed, Edit }
-import ./history { Block, History, Made, sites_listed }
+import ./history { Block, History, Made, Side, sites_listed }
+import ./rules { Test, broken, random_test }
 import ./schema { Kind, Route, Schema, random_schema, site_names }
 
 pub data Step { source: Text, blocks: List<Block> }
 
 pub type World {
   history: History,
+  conditions: List<Test>,
   received: List<Set<Int>>,
   networks: List<Int>,
   operations: List<Text> = [],
@@ -19,6 +22,7 @@ pub fn random_world(seed: u64) -> World {
   schema = random_schema(edit rng)
   var world = World {
     history: History { schema },
+    conditions: List.filled_by(3, _ => random_test(edit rng, schema, schema.state, [], 0)),
     received: List.filled(schema.sites, Set<Int>()),
     networks: List.filled(schema.sites, 0),
   }
@@ -34,7 +38,11 @@ pub fn random_world(seed: u64) -> World {
 
 pub fn World.source(self) -> Text {
   steps = @steps.map(step => step.source).join("\n")
-  "{@history.schema.source()}\n{@operations.join("\n")}\nstory \"random\" \{\n{steps}\n}"
+  declarations = @operations + List.filled_by(@conditions.size, at => {
+    "condition \"c{at}\" \{ {@conditions[at].source(@history.schema)} }"
+  })
+
+  "{@history.schema.source()}\n{declarations.join("\n")}\nstory \"random\" \{\n{steps}\n}"
 }
 
 fn World.sites(self) -> List<Int> { List.filled_by(@networks.size, site => Int(site)) }
@@ -74,7 +82,7 @@ fn World.take_step(edit self, edit rng: random.Rng) {
       for site in @networks_of(sites).flatten() { @networks[site] = joined }
     }
     5 | 6 => @transfer("exchange {names}", shared, sites)
-    7 => @transfer("{site_names[from]} -> {site_names[to]}", @received[from], [to])
+    7 => @transfer("{site_names[from]} -> {site_names[to]}", @received[from], [to], senders: [from])
     8..=10 if missing.last() is some(newest) => {
       // The newest often has to wait, and any other is often a repeat.
       update = if rng.chance(0.6) { newest } else { rng.below(@history.updates.size) }
@@ -145,17 +153,22 @@ fn World.perform(edit self, edit rng: random.Rng) {
     @make_edit(edit known, site, route, deed)
   }
 
-  is_refused = rng.chance(0.1)
-  if is_refused { statements.push(`require false else "no"`) }
+  after = Data(schema, known)
+  demands = @conditions.filter(_ => rng.chance(0.2))
+  for demand in demands {
+    statements.push("require {demand.source(schema)} else \"no\"")
+  }
+
   call = "op{@operations.size}()"
   @operations.push("operation {call} \{ {statements.join("  ")} }")
   source = "{site_names[site]}: {call}"
-  if is_refused {
-    return @steps.push(Step { source, blocks: [Block { heading: "refused: no" }] })
+  if demands.first_where(demand => demand.answer(after) != true) is some(unmet) {
+    heading = if unmet.answer(after) is none { "refused: no answer" } else { "refused: no" }
+    return @steps.push(Step { source, blocks: [Block { heading }] })
   }
 
   update = @history.updates.size
-  @history.updates.push(Made { site, seen, edits: copy known[before.edits.size..] })
+  @history.updates.push(Made { site, call, seen, edits: copy known[before.edits.size..] })
   network = @networks_of([site])[0]
   for other in network { @received[other].add(update) }
   others = network.filter(other => other != site)
@@ -165,17 +178,51 @@ fn World.perform(edit self, edit rng: random.Rng) {
     "reaches {sites_listed(others)}"
   }
 
+  made = Block { heading: "makes {@history.name(update)}, which {audience}" }
   @steps.push(Step {
     source,
-    blocks: [Block { heading: "makes {@history.name(update)}, which {audience}" }],
+    blocks: [made] + after_operation(@history, @conditions, before, after),
   })
 }
 
-fn World.transfer(edit self, source: Str, updates: Set<Int>, receivers: [Int]) {
-  var blocks = List<Block>()
-  for network in @networks_of(receivers) { blocks.append(@arrivals(network, updates)) }
-  for site in @networks_of(receivers).flatten() { @received[site].add_all(updates) }
+fn World.transfer(
+  edit self,
+  source: Str,
+  updates: Set<Int>,
+  receivers: [Int],
+  senders: [Int] = [],
+) {
+  networks = @networks_of(receivers)
+  merged = @history.applied(@received[receivers[0]].union(updates))
+  sides = @sides(networks + @networks_of(senders), merged)
+  before = networks.map(network => (sites_listed(network), @history.data(@applied(network[0]))))
+  var blocks = networks.flat_map(network => @arrivals(network, updates))
+  blocks.append(after_merge(@history, @conditions, sides, @history.data(merged), before))
+  for site in networks.flatten() { @received[site].add_all(updates) }
   @steps.push(Step { source, blocks })
+}
+
+// The networks that meet, and the author of each update that none of them had applied, but not
+// those that are merely behind another.
+fn World.sides(self, networks: [List<Int>], merged: Set<Int>) -> List<Side> {
+  var copies = networks.map(network => {
+    (network.map(site => site_names[site]).join("+"), @applied(network[0]))
+  })
+
+  for update in merged.keys().filter(update => not copies.any(((_, had)) => had.has(update))) {
+    Made { site, seen, .. } = @history.updates[update]
+    copies.push(("{site_names[site]} as of {@history.name(update)}", seen.union(Set.of([update]))))
+  }
+
+  var sides = List<Side>()
+  for (name, updates) in copies {
+    is_behind = copies.any(((_, other)) => other != updates and other.has_all(updates))
+    if not is_behind and not sides.any(side => side.updates == updates) {
+      sides.push(@history.side(name, updates))
+    }
+  }
+
+  sides
 }
 
 // What the report says of a network that's about to receive these updates.
@@ -208,11 +255,16 @@ fn World.show(edit self) {
     applied = @applied(sites[0])
     lacking = made.difference(applied)
     progress = if lacking.is_empty() { "up to date" } else { "without {@history.names(lacking)}" }
-    Block {
-      heading: "at {sites_listed(sites)} ({progress})",
-      details: @history.data(applied).outline([]),
-    }
+    data = @history.data(applied)
+    breaks = broken(@conditions, data).map(trial => "! breaks {trial.name(@history.schema)}")
+    Block { heading: "at {sites_listed(sites)} ({progress})", details: data.outline([]) + breaks }
   })
 
   @steps.push(Step { source: "show", blocks })
+}
+
+// Something was blamed, or some copy ends with a condition broken.
+pub fn World.has_problems(self) -> Bool {
+  @steps.any(step => step.blocks.any(block => block.heading.starts_with("BROKEN")))
+    or @sites().any(site => not broken(@conditions, @history.data(@applied(site))).is_empty())
 }

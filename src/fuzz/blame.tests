@@ -1,0 +1,83 @@
+// What a report should say about the conditions after an operation or a merge.
+import ./data { Data, Edit }
+import ./history { Block, History, Side, listed }
+import ./rules { Test, Trial, broken }
+import ./schema { Route }
+
+fn reading(history: History, data: Data, route: Route) -> Text {
+  "{history.schema.name(route)}: {data.summary(route)}"
+}
+
+pub fn after_operation(
+  history: History,
+  conditions: [Test],
+  before: Data,
+  after: Data,
+) -> List<Block> {
+  (was, now) = (broken(conditions, before), broken(conditions, after))
+  breaches = now.filter(trial => trial.held(was)).map(trial => Block {
+    heading: "BROKEN BY THIS OPERATION: {trial.name(history.schema)}",
+    details: trial.reads.keys().map(route => reading(history, after, route)),
+  })
+
+  mends = was.filter(trial => trial.held(now))
+  breaches + mends.map(trial => Block { heading: "mended: {trial.name(history.schema)}" })
+}
+
+// `receivers` has the name of each network that now has the merged data, and what it had before.
+pub fn after_merge(
+  history: History,
+  conditions: [Test],
+  sides: [Side],
+  merged: Data,
+  receivers: [(Text, Data)],
+) -> List<Block> {
+  now = broken(conditions, merged)
+  on_sides = sides.flat_map(side => broken(conditions, side.data))
+  var blocks =
+    now.filter(trial => trial.held(on_sides)).map(trial => blame(history, trial, sides, merged))
+  for (name, before) in receivers {
+    was = broken(conditions, before)
+    for trial in now.filter(trial => trial.held(was) and not trial.held(on_sides)) {
+      blocks.push(Block {
+        heading: "arrives already broken at {name}: {trial.name(history.schema)}",
+      })
+    }
+
+    for trial in was.filter(trial => trial.held(now)) {
+      blocks.push(Block { heading: "mended at {name}: {trial.name(history.schema)}" })
+    }
+  }
+
+  blocks
+}
+
+fn blame(history: History, trial: Trial, sides: [Side], merged: Data) -> Block {
+  schema = history.schema
+  var details = sides.map(side => "held at {side.name}"), involved = trial.reads.keys()
+  for route in trial.reads {
+    details.push(reading(history, merged, route))
+    if sides.all(side => side.data.summary(route) == merged.summary(route)) { continue }
+    for side in sides {
+      details.push("  was {side.data.summary(route)} at {side.name}")
+    }
+  }
+
+  for (route, member) in trial.sources {
+    for side in sides.filter(side => not side.data.members(route).has(member)) {
+      details.push("{schema.literals[member]} wasn't in {schema.name(route)} at {side.name}")
+      is_register = schema.state.at(route) is some(:register(_))
+      involved.push(if is_register { route } else { copy route + [member] })
+    }
+  }
+
+  causes = merged.edits.filter(item => {
+    sides.any(side => not side.has(item))
+      and involved.any(route => route.starts_with(item.route) or item.route.starts_with(route))
+  })
+
+  // Whatever the rule for causes is, a side that had them all would have broken the case alone.
+  expect sides.size >= 2 and not sides.any(side => causes.all(cause => side.has(cause)))
+  details.push("caused by {history.calls(causes)}")
+  Block { heading: "BROKEN BY MERGING: {trial.name(schema)}", details }
+}
