@@ -33,8 +33,7 @@ fn steps_in(report: Str) -> List<Step> {
 
 // The model doesn't say what order a step's findings come in, or a finding's details.
 fn lines_of(step: Step) -> List<Text> {
-  blocks = step.blocks.filter(block => not block.heading.starts_with("merge: "))
-  blocks
+  step.blocks
     .sorted_by(block => block.heading[..])
     .flat_map(
       block => [block.heading]
@@ -58,4 +57,43 @@ fn check_program(seed: u64) -> World {
 test "a random program's report is what the model says" (seed: u64) {
   set_time_limit(120s)
   _ = check_program(seed)
+}
+
+test "a thousand fixed programs agree too, and reach every kind of finding" {
+  set_time_limit(120s)
+  phrases = [
+    "BROKEN BY MERGING",
+    "BROKEN BY THIS OPERATION",
+    "arrives already broken",
+    "mended at",
+    "for v0 =",
+    ", v1 =",
+    " as of ",
+    "wasn't in",
+    "back, waiting for",
+    "refused: no answer",
+    "a counter adds up",
+    "keeps all competing",
+    "the latest value",
+    "the highest value",
+    "the lowest value",
+    "since a wins",
+    "none of the values is its own",
+    "combines entries",
+    "loses what was added",
+    "loses what was changed",
+    "added meanwhile",
+    "changed meanwhile",
+    "still took what it had seen",
+  ]
+
+  var counts = List.filled(phrases.size, 0)
+  for seed in 0..1000 {
+    lines = check_program(u64(seed)).steps.flat_map(step => lines_of(step)).join("\n")
+    for at, phrase in phrases {
+      if lines.contains(phrase) { counts[at] += 1 }
+    }
+  }
+
+  for at, phrase in phrases { expect (phrase, min(counts[at], 20)) == (phrase, 20) }
 }

@@ -3,6 +3,7 @@ import random
 import ./blame { after_merge, after_operation }
 import ./data { Data, Deed, Edit }
 import ./history { Block, History, Made, Side, sites_listed }
+import ./reasons { explanations }
 import ./rules { Test, broken, random_test }
 import ./schema { Kind, Route, Schema, random_schema, site_names }
 
@@ -197,6 +198,7 @@ fn World.transfer(
   sides = @sides(networks + @networks_of(senders), merged)
   before = networks.map(network => (sites_listed(network), @history.data(@applied(network[0]))))
   var blocks = networks.flat_map(network => @arrivals(network, updates))
+  blocks.append(explanations(@history, sides, @history.data(merged)))
   blocks.append(after_merge(@history, @conditions, sides, @history.data(merged), before))
   for site in networks.flatten() { @received[site].add_all(updates) }
   @steps.push(Step { source, blocks })
