@@ -98,7 +98,7 @@ test "the activity list breaks in three ways, and the supply requests hold" with
       `"no overbooking" broke by merging; "one venue each" broke by merging`,
     ]
     sound = run_example(supplies)
-    expect sound.exit_code == 0 and verdicts(sound) == ["ok", "ok"]
+    expect sound.exit_code == 0 and verdicts(sound) == ["ok", "ok", "ok"]
   })
 }
 
