@@ -72,6 +72,18 @@ fn reaches(networks: [Int], sites: [Site], other: Site) -> Bool {
 
 // The networks that these sites are on, each as a list of all its sites.
 pub fn Fleet.groups(self, sites: [Site]) -> List<List<Site>> {
+  claim every group in result {
+    group.size > 0 and every site in group {
+      is_reached(@networks, sites, site) and @networks.get(site) == @networks.get(group[0])
+    }
+  }
+
+  claim every site in 0..@networks.size {
+    if is_reached(@networks, sites, site) {
+      any group in result { group.has(site) }
+    }
+  }
+
   reached = List<Site>
     .filled_by(@networks.size, site => site)
     .filter(site => reaches(@networks, sites, site))
