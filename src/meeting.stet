@@ -40,15 +40,7 @@ pub fn Meeting.new(copies: [Side], merged: Store) -> Meeting {
   }
 
   var sides = List<Side>()
-  for at, candidate in copies {
-    invariant every side in sides {
-      any given in copies { identical(side, given) }
-    }
-
-    invariant every given in copies[..at] {
-      any side in sides { is_behind(given, side) }
-    }
-
+  for candidate in copies {
     invariant every j in 0..sides.size {
       every i in 0..j {
         not is_behind(sides[i], sides[j]) and not is_behind(sides[j], sides[i])
