@@ -12,7 +12,7 @@ the copies met.
 
 It exits with 0 if all went well, with 1 if a condition broke or a step failed, and with 2 if the
 program can't be read or has a mistake. Both commands above exit with 1. examples/supplies.meet is a
-design whose conditions survive its stories.
+design whose conditions survive its stories, and random ones too. That's tested, not proved.
 
 ## An example
 
@@ -139,23 +139,33 @@ condition.
 
 ## What's proved and what's tested
 
-Proved, for any updates in any order:
+Proved, for any updates in any order, and for calls that return:
 
-- Two copies that have received the same updates hold identical data.
-- Receiving an update a second time changes nothing. A new one is kept, and no other is lost.
-- An applied edit leaves the data only through an edit at its own place or above, whose author had
-  seen it or which is a "remove wins" removal. What an update says its author had seen is just what
-  the author had applied.
-- `keep all` picks every competing write, and the other registers pick at least one of them.
-- Delivering updates reaches every site in contact with the receiver, and changes no other. A site
-  that's disconnected is in contact with none.
-- Given what's broken on each side and after a merge, the merge is blamed for exactly the breaches
-  that no side had.
+| About | What's proved | Where the proof stops |
+|-|-|-|
+| Agreement | Two copies that have received the same updates hold identical data. Sites in contact always hold the same updates. | "Data" is the edits that stand. Printing them is only tested. |
+| Repeats | Receiving an update a second time changes nothing. Two different updates never share an id, so a new one is never taken for a repeat. | |
+| Replacing | An edit replaces only what its author had seen. The one exception is a removal from a set or a map that's declared `remove wins`, and it never takes an edit that had seen it. What was overwritten or removed stays gone. An update records just what its author had applied. | Reading the declarations, and which edits a statement makes, are only tested. |
+| Registers | `keep all` shows every competing value. `latest`, `highest` and `lowest` show one that no other beats. A site that wins shows its own, or else all are kept. | Finding a place's type, and giving each update its position in the story, are only tested. |
+| Sets and maps | Their members are just the keys that some edit stands at or under. | Their order, the `in` test and a counter's total are only tested. |
+| Operations | One that's refused changes nothing at any site. Otherwise its whole update is applied at once, by just the sites in contact. | Whether it should be refused is only tested. |
+| Steps | `connect`, `exchange`, `->` and `deliver` give the receivers' networks just the updates that they should, and change no other copy. `connect` joins just those networks, and `disconnect` cuts off just that site. No step makes a site lose an update. | Turning a story's words into these steps is only tested. |
+| Blame | Of the copies that meet, one is left out of the sides only if a side has all its updates, and no side is behind another. The merge is blamed for exactly the cases that fail after it and held on every side. | Gathering those copies, including the author's copy for a late update, and evaluating a condition, are only tested. |
 
-Only tested: parsing and type checking, evaluating expressions and conditions, that a refused
-operation leaves no trace, that each type replaces, removes and shows just what the table above
-says, which updates each step sends, which copies count as a merge's sides, and the explanations and
-all other output. Random stories are compared after every step with a separate, plain model.
+Also only tested: parsing and type checking, expressions, the explanations, "caused by", the exit
+code and all other output. It isn't proved that the command never panics.
+
+The tests compare the command with two plain models that share no code with it:
+
+- src/fuzz/ makes up whole programs, with two to five sites, every type and winner, records, nested
+  maps, mixed biases, and conditions with nested `all`. After every step it checks each copy, what
+  arrived or waited, each explanation, and each breach with its sides and its causes. A program
+  there has only one of `int`, `text` and `bool`, and its operations have no parameters, branches
+  or loops. Those have example tests.
+- src/model.tests plays random stories on one fixed program, and also plays damaged programs.
+
+Checked at run time: an update's number and its edits' labels fit together, and only an update that
+has been made is delivered. Only a bug in `meet` could fail these checks.
 
 Time grows with the square of a story's length. A thousand operations take about 0.1 s, 5,000 take
 3 s, and 20,000 a little over a minute.
