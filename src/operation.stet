@@ -64,6 +64,7 @@ fn Run.members(self, collection: Collection) -> List<Value> {
 
 fn Run.block(edit self, statements: [Statement]) {
   claim @draft.update.origin == old @draft.update.origin, identical(@state, old @state)
+  claim @draft.update.changes.starts_with(old @draft.update.changes)
 
   outer_locals = @locals.size
   for statement in statements { @statement(statement) }
@@ -72,6 +73,7 @@ fn Run.block(edit self, statements: [Statement]) {
 
 fn Run.statement(edit self, statement: Statement) {
   claim @draft.update.origin == old @draft.update.origin, identical(@state, old @state)
+  claim @draft.update.changes.starts_with(old @draft.update.changes)
 
   match statement {
     :demand(test, reason) => if @value(test) is :bool(false) { fail Refusal { reason } }

@@ -124,6 +124,13 @@ pub fn Replica.draft(self, site: Site, time: Int, call: Str) -> Draft {
 pub fn Draft.make(edit self, place: Place, action: Action) {
   claim @update.origin == old @update.origin
 
+  // The change goes both into the update and into the data that the operation goes on to read.
+  claim @update.changes.last() is some(made)
+    and made.place == place
+    and made.action == action
+    and @update.changes == old @update.changes + [made]
+    and @store.applied == old @store.applied + [made]
+
   change = Frozen.of(Change { origin: @update.origin, index: @update.changes.size, place, action })
   @store.apply(change)
   @update.changes.push(change)
