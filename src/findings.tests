@@ -161,3 +161,14 @@ test "the author of an update that a merge lets through is a side, whichever sit
     `result: "room" broke without any merge`,
   ]
 }
+
+test "a breach that spreads from a site where it never held is a problem, though it's later mended" {
+  seated = `condition "seated" { size(talks[1].guests) <= talks[1].seats }`
+  steps = `disconnect all  a: open(1, 1)  a: book(1, "Ann")  b: book(1, "Bo")  connect all`
+  expect findings(seated, "{steps}  a: leave(1, \"Bo\")") == [
+    `mended: "seated"`,
+    `arrives already broken at a: "seated"`,
+    `mended: "seated"`,
+    `result: "seated" was broken from the start, and spread to a site where it had held`,
+  ]
+}
