@@ -16,8 +16,15 @@ pub fn broken_in(program: Program, data: Store) -> Set<Case> {
   broken_cases(program.conditions, program.state, data)
 }
 
+// Every case that's broken in a copy after a step had already failed there before it.
+spec fn nothing_broke(before: Set<Case>, after: Set<Case>) -> Bool {
+  every case in after { is_broken(case, before) }
+}
+
 // No merge is needed for these. They usually mean that the operation lacks a `require`.
 pub fn report_operation(edit report: Report, program: Program, before: Set<Case>, data: Store) {
+  claim report.has_problems() or nothing_broke(before, broken_in(program, data))
+
   after = broken_in(program, data)
   for case in newly_broken(before, after) {
     Diagnosis { problem, places, .. } = case.diagnose(program.conditions, program.state, data)
@@ -49,6 +56,11 @@ pub fn report_meeting(
   claim before report_culprit(_, _, _, case) { is_to_blame(program, meeting, case) }
   claim every case in broken_in(program, meeting.merged) {
     if is_to_blame(program, meeting, case) { report_culprit(case: case) called }
+  }
+
+  // Whoever is to blame, the story has gone wrong if a case held at a receiver and now fails there.
+  claim report.has_problems() or every receiver in receivers {
+    nothing_broke(receiver.1, broken_in(program, meeting.merged))
   }
 
   after = broken_in(program, meeting.merged)

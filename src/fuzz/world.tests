@@ -4,7 +4,7 @@ import ./blame { after_merge, after_operation }
 import ./data { Data, Deed, Edit }
 import ./history { Block, History, Made, Side, sites_listed }
 import ./reasons { explanations }
-import ./rules { Test, broken, random_test }
+import ./rules { Test, Trial, broken, random_test }
 import ./schema { Kind, Route, Schema, random_schema, site_names }
 
 pub data Step { source: Text, blocks: List<Block> }
@@ -14,6 +14,8 @@ pub type World {
   conditions: List<Test>,
   received: List<Set<Int>>,
   networks: List<Int>,
+  // For each site, the cases that were broken there at the start, and then after each step.
+  failures: List<List<List<Trial>>> = [],
   operations: List<Text> = [],
   pub readonly steps: List<Step> = [],
 }
@@ -28,9 +30,15 @@ pub fn random_world(seed: u64) -> World {
     networks: List.filled(schema.sites, 0),
   }
 
-  for _ in 0..rng.below(5) { world.perform(edit rng) }
+  world.note_failures()
+  for _ in 0..rng.below(5) {
+    world.perform(edit rng)
+    world.note_failures()
+  }
+
   for _ in 0..30 {
     world.take_step(edit rng)
+    world.note_failures()
     world.show()
   }
 
@@ -265,8 +273,20 @@ fn World.show(edit self) {
   @steps.push(Step { source: "show", blocks })
 }
 
-// Something was blamed, or some copy ends with a condition broken.
+fn World.note_failures(edit self) {
+  @failures.grow_to(@networks.size, [])
+  for site in @sites() {
+    @failures[site].push(broken(@conditions, @history.data(@applied(site))))
+  }
+}
+
+// At some site, a case stopped holding or ends broken. This doesn't look at who was blamed.
 pub fn World.has_problems(self) -> Bool {
-  @steps.any(step => step.blocks.any(block => block.heading.starts_with("BROKEN")))
-    or @sites().any(site => not broken(@conditions, @history.data(@applied(site))).is_empty())
+  @failures.any(steps => {
+    for at in 1..steps.size {
+      if steps[at].any(trial => trial.held(steps[at - 1])) { return true }
+    }
+
+    not steps[steps.size - 1].is_empty()
+  })
 }
