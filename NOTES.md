@@ -32,7 +32,8 @@
 - An operation that makes no edit makes no update, and takes no number.
 - A refused operation isn't a failure of the story. Delivering an update that hasn't been made is.
   The story goes on after either.
-- A condition that breaks and is later mended still makes the command exit with 1.
+- A condition that breaks and is later mended still makes the command exit with 1. So does one that
+  arrives already broken at a site where it had held, even if it was false elsewhere from the start.
 - A merge is judged on its result, and not after each update in it. A copy that's merely behind
   another isn't one of its sides. For an update that's delivered by itself, the other side is its
   author's copy just after making it.

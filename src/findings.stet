@@ -68,14 +68,31 @@ pub fn report_meeting(
   for case in culprits { report_culprit(edit report, program, meeting, case) }
 
   inherited = after.difference(Set.of(culprits))
-  for (name, before) in receivers {
-    for case in newly_broken(before, inherited) {
-      report.add(2, "arrives already broken at {name}: {case.name(program.conditions)}")
-    }
+  for at, (name, before) in receivers {
+    invariant culprits.is_empty() or report.has_problems()
+    invariant report.has_problems()
+      or every receiver in receivers[..at] { nothing_broke(receiver.1, inherited) }
 
+    report_spread(edit report, program, name, before, inherited)
     for case in mended(before, after) {
       report.add(2, "mended at {name}: {case.name(program.conditions)}")
     }
+  }
+}
+
+// `inherited` has the cases that some side had already broken.
+fn report_spread(
+  edit report: Report,
+  program: Program,
+  sites: Str,
+  before: Set<Case>,
+  inherited: Set<Case>,
+) {
+  claim report.has_problems()
+    or (not (old report).has_problems() and nothing_broke(before, inherited))
+
+  for case in newly_broken(before, inherited) {
+    report.add_spread(sites, program.conditions[case.condition].name, case.name(program.conditions))
   }
 }
 

@@ -10,6 +10,8 @@ pub table Cause | heading: Str               | verdict: Str {
 pub type Report {
   pub readonly text: Text = "",
   breaches: Set<(Text, Cause)> = Set(),
+  // The conditions that arrived already broken at a site where they had held.
+  spread: Set<Text> = Set(),
   failed_steps: Int = 0,
 }
   claim @failed_steps >= 0
@@ -37,14 +39,31 @@ pub fn Report.add_breach(edit self, cause: Cause, condition: Str, case: Str) {
   @breaches.add((condition, cause))
 }
 
+pub fn Report.add_spread(edit self, sites: Str, condition: Str, case: Str) {
+  claim @has_problems()
+
+  @add(2, "arrives already broken at {sites}: {case}")
+  @spread.add(condition)
+}
+
 pub fn Report.has_breach_of(self, condition: Str) -> Bool {
   @breaches.any(breach => breach.0 == condition)
 }
 
-pub fn Report.has_problems(self) -> Bool { @failed_steps > 0 or not @breaches.is_empty() }
+pub fn Report.has_problems(self) -> Bool {
+  @failed_steps > 0 or not @breaches.is_empty() or not @spread.is_empty()
+}
 
 pub fn Report.add_verdict(edit self) {
   var problems = @breaches.map(((condition, cause)) => "{Value.text(condition)} {cause.verdict}")
+
+  // If no operation or merge broke it, then what spread was false from the start.
+  for condition in @spread.keys().filter(name => not @has_breach_of(name)) {
+    problems.push(
+      "{Value.text(condition)} was broken from the start, and spread to a site where it had held"
+    )
+  }
+
   if @failed_steps > 0 { problems.push("{@failed_steps.with_noun("step")} failed") }
   @add(1, "result: {if @has_problems() { problems.join("; ") } else { "ok" }}")
 }
