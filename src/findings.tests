@@ -172,3 +172,20 @@ test "a breach that spreads from a site where it never held is a problem, though
     `result: "seated" was broken from the start, and spread to a site where it had held`,
   ]
 }
+
+test "a member that never held is reported, though another was broken along the way" {
+  offered = `condition "offered" { all(id in {1, 2}: id in talks) }`
+  expect findings(offered, "a: open(2, 1)  a: cancel(2)  a: open(2, 1)") == [
+    `mended: "offered" for id = 2`,
+    `BROKEN BY THIS OPERATION: "offered" for id = 2`,
+    `mended: "offered" for id = 2`,
+    `BROKEN FROM THE START: "offered" for id = 1`,
+    `result: "offered" broke without any merge; "offered" was broken from the start, and still is`,
+  ]
+}
+
+test "so is a site where a condition never held, though it was broken and mended at another" {
+  busy = `condition "busy" { size(talks) > 0 }`
+  expect findings(busy, "disconnect c  a: open(1, 1)  a: cancel(1)  a: open(1, 1)")
+    .has(`BROKEN FROM THE START: "busy"`)
+}
