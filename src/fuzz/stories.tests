@@ -50,6 +50,9 @@ fn check_program(seed: u64) -> World {
     expect (steps[at].source, lines_of(steps[at])) == (step.source, lines_of(step))
   }
 
+  ending = steps[world.steps.size].blocks
+  leftovers = ending.filter_map(block => block.heading.strip_prefix("BROKEN FROM THE START: "))
+  expect leftovers.map(name => "{name}").sorted() == world.leftovers()
   expect report.has_problems() == world.has_problems()
   world
 }

@@ -290,3 +290,17 @@ pub fn World.has_problems(self) -> Bool {
     not steps[steps.size - 1].is_empty()
   })
 }
+
+// Returns whether this case, which is broken after the last of these steps, has been all along.
+fn never_held(trial: Trial, steps: [List<Trial>]) -> Bool {
+  earlier = steps[..steps.size - 1]
+  before = earlier.last() else return true
+  before.any(other => not trial.held([other]) and never_held(other, earlier))
+}
+
+// The name of each case that some site began with and never got rid of, in order.
+pub fn World.leftovers(self) -> List<Text> {
+  trials =
+    @failures.flat_map(steps => steps[steps.size - 1].filter(trial => never_held(trial, steps)))
+  Set.of(trials.map(trial => trial.name(@history.schema))).keys().sorted()
+}
