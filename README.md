@@ -132,7 +132,7 @@ whatever reaches them.
 Conditions are checked after every operation and every transfer. One that begins with `all` is
 checked for each member separately. A breach is `BROKEN BY MERGING` if it held on every side that
 met, and `BROKEN BY THIS OPERATION` if one site broke it alone. A condition may be false of empty
-data, but it's `BROKEN FROM THE START` if the story ends with it still false at some site.
+data, but it's `BROKEN FROM THE START` if some site has it false from the start to the end.
 
 `meet` only plays the stories that you write. It doesn't search for others that would break a
 condition.

@@ -86,6 +86,14 @@ pub fn mended(before: Set<Case>, after: Set<Case>) -> List<Case> {
   newly_broken(after, before)
 }
 
+pub fn still_broken(before: Set<Case>, after: Set<Case>) -> Set<Case> {
+  claim every case: Case {
+    result.has(case) == (after.has(case) and is_broken(case, before))
+  }
+
+  Set.of(after.keys().filter(case => case.fails_among(before)))
+}
+
 // The cases that held on every side of a merge, and don't hold after it.
 pub fn broken_by_merging(sides: [Set<Case>], merged: Set<Case>) -> List<Case> {
   claim every case: Case {

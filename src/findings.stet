@@ -4,7 +4,6 @@ import ./condition {
 }
 import ./meeting { Meeting }
 import ./merge/change { Change }
-import ./merge/replica { Replica }
 import ./merge/store { Store }
 import ./merge/value { Place }
 import ./program { Program }
@@ -97,11 +96,10 @@ fn report_spread(
 }
 
 // A condition may be false of empty data, but no story ends well with one broken at any site.
-pub fn report_leftovers(edit report: Report, program: Program, replicas: [Replica]) {
-  var broken = Set<Case>()
-  for replica in replicas { broken.add_all(broken_in(program, replica.store)) }
-  leftovers =
-    broken.keys().filter(case => not report.has_breach_of(program.conditions[case.condition].name))
+// `unmended` has the cases that have been broken at each site all along.
+pub fn report_leftovers(edit report: Report, program: Program, unmended: [Set<Case>]) {
+  var leftovers = Set<Case>()
+  for cases in unmended { leftovers.add_all(cases) }
   for case in leftovers {
     report.add_breach(
       :start,

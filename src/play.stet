@@ -1,5 +1,5 @@
 // Plays a story at every site, and reports what happens.
-import ./condition { Case }
+import ./condition { Case, still_broken }
 import ./evaluate { Reader }
 import ./explain { explain }
 import ./expression { Expression }
@@ -8,6 +8,7 @@ import ./fleet { Fleet }
 import ./meeting { Meeting, Side }
 import ./merge/change { Site, UpdateId, Version }
 import ./merge/inbox { Inbox }
+import ./merge/store { Store }
 import ./merge/value { Value }
 import ./operation { Operation }
 import ./program { Program, Step, Story }
@@ -22,11 +23,19 @@ type Player {
   // That's the other side of the merge, since the author may have moved on by the time that it
   // arrives.
   authors: Map<UpdateId, Side?>,
+  // For each site, the cases that have been broken there ever since the start.
+  unmended: List<Set<Case>>,
   report: Report = Report(),
 }
 
 pub fn play(program: Program, story: Story) -> Report {
-  var player = Player { program, fleet: Fleet(program.sites.size, program.state), authors: Map() }
+  var player = Player {
+    program,
+    fleet: Fleet(program.sites.size, program.state),
+    authors: Map(),
+    unmended: List.filled(program.sites.size, broken_in(program, Store.new())),
+  }
+
   for step in story.steps {
     if step.event is :deliver(id, _) { player.authors[id] = none }
   }
@@ -35,7 +44,7 @@ pub fn play(program: Program, story: Story) -> Report {
   for time, step in story.steps { player.play_step(step, time) }
   player.report.add(1, "in the end")
   player.show_copies()
-  report_leftovers(edit player.report, program, player.fleet.replicas)
+  report_leftovers(edit player.report, program, player.unmended)
   player.report.add_verdict()
   player.report
 }
@@ -69,7 +78,8 @@ fn Player.perform(edit self, site: Site, operation: Operation, arguments: [Value
   }
 
   update = made else return @report.add(2, "changes nothing, so there's no update")
-  others = @fleet.groups([site])[0].filter(other => other != site)
+  network = @fleet.groups([site])[0]
+  others = network.filter(other => other != site)
   audience = if others.is_empty() {
     "which stays at {@program.sites[site]}"
   } else {
@@ -78,6 +88,7 @@ fn Player.perform(edit self, site: Site, operation: Operation, arguments: [Value
 
   @report.add(2, "makes {update_name(@program, update.origin.id)}, {audience}")
   report_operation(edit @report, @program, before, @fleet.replicas[site].store)
+  @forget_mended(network)
   if edit @authors.get(update.origin.id) is some(author) {
     author = Side(
       "{@program.sites[site]} as of {update_name(@program, update.origin.id)}",
@@ -112,6 +123,14 @@ fn Player.meet(edit self, receivers: [Site], senders: [Site], transfer: fn(edit 
   }
 
   report_meeting(edit @report, @program, meeting, broken)
+  @forget_mended(groups.flatten())
+}
+
+// These sites all hold the same data, which has just changed.
+fn Player.forget_mended(edit self, sites: [Site]) {
+  if sites.all(site => @unmended[site].is_empty()) { return }
+  broken = @broken_at(sites[0])
+  for site in sites { @unmended[site] = still_broken(@unmended[site], broken) }
 }
 
 fn Player.report_arrivals(edit self, group: [Site], before: Inbox) {

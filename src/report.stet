@@ -46,7 +46,7 @@ pub fn Report.add_spread(edit self, sites: Str, condition: Str, case: Str) {
   @spread.add(condition)
 }
 
-pub fn Report.has_breach_of(self, condition: Str) -> Bool {
+fn Report.has_breach_of(self, condition: Str) -> Bool {
   @breaches.any(breach => breach.0 == condition)
 }
 
