@@ -189,3 +189,22 @@ test "so is a site where a condition never held, though it was broken and mended
   expect findings(busy, "disconnect c  a: open(1, 1)  a: cancel(1)  a: open(1, 1)")
     .has(`BROKEN FROM THE START: "busy"`)
 }
+
+test "a test of one member isn't put down to what happened to the others" {
+  offered = `condition "offered" { size(current) == 0 or current in talks }`
+  steps = `a: open(1, 1)  disconnect all  a: open(2, 1)  a: cancel(1)  b: open(3, 1)  b: start(1)`
+  expect report_of(offered, "{steps}  connect a, b").text
+    .contains("caused by a#3 cancel(1) and b#2 start(1)\n")
+}
+
+test "a count of entries isn't put down to an edit inside one that every side had" {
+  few = `condition "few" { size(talks) <= 2 }`
+  steps = `a: open(1, 1)  disconnect all  a: book(1, "Ann")  a: open(2, 1)  b: open(3, 1)`
+  expect report_of(few, "{steps}  connect a, b").text
+    .contains("caused by a#3 open(2, 1) and b#1 open(3, 1)\n")
+}
+
+test "a breach isn't put down to a write that left a value as every side had it" {
+  expect report_of(room, "{last_seat}  b: open(1, 1)  connect all").text
+    .contains("caused by a#2 book(1, \"Ann\") and b#1 book(1, \"Bo\")\n")
+}
