@@ -1,8 +1,8 @@
 // What a report should say about the conditions after an operation or a merge.
 import ./data { Data, Edit }
 import ./history { Block, History, Side, listed }
-import ./rules { Test, Trial, broken }
-import ./schema { Route }
+import ./rules { Question, Test, Trial, broken }
+import ./schema { Route, Schema }
 
 fn reading(history: History, data: Data, route: Route) -> Text {
   "{history.schema.name(route)}: {data.summary(route)}"
@@ -52,9 +52,24 @@ pub fn after_merge(
   blocks
 }
 
+fn answer(asked: Question, data: Data) -> Text {
+  member = asked.member else return data.summary(asked.route)
+  "{data.members(asked.route).has(member)}"
+}
+
+// Any write may decide what a register shows, but each member of a set or a map stands by itself.
+fn bears_on(item: Edit, asked: Question, schema: Schema) -> Bool {
+  var route = copy asked.route
+  if schema.state.at(route) is some(:set(_) | :map(_, _)) and asked.member is some(member) {
+    route.push(member)
+  }
+
+  route.starts_with(item.route) or item.route.starts_with(route)
+}
+
 fn blame(history: History, trial: Trial, sides: [Side], merged: Data) -> Block {
   schema = history.schema
-  var details = sides.map(side => "held at {side.name}"), involved = trial.reads.keys()
+  var details = sides.map(side => "held at {side.name}")
   for route in trial.reads {
     details.push(reading(history, merged, route))
     if sides.all(side => side.data.summary(route) == merged.summary(route)) { continue }
@@ -66,14 +81,15 @@ fn blame(history: History, trial: Trial, sides: [Side], merged: Data) -> Block {
   for (route, member) in trial.sources {
     for side in sides.filter(side => not side.data.members(route).has(member)) {
       details.push("{schema.literals[member]} wasn't in {schema.name(route)} at {side.name}")
-      is_register = schema.state.at(route) is some(:register(_))
-      involved.push(if is_register { route } else { copy route + [member] })
     }
   }
 
+  // What every side would have answered as the merged copy does can't be why they differ from it.
+  disputed = trial.asked.filter(
+    asked => sides.any(side => answer(asked, side.data) != answer(asked, merged))
+  )
   causes = merged.edits.filter(item => {
-    sides.any(side => not side.has(item))
-      and involved.any(route => route.starts_with(item.route) or item.route.starts_with(route))
+    sides.any(side => not side.has(item)) and disputed.any(asked => bears_on(item, asked, schema))
   })
 
   // Whatever the rule for causes is, a side that had them all would have broken the case alone.

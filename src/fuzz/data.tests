@@ -8,7 +8,11 @@ pub data Edit { number: Int, update: Int, site: Int, route: Route, deed: Deed, s
 
 pub fn Edit.saw(self, other: Edit) -> Bool { @seen.has(other.number) }
 
-pub type Data { schema: Schema, pub readonly edits: List<Edit>, pub readonly live: List<Edit> }
+pub type Data {
+  pub readonly schema: Schema,
+  pub readonly edits: List<Edit>,
+  pub readonly live: List<Edit>,
+}
 
 pub fn Data.new(schema: Schema, edits: [Edit]) -> Data {
   Data { schema, edits, live: edits.filter(item => survives(schema, item, edits)) }

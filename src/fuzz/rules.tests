@@ -98,13 +98,17 @@ pub fn Test.source(self, schema: Schema, variables: Int = 0) -> Text {
   }
 }
 
-// One case of a condition. `reads` has all that was read to reach it and to test it, and `sources`
-// has the stored collections that its members came from.
+// The smallest thing that a test can ask: a counter's total, or whether a collection has a member.
+pub data Question { route: Route, member: Int? }
+
+// One case of a condition. `reads` has all that was read to reach it and to test it, `sources` has
+// the stored collections that its members came from, and `asked` has all that its failure rests on.
 pub data Trial {
   condition: Int,
   members: List<Int> = [],
   reads: Set<Route> = Set(),
   sources: List<(Route, Int)> = [],
+  asked: List<Question> = [],
 }
 
 // The functions below return none if there's no answer.
@@ -120,15 +124,18 @@ fn Trial.read(edit self, data: Data, address: [Term]) -> Route? {
   route
 }
 
+// To list a collection is to ask about every value that there is.
+fn Trial.list(edit self, data: Data, address: [Term]) -> List<Int>? {
+  route = try @read(data, address)
+  for member in 0..data.schema.literals.size { @asked.push(Question { route, member }) }
+  data.members(route)
+}
+
 fn Trial.value(edit self, data: Data, term: Term) -> Int? {
   match term {
     :constant(value) => value
     :variable(at) => @members[at]
-    :register(address) => if data.members(try @read(data, address)) is [value] {
-      value
-    } else {
-      none
-    }
+    :register(address) => if (try @list(data, address)) is [value] { value } else { none }
   }
 }
 
@@ -136,7 +143,7 @@ fn Trial.holds(edit self, data: Data, test: Test) -> Bool? {
   match test {
     :all(members, body) => {
       values = match members {
-        :stored(address) => data.members(try @read(data, address))
+        :stored(address) => try @list(data, address)
         :just(term) => [try @value(data, term)]
       }
 
@@ -150,11 +157,17 @@ fn Trial.holds(edit self, data: Data, test: Test) -> Bool? {
       true
     }
     :either(first, second) => (try @holds(data, first)) or (try @holds(data, second))
-    :total_at_most(address, limit) => total_of(data.under(try @read(data, address))) <= limit
-    :size_at_most(address, limit) => data.members(try @read(data, address)).size <= limit
+    :total_at_most(address, limit) => {
+      route = try @read(data, address)
+      @asked.push(Question { route, member: none })
+      total_of(data.under(route)) <= limit
+    }
+    :size_at_most(address, limit) => (try @list(data, address)).size <= limit
     :lacks(address, term) => {
       value = try @value(data, term)
-      not data.members(try @read(data, address)).has(value)
+      route = try @read(data, address)
+      @asked.push(Question { route, member: value })
+      not data.members(route).has(value)
     }
     :differs(left, right) => (try @value(data, left)) != (try @value(data, right))
   }
@@ -179,6 +192,7 @@ fn broken_in(take trial: Trial, data: Data, test: Test) -> List<Trial> {
         var inner = copy trial
         inner.members.push(member)
         inner.sources.push((route, member))
+        inner.asked.push(Question { route, member })
         broken_in(inner, data, body)
       })
     }
