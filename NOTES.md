@@ -39,8 +39,8 @@
   author's copy just after making it.
 - If an `all` has no answer, none of its members held it. If one of its members broke it, losing
   its answer later isn't a new breach.
-- "Caused by" names the updates that some side lacked, and that changed something that the
-  condition read or a member that some side didn't have. No side had all of them.
+- "Caused by" names the updates that some side lacked, and that edited a counter, a register or a
+  member that the condition asked about, and that some side had differently. No side had all of them.
 - A merge is explained where competing edits come together, and not again as the result spreads.
 - Updates that are waiting are passed on along with those that are applied.
 - A counter's total is printed exactly, even past 64 bits. Division rounds toward zero.

@@ -1,5 +1,5 @@
 // Business conditions: where they fail, and whether a merge is to blame.
-import ./evaluate { Reader }
+import ./evaluate { Lookup, Reader }
 import ./expression { Collection, Expression }
 import ./merge/store { Store }
 import ./merge/value { Place, Value }
@@ -135,8 +135,13 @@ pub fn Case.name(self, conditions: [Condition]) -> Text {
 }
 
 // `places` are those that were read to find the members and to run the test, and `sources` has the
-// stored collection that each member was found in.
-pub data Diagnosis { problem: Text, places: List<Place>, sources: List<(Place, Value)> }
+// stored collection that each member was found in. `lookups` has what was asked of them all.
+pub data Diagnosis {
+  problem: Text,
+  places: List<Place>,
+  sources: List<(Place, Value)>,
+  lookups: List<Lookup>,
+}
 
 // The case has to be broken in this data.
 pub fn Case.diagnose(self, conditions: [Condition], state: Shape, data: Store) -> Diagnosis {
@@ -154,5 +159,8 @@ pub fn Case.diagnose(self, conditions: [Condition], state: Shape, data: Store) -
   }
 
   problem = reader.problem_with(test) else panic("this case is broken")
-  Diagnosis { problem, places: reader.places_read(), sources }
+
+  // A case also holds in a copy that doesn't have its member, so its failure rests on that too.
+  lookups = reader.lookups() + sources.map(((place, member)) => Lookup { place, member })
+  Diagnosis { problem, places: reader.places_read(), sources, lookups }
 }

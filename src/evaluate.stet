@@ -8,13 +8,16 @@ import ./view
 // An expression has no answer in this data, as when it reads a register that has competing values.
 pub data NoAnswer { reason: Text }
 
-// If `reads` is a Set, every place that's read is added to it.
+// A place that was read. With a `member`, all that was asked is whether that one is in it.
+pub data Lookup { place: Place, member: Value? = none }
+
+// If `reads` is a Set, every lookup is added to it.
 pub data Reader {
   data: read Store,
   state: read Shape,
   locals: List<Value> = [],
   here: Str = "",
-  reads: Set<Place>? = none,
+  reads: Set<Lookup>? = none,
 }
 
 pub fn Reader.value(edit self, expression: Expression) -> Value {
@@ -44,8 +47,12 @@ pub fn Reader.problem_with(edit self, test: Expression) -> Text? {
   if holds { none } else { "it's false" }
 }
 
-pub fn Reader.places_read(self) -> List<Place> {
+pub fn Reader.lookups(self) -> List<Lookup> {
   (@reads else panic("this Reader was made to keep its reads")).keys()
+}
+
+pub fn Reader.places_read(self) -> List<Place> {
+  Set.of(@lookups().map(lookup => lookup.place)).keys()
 }
 
 pub fn as_number(value: Value) -> Int {
@@ -72,12 +79,12 @@ pub fn Reader.members(edit self, collection: Collection) -> List<Value> {
 fn Reader.has(edit self, collection: Collection, member: Value) -> Bool {
   :stored(address) = collection else return @members(collection).has(member)
   place = @place(address)
-  @note_read(place)
+  @note_read(place, member)
   view.of(@data, @state, place).has(member)
 }
 
-fn Reader.note_read(edit self, place: Place) {
-  if edit @reads is some(reads) { reads.add(place) }
+fn Reader.note_read(edit self, place: Place, member: Value? = none) {
+  if edit @reads is some(reads) { reads.add(Lookup { place, member }) }
 }
 
 fn Reader.stored_value(edit self, place: Place) -> Value {

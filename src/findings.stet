@@ -1,11 +1,10 @@
 // Reports the conditions that an operation or a merge broke or mended.
+import ./causes { causes }
 import ./condition {
   Case, Diagnosis, broken_by_merging, broken_cases, is_broken, mended, newly_broken,
 }
 import ./meeting { Meeting }
-import ./merge/change { Change }
 import ./merge/store { Store }
-import ./merge/value { Place }
 import ./program { Program }
 import ./report { Report }
 import ./view
@@ -112,7 +111,7 @@ pub fn report_leftovers(edit report: Report, program: Program, unmended: [Set<Ca
 fn report_culprit(edit report: Report, program: Program, meeting: Meeting, case: Case) {
   claim report.has_problems()
 
-  Diagnosis { problem, places, sources } =
+  Diagnosis { problem, places, sources, lookups } =
     case.diagnose(program.conditions, program.state, meeting.merged)
   report.add_breach(
     :merging,
@@ -129,25 +128,12 @@ fn report_culprit(edit report: Report, program: Program, meeting: Meeting, case:
     }
   }
 
-  // A case also holds on a side that doesn't have its member, and then its arrival is a cause.
-  var involved = places
   for (place, member) in sources {
-    lacking = meeting.sides.filter(side => not view.of(side.data, program.state, place).has(member))
-    for side in lacking {
+    for side in meeting.sides {
+      if view.of(side.data, program.state, place).has(member) { continue }
       report.add(3, "{member} wasn't in {program.state.name_of(place)} at {side.name}")
     }
-
-    if lacking.is_empty() { continue }
-    involved.push(
-      if program.state.at(place) is :register(_, _) { place } else { copy place + [member.key()] }
-    )
   }
 
-  causes = meeting.news().filter(change => involved.any(place => affects(change, place)))
-  report.add(3, "caused by {calls(program, causes)}")
-}
-
-// Adding or removing an entry counts as changing all that's in it.
-fn affects(change: Change, place: Place) -> Bool {
-  change.place.starts_with(place) or place.starts_with(change.place)
+  report.add(3, "caused by {calls(program, causes(program.state, meeting, lookups))}")
 }
