@@ -9,10 +9,10 @@ each() {
   seq "$@" | sed "s/.*/$line/"
 }
 
-# Plays standard input, which has to end well.
+# Plays standard input, which has to end well and in good time. Each story takes a second or two.
 play() {
   cat > story.meet
-  "$PROGRAM" story.meet > out
+  timeout 40 "$PROGRAM" story.meet > out
   test "$(tail -n 1 out)" = '  result: ok'
 }
 
@@ -37,6 +37,18 @@ grep -q 'at shore and ship (up to date)' out
   echo "sites shore $(each ', ship&' 199) $declarations story \"wide\" { disconnect all"
   each 'ship&: book(&)' 199
   echo 'connect all  expect shore: size(guests) == 199 }'
+} | play
+
+# An operation that goes through 4,000 guests, on each of 28 days.
+{
+  echo 'sites shore, ship, other
+    state { guests: set<int, add wins>  credit: map<int, counter, add wins> }
+    operation board(guest: int) { add guest to guests }
+    operation day() { for guest in guests { credit[guest] += 10 } }
+    story "daily" {'
+  each 'shore: board(&)' 4000
+  each 'shore: day()' 28
+  echo 'expect ship: all(guest in guests: credit[guest] == 280) }'
 } | play
 
 # Types, blocks and expressions that are each as deep as they may be.
