@@ -9,10 +9,10 @@ each() {
   seq "$@" | sed "s/.*/$line/"
 }
 
-# Plays standard input, which has to end well and in good time. Each story takes a second or two.
+# Plays standard input, which has to end well and in good time. No story takes over a few seconds.
 play() {
   cat > story.meet
-  timeout 40 "$PROGRAM" story.meet > out
+  timeout 60 "$PROGRAM" story.meet > out
   test "$(tail -n 1 out)" = '  result: ok'
 }
 
@@ -39,17 +39,35 @@ grep -q 'at shore and ship (up to date)' out
   echo 'connect all  expect shore: size(guests) == 199 }'
 } | play
 
-# An operation that goes through 4,000 guests, on each of 28 days.
-{
-  echo 'sites shore, ship, other
-    state { guests: set<int, add wins>  credit: map<int, counter, add wins> }
-    operation board(guest: int) { add guest to guests }
-    operation day() { for guest in guests { credit[guest] += 10 } }
-    story "daily" {'
-  each 'shore: board(&)' 4000
-  each 'shore: day()' 28
-  echo 'expect ship: all(guest in guests: credit[guest] == 280) }'
-} | play
+# Runs the statement $1 for each of 4,000 guests on each of 28 days, and then expects $2.
+daily() {
+  {
+    echo "sites shore, ship, other
+      state {
+        guests: set<int, add wins>
+        credit: map<int, counter, add wins>
+        deck: map<int, register<int, latest wins>, remove wins>
+        lenient: set<int, add wins>
+        strict: set<int, remove wins>
+        total: counter
+      }
+      operation board(guest: int) { add guest to guests }
+      operation day(n: int) { for guest in guests { $1 } }
+      story \"daily\" { disconnect other"
+    each 'shore: board(&)' 4000
+    each 'shore: day(&)' 28
+    echo "connect all  expect other: $2 }"
+  } | play
+}
+
+# No kind of edit is compared with all the edits that were made at other places.
+daily 'credit[guest] += 10' 'all(guest in guests: credit[guest] == 280)'
+daily 'total += 1' 'total == 112000'
+daily 'deck[guest] = n' 'all(guest in guests: deck[guest] == 28)'
+daily 'if n / 2 * 2 == n { add guest to lenient } else { remove guest from lenient }' \
+  'lenient == guests'
+daily 'if n / 2 * 2 == n { add guest to strict } else { remove guest from strict }' \
+  'strict == guests'
 
 # Types, blocks and expressions that are each as deep as they may be.
 {
