@@ -1,13 +1,20 @@
 // The changes that a site has applied, and which of them still stand.
 import ./change { Change }
+import ./value { Key }
 
 pub type Store {
   pub readonly applied: List<Frozen<Change>> = [],
   // The data itself. It's sorted by place, so all that's under one place is a slice of it.
   pub readonly standing: List<Frozen<Change>> = [],
+  // Those that can cancel another, also by place, so that a change only meets the ones around it.
+  cancelers: List<Frozen<Change>> = [],
 }
   claim every change: Frozen<Change> { @standing.has(change) == stands(change, @applied) }
   claim @standing.strictly_sorted((a, b) => sorts_before(a, b))
+  claim every change: Frozen<Change> {
+    @cancelers.has(change) == (@applied.has(change) and change.action is not :adjust(_))
+  }
+  claim @cancelers.strictly_sorted((a, b) => sorts_before(a, b))
 
 // A removal only cancels other changes, so it's never part of the data.
 pub spec fn stands(change: Frozen<Change>, applied: [Frozen<Change>]) -> Bool {
@@ -34,9 +41,50 @@ pub fn Store.apply(edit self, change: Frozen<Change>) {
   claim @applied == old @applied + [change]
 
   @applied.push(change)
-  @standing.retain(other => not change.cancels(other))
-  if change.action is :remove(_) or @applied.any(other => other.cancels(change)) { return }
+  if change.action is not :adjust(_) {
+    insert_in_order(edit @cancelers, change)
+    drop_canceled(edit @standing, change)
+  }
+
+  if change.action is :remove(_) or is_canceled(change, @cancelers) { return }
   insert_in_order(edit @standing, change)
+}
+
+// A change only cancels others that are at or under its own place.
+fn drop_canceled(edit changes: List<Frozen<Change>>, change: Change) {
+  proved require changes.strictly_sorted((a, b) => sorts_before(a, b))
+  claim changes.strictly_sorted((a, b) => sorts_before(a, b))
+  claim every other: Frozen<Change> {
+    changes.has(other) == ((old changes).has(other) and not change.cancels(other))
+  }
+
+  start = changes.partition_point(other => other.place < change.place)
+  end = start + changes[start..].partition_point(other => other.place.starts_with(change.place))
+  changes.replace_range(start, end, changes[start..end].filter(other => not change.cancels(other)))
+}
+
+fn is_canceled(change: Change, others: [Frozen<Change>]) -> Bool {
+  proved require others.strictly_sorted((a, b) => sorts_before(a, b))
+  claim result == any other in others { other.cancels(change) }
+
+  for depth in 0..change.place.size + 1 {
+    invariant every other in others { other.place.size >= depth or not other.cancels(change) }
+
+    if exactly_at(others, change.place[..depth]).any(other => other.cancels(change)) { return true }
+  }
+
+  false
+}
+
+fn exactly_at(changes: [Frozen<Change>], place: [Key]) -> [Frozen<Change>] {
+  from changes
+  proved require changes.strictly_sorted((a, b) => sorts_before(a, b))
+  claim every change: Frozen<Change> {
+    result.has(change) == (changes.has(change) and change.place[..] == place)
+  }
+
+  rest = changes[changes.partition_point(change => change.place[..] < place)..]
+  rest[..rest.partition_point(change => change.place[..] == place)]
 }
 
 fn insert_in_order(edit changes: List<Frozen<Change>>, change: Frozen<Change>) {
