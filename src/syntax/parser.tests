@@ -1,3 +1,4 @@
+import scan { ParseError }
 import ../merge/change { UpdateId }
 import ../program { Event }
 
@@ -73,4 +74,20 @@ expect mistake("story \"a\" \{ expect ship: {"(".repeat(999)}")
 
 test "a file may start with a byte-order mark" {
   expect parse("\u{feff}{header} story \"a\" \{}").stories.size == 1
+}
+
+test "records that each use the one before twice are read at once" {
+  var source = "sites shore  record R0 \{ n: counter }"
+  for at in 1..=60 {
+    part = "map<int, R{at - 1}, add wins>"
+    source.add(" record R{at} \{ left: {part}  right: {part} }")
+  }
+
+  expect parse("{source}  state \{ tree: R60 }  story \"a\" \{}").stories.size == 1
+}
+
+test "the depth of a type in the state includes that of its records" {
+  (open, close) = ("map<int, ".repeat(150), ", add wins>".repeat(150))
+  source = "sites shore  record R \{ n: {open} counter {close} }  state \{ n: {open} R {close} }"
+  expect parse("{source}  story \"a\" \{}") fails ParseError { .. }
 }
