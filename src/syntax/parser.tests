@@ -1,3 +1,4 @@
+import random
 import scan { ParseError }
 import ../merge/change { UpdateId }
 import ../program { Event }
@@ -90,4 +91,36 @@ test "the depth of a type in the state includes that of its records" {
   (open, close) = ("map<int, ".repeat(150), ", add wins>".repeat(150))
   source = "sites shore  record R \{ n: {open} counter {close} }  state \{ n: {open} R {close} }"
   expect parse("{source}  story \"a\" \{}") fails ParseError { .. }
+}
+
+// Adds a field that has `inner` inside some maps, and returns how deep its type is.
+fn add_field(edit source: Text, edit rng: random.Rng, name: Str, inner: Str, depth: Int) -> Int {
+  maps = rng.below(8)
+  source.add(" {name}: {"map<int, ".repeat(maps)}{inner}{", add wins>".repeat(maps)}")
+  depth + maps
+}
+
+test "however records use each other, they're read unless a type is over 200 deep" (seed: u64) {
+  var rng = random.new(seed), source = "sites shore", inner = "counter", depth = 1
+  records = 25 + rng.below(16)
+  for at in 0..records {
+    source.add(" record R{at} \{")
+    var deepest = 0
+    for field in 0..2 + rng.below(2) {
+      deepest = max(deepest, add_field(edit source, edit rng, "f{field}", inner, depth))
+    }
+
+    source.add(" }")
+    inner = "R{at}"
+    depth = deepest + 1
+  }
+
+  source.add(" state \{")
+  depth = add_field(edit source, edit rng, "top", inner, depth)
+  source.add(" } story \"a\" \{}")
+  if depth <= 200 {
+    expect parse(source).stories.size == 1
+  } else {
+    expect parse(source) fails ParseError { message: "this is nested more than 200 deep", .. }
+  }
 }
