@@ -12,8 +12,12 @@ const not_sites: List<Text> = ["all", "keep", "latest", "highest", "lowest"]
 
 const type_words: List<Text> = ["counter", "register", "set", "map", "int", "text", "bool"]
 
+// A type and its depth. Records can share a record, so there may be too many paths to walk for
+// that.
+data Nested { shape: Shape, depth: Int = 1 }
+
 // The names that a type can use. A record is declared before it's used, so none contains itself.
-pub type Types { pub readonly sites: List<Text>, records: Map<Text, Shape> = Map() }
+pub type Types { pub readonly sites: List<Text>, records: Map<Text, Nested> = Map() }
 
 // sites shore, aurora
 pub fn parse_sites(edit input: Tokens) -> Types {
@@ -46,23 +50,24 @@ pub fn Types.declare_record(edit self, edit input: Tokens) {
     fail input.error_at(start, "there's already a type named `{name}`")
   }
 
-  record: Shape = :record(Frozen.of(@parse_fields(edit input, [])))
-  if depth(record) > max_nesting { fail TooDeep {} }
-  @records[name] = record
+  (fields, deepest) = @parse_nested_fields(edit input, [])
+  @records[name] = enclosing(:record(Frozen.of(fields)), deepest)
 }
 
-fn depth(shape: Shape) -> Int {
-  match shape {
-    :record(fields) => 1 + (fields.map(field => depth(field.shape)).max() else 0)
-    :map(_, entry, _) => 1 + depth(entry)
-    :counter | :register(_, _) | :set(_, _) => 1
-  }
+fn enclosing(take shape: Shape, inner_depth: Int) -> Nested {
+  if inner_depth >= max_nesting { fail TooDeep {} }
+  Nested { shape, depth: inner_depth + 1 }
 }
 
 // { field: type … }, with or without commas. No field may have a name that's `reserved`.
 pub fn Types.parse_fields(self, edit input: Tokens, reserved: [Text]) -> List<Field> {
+  @parse_nested_fields(edit input, reserved).0
+}
+
+// Also returns the depth of the deepest field.
+fn Types.parse_nested_fields(self, edit input: Tokens, reserved: [Text]) -> (List<Field>, Int) {
   input.consume("\{")
-  var fields = List<Field>()
+  var fields = List<Field>(), deepest = 0
   while not input.eat("}") {
     start = input.position
     name = input.word("a field's name or `}`")
@@ -72,19 +77,21 @@ pub fn Types.parse_fields(self, edit input: Tokens, reserved: [Text]) -> List<Fi
     }
 
     input.consume(":")
-    fields.push(Field { name, shape: @parse_shape(edit input) })
+    Nested { shape, depth } = @parse_shape(edit input)
+    fields.push(Field { name, shape })
+    deepest = max(deepest, depth)
     _ = input.eat(",")
   }
 
-  fields
+  (fields, deepest)
 }
 
-fn Types.parse_shape(self, edit input: Tokens) -> Shape {
+fn Types.parse_shape(self, edit input: Tokens) -> Nested {
   max_depth max_nesting
 
   start = input.position
   name = input.word("a type")
-  if name == "counter" { return :counter }
+  if name == "counter" { return Nested { shape: :counter } }
   if @records.get(name) is some(record) { return record }
   if name is not "register" | "set" | "map" {
     fail input.error_at(
@@ -95,18 +102,18 @@ fn Types.parse_shape(self, edit input: Tokens) -> Shape {
 
   input.consume("<")
   scalar = parse_scalar(edit input)
-  shape: Shape = match name {
-    "register" => :register(scalar, @parse_winner(edit input))
-    "set" => :set(scalar, parse_bias(edit input))
+  nested = match name {
+    "register" => Nested { shape: :register(scalar, @parse_winner(edit input)) }
+    "set" => Nested { shape: :set(scalar, parse_bias(edit input)) }
     else => {
       input.consume(",")
       entry = @parse_shape(edit input)
-      :map(scalar, Frozen.of(entry), parse_bias(edit input))
+      enclosing(:map(scalar, Frozen.of(entry.shape), parse_bias(edit input)), entry.depth)
     }
   }
 
   input.consume(">")
-  shape
+  nested
 }
 
 pub fn parse_scalar(edit input: Tokens) -> Scalar {
