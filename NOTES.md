@@ -8,6 +8,22 @@
   if every site's clock were right. Clocks that disagree aren't simulated.
 - **What if an update arrives before one that its author had seen?** Here it waits, unapplied,
   until the earlier one arrives. So no site sees an effect before its cause.
+- **Do two ships stay in contact when shore, which joined them, is disconnected?** Here they do, since
+  `connect` joins whole networks. That can hide a race between the ships. If contact were a set of
+  links, they'd be cut off from each other.
+- **Should a merge be blamed if just two of its three sides held a condition, and would break it
+  together?** Here it isn't. So `connect all` can miss what `connect a, b` finds, though the third
+  side's breach still makes the command exit with 1.
+- **Is a listed member known by its value or by its position?** Here by its value. So if `n` is 2
+  on each side and 4 after a merge, `all(x in {n}: x < 2)` is blamed on the merge "for x = 4", and is
+  said to have held on both sides, which `n < 2` wouldn't be.
+- **Should an `all` that loses its answer hide breaches?** Here, if it has no answer, none of its
+  members held it, so none that's broken when the answer returns is a new breach. And if one of its
+  members broke it, losing its answer isn't a new breach. The command exits with 1 either way.
+- **What's an `any` if one member passes and another has no answer?** Here the first in order
+  decides, so renaming a key can change the verdict. It could be true whenever some member passes.
+- **Does a removal inside an entry outlive the entry?** Here it does. A "remove wins" removal of a
+  guest also takes that guest from an entry that was removed and made afresh without seeing it.
 
 ## Rules that must always hold
 
@@ -37,14 +53,14 @@
 - A merge is judged on its result, and not after each update in it. A copy that's merely behind
   another isn't one of its sides. For an update that's delivered by itself, the other side is its
   author's copy just after making it.
-- If an `all` has no answer, none of its members held it. If one of its members broke it, losing
-  its answer later isn't a new breach.
+- `and`, `or`, `all` and `any` stop as soon as their answer is settled. Members go in order.
 - "Caused by" names the updates that some side lacked, and that edited a counter, a register or a
-  member that the condition asked about, and that some side had differently. No side had all of them.
+  member that the condition asked about, and that some side had differently. No side had them all.
 - A merge is explained where competing edits come together, and not again as the result spreads.
 - Updates that are waiting are passed on along with those that are applied.
 - A counter's total is printed exactly, even past 64 bits. Division rounds toward zero.
 - Texts are compared byte by byte. They can't hold control characters or direction marks, and
   their only escapes are `\"` and `\\`. Names are ASCII.
+- A comment runs to the next line feed, so a lone carriage return doesn't end it.
 - A site can't be named `all`, `keep`, `latest`, `highest` or `lowest`.
 - Types, blocks and expressions nest at most 200 deep, so that the stack can't overflow.

@@ -11,8 +11,9 @@ the copies met.
     tmp/meet examples/activities.meet --story "two people move the class"
 
 It exits with 0 if all went well, with 1 if a condition broke or a step failed, and with 2 if the
-program can't be read or has a mistake. Both commands above exit with 1. examples/supplies.meet is a
-design whose conditions survive its stories, and random ones too. That's tested, not proved.
+program can't be read or has a mistake. If its output can't be written, it exits with 101. Both
+commands above exit with 1. examples/supplies.meet is a design whose conditions survive its stories,
+and random ones too. That's tested, not proved.
 
 ## An example
 
@@ -118,8 +119,8 @@ whatever reaches them.
 | Step | |
 |-|-|
 | `aurora: book("Bo")` | Runs an operation. Aurora's updates are named `aurora#1`, `aurora#2` and so on. |
-| `disconnect aurora, borealis` | Cuts each of them off from every other site. |
-| `connect aurora, shore` | They share everything, and stay in contact. |
+| `disconnect aurora, borealis` | Cuts each of them off from every other site. The rest stay in contact with each other. |
+| `connect aurora, shore` | They share everything, and stay in contact, along with all of each other's contacts. |
 | `exchange aurora, borealis` | They share everything once. These three steps also take `all`. |
 | `aurora -> shore` | Shore gets all that aurora has, one way. |
 | `deliver aurora#2 to shore` | One update gets through: late, early or again. It waits until all that its author had seen has arrived. |
@@ -148,9 +149,10 @@ Proved, for any updates in any order, and for calls that return:
 | Replacing | An edit replaces only what its author had seen. The one exception is a removal from a set or a map that's declared `remove wins`, and it never takes an edit that had seen it. What was overwritten or removed stays gone. An update records just what its author had applied. | Reading the declarations, and which edits a statement makes, are only tested. |
 | Registers | `keep all` shows every competing value. `latest`, `highest` and `lowest` show one that no other beats. A site that wins shows its own, or else all are kept. | Finding a place's type, and giving each update its position in the story, are only tested. |
 | Sets and maps | Their members are just the keys that some edit stands at or under. | Their order, the `in` test and a counter's total are only tested. |
-| Operations | One that's refused changes nothing at any site. Otherwise its whole update is applied at once, by just the sites in contact. | Whether it should be refused is only tested. |
+| Operations | One that's refused changes nothing at any site. Otherwise its whole update is applied at once, by just the sites in contact. | Whether it should be refused, and which edits go into its update, are only tested. |
 | Steps | `connect`, `exchange`, `->` and `deliver` give the receivers' networks just the updates that they should, and change no other copy. `connect` joins just those networks, and `disconnect` cuts off just that site. No step makes a site lose an update. | Turning a story's words into these steps is only tested. |
 | Blame | Of the copies that meet, one is left out of the sides only if a side has all its updates, and no side is behind another. The merge is blamed for exactly the cases that fail after it and held on every side. | Gathering those copies, including the author's copy for a late update, and evaluating a condition, are only tested. |
+| Breaches | If a case held at a site before an operation or a transfer, and fails there after it, the story counts as having gone wrong, whoever is to blame. | Taking each site's cases before the step, finding what's `BROKEN FROM THE START`, and turning that into the exit code are only tested. |
 
 Also only tested: parsing and type checking, expressions, the explanations, "caused by", the exit
 code and all other output. It isn't proved that the command never panics.
@@ -159,13 +161,18 @@ The tests compare the command with two plain models that share no code with it:
 
 - src/fuzz/ makes up whole programs, with two to five sites, every type and winner, records, nested
   maps, mixed biases, and conditions with nested `all`. After every step it checks each copy, what
-  arrived or waited, each explanation, and each breach with its sides and its causes. A program
-  there has only one of `int`, `text` and `bool`, and its operations have no parameters, branches
-  or loops. Those have example tests.
+  arrived or waited, each explanation, and each breach with its sides and its causes, and at the
+  end, what was broken from the start. A program there has only one of `int`, `text` and `bool`, and
+  its operations have no parameters, branches or loops. Those have example tests.
 - src/model.tests plays random stories on one fixed program, and also plays damaged programs.
 
 Checked at run time: an update's number and its edits' labels fit together, and only an update that
 has been made is delivered. Only a bug in `meet` could fail these checks.
 
-Time grows with the square of a story's length. A thousand operations take about 0.1 s, 5,000 take
-3 s, and 20,000 a little over a minute.
+Time grows with the square of the number of edits. 5,000 operations of one edit each take about
+0.2 s, and 20,000 take 3 s. So do 100,000 edits that are made in loops. Conditions add to that, since
+each is worked out afresh after every step. Two kinds of story cost more:
+
+- Each update that a story `deliver`s keeps a copy of its author's data, so 10,000 of them take 800 MB.
+- Passing on waiting updates again and again grows with the cube. Doing that after each of 4,000 that
+  have to wait takes 16 s.
