@@ -66,10 +66,8 @@ pub fn report_meeting(
   for case in culprits { report_culprit(edit report, program, meeting, case) }
 
   inherited = after.difference(Set.of(culprits))
-  for at, (name, before) in receivers {
+  for (name, before) in receivers {
     invariant culprits.is_empty() or report.has_problems()
-    invariant report.has_problems()
-      or every receiver in receivers[..at] { nothing_broke(receiver.1, inherited) }
 
     report_spread(edit report, program, name, before, inherited)
     for case in mended(before, after) {

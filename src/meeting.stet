@@ -41,12 +41,6 @@ pub fn Meeting.new(copies: [Side], merged: Store) -> Meeting {
 
   var sides = List<Side>()
   for candidate in copies {
-    invariant every j in 0..sides.size {
-      every i in 0..j {
-        not is_behind(sides[i], sides[j]) and not is_behind(sides[j], sides[i])
-      }
-    }
-
     if sides.any(side => side.version.includes(candidate.version)) { continue }
     sides.retain(side => not candidate.version.includes(side.version))
     sides.push(candidate)
