@@ -2,28 +2,14 @@
 
 ## Open questions
 
-- **Is a broken condition a failure of the command?** The spec only says to identify it. Here the
-  command then exits with 1, so that a build can depend on it.
-- **Which clock says what's "latest"?** The spec doesn't say. Here it's the order of the story, as
-  if every site's clock were right. Clocks that disagree aren't simulated.
-- **What if an update arrives before one that its author had seen?** Here it waits, unapplied,
-  until the earlier one arrives. So no site sees an effect before its cause.
 - **Do two ships stay in contact when shore, which joined them, is disconnected?** Here they do, since
   `connect` joins whole networks. That can hide a race between the ships. If contact were a set of
   links, they'd be cut off from each other.
-- **Should a merge be blamed if just two of its three sides held a condition, and would break it
-  together?** Here it isn't. So `connect all` can miss what `connect a, b` finds, though the third
-  side's breach still makes the command exit with 1.
 - **Is a listed member known by its value or by its position?** Here by its value. So if `n` is 2
   on each side and 4 after a merge, `all(x in {n}: x < 2)` is blamed on the merge "for x = 4", and is
   said to have held on both sides, which `n < 2` wouldn't be.
-- **Should an `all` that loses its answer hide breaches?** Here, if it has no answer, none of its
-  members held it, so none that's broken when the answer returns is a new breach. And if one of its
-  members broke it, losing its answer isn't a new breach. The command exits with 1 either way.
 - **What's an `any` if one member passes and another has no answer?** Here the first in order
   decides, so renaming a key can change the verdict. It could be true whenever some member passes.
-- **Does a removal inside an entry outlive the entry?** Here it does. A "remove wins" removal of a
-  guest also takes that guest from an entry that was removed and made afresh without seeing it.
 
 ## Rules that must always hold
 
@@ -41,18 +27,28 @@
 - An author has "seen" every edit that its site has applied, including a register's values that a
   winner hides. A hidden value can show later, if the winner is replaced by someone who hadn't
   received the hidden one.
+- "Latest" is the order of the story, as if every site's clock were right.
+- An update that arrives before one that its author had seen waits, unapplied, until that one
+  arrives. So no site sees an effect before its cause.
 - Under "remove wins", removing a member or a key that isn't there still beats unseen additions.
+- A removal inside an entry outlives the entry. So a "remove wins" removal of a guest also takes
+  that guest from an entry that was removed and made afresh without seeing it.
 - A map's entry lasts while its addition, or anything written in it, survives. Removing something
   inside an entry doesn't bring a removed entry back.
 - Reading inside a missing entry gives 0, an empty collection or no value, and doesn't add it.
 - An operation that makes no edit makes no update, and takes no number.
 - A refused operation isn't a failure of the story. Delivering an update that hasn't been made is.
   The story goes on after either.
-- A condition that breaks and is later mended still makes the command exit with 1. So does one that
+- A condition that breaks makes the command exit with 1, even if it's later mended. So does one that
   arrives already broken at a site where it had held, even if it was false elsewhere from the start.
 - A merge is judged on its result, and not after each update in it. A copy that's merely behind
   another isn't one of its sides. For an update that's delivered by itself, the other side is its
   author's copy just after making it.
+- A merge isn't blamed if any of its sides was already broken, even if two others would have broken
+  the condition together. So `connect all` may not blame what `connect a, b` would.
+- If the collection of an `all` that goes member by member has no answer, none of its members holds.
+  So one that's broken when the answer returns isn't a new breach. Nor is losing the answer, if a
+  member was already broken.
 - `and`, `or`, `all` and `any` stop as soon as their answer is settled. Members go in order.
 - "Caused by" names the updates that some side lacked, and that edited a counter, a register or a
   member that the condition asked about, and that some side had differently. No side had them all.
