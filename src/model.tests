@@ -35,7 +35,7 @@ data Event { site: Int, kind: Kind, n: Int, seen: Set<Int> }
 type World {
   events: List<Event> = [],
   received: List<Set<Int>> = [Set(), Set(), Set()],
-  networks: List<Int> = [0, 0, 0],
+  links: List<List<Int>> = [[0, 1], [0, 2], [1, 2]],
   story: List<Text> = [],
   // The position in the story of each merge that overdraws the stock.
   breaking_steps: List<Int> = [],
@@ -87,7 +87,12 @@ fn World.expectation(self, site: Int) -> Text {
 }
 
 fn World.contacts(self, sites: [Int]) -> List<Int> {
-  [0, 1, 2].filter(other => sites.any(site => @networks[site] == @networks[other]))
+  var found = Set.of(sites)
+  while @links.first_where(link => link.count(site => found.has(site)) == 1) is some(link) {
+    found.extend(link)
+  }
+
+  found.keys()
 }
 
 fn World.perform(edit self, site: Int, kind: Kind, n: Int) {
@@ -118,12 +123,12 @@ fn World.take_step(edit self, edit rng: random.Rng) {
   both = @received[x].union(@received[y])
   match rng.below(16) {
     0..=2 => {
-      @networks[x] = @story.size + 1
+      @links.retain(link => not link.has(x))
       @story.push("disconnect {names[x]}")
     }
     3 => {
       @transfer("connect {names[x]}, {names[y]}", both, [x, y], [])
-      for other in @contacts([x, y]) { @networks[other] = @story.size }
+      @links.push([x, y])
     }
     4 => @transfer("exchange {names[x]}, {names[y]}", both, [x, y], [])
     5 => @transfer("{names[x]} -> {names[y]}", @received[x], [y], [x])

@@ -90,13 +90,16 @@ test "a thousand fixed programs agree too, and reach every kind of finding" {
     "still took what it had seen",
   ]
 
-  var counts = List.filled(phrases.size, 0)
+  var counts = List.filled(phrases.size, 0), broken_chains = 0
   for seed in 0..1000 {
-    lines = check_program(u64(seed)).steps.flat_map(step => lines_of(step)).join("\n")
+    world = check_program(u64(seed))
+    if world.has_broken_a_chain { broken_chains += 1 }
+    lines = world.steps.flat_map(step => lines_of(step)).join("\n")
     for at, phrase in phrases {
       if lines.contains(phrase) { counts[at] += 1 }
     }
   }
 
   for at, phrase in phrases { expect (phrase, min(counts[at], 20)) == (phrase, 20) }
+  expect broken_chains >= 20
 }

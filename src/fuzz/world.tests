@@ -13,11 +13,14 @@ pub type World {
   history: History,
   conditions: List<Test>,
   received: List<Set<Int>>,
-  networks: List<Int>,
+  // Each link is here both ways round.
+  links: Set<(Int, Int)> = Set(),
   // For each site, the cases that were broken there at the start, and then after each step.
   failures: List<List<List<Trial>>> = [],
   operations: List<Text> = [],
   pub readonly steps: List<Step> = [],
+  // Whether a `disconnect` has parted two sites that it didn't name.
+  pub readonly has_broken_a_chain: Bool = false,
 }
 
 pub fn random_world(seed: u64) -> World {
@@ -27,9 +30,9 @@ pub fn random_world(seed: u64) -> World {
     history: History { schema },
     conditions: List.filled_by(3, _ => random_test(edit rng, schema, schema.state, [], 0)),
     received: List.filled(schema.sites, Set<Int>()),
-    networks: List.filled(schema.sites, 0),
   }
 
+  world.link(world.sites())
   world.note_failures()
   for _ in 0..rng.below(5) {
     world.perform(edit rng)
@@ -54,14 +57,35 @@ pub fn World.source(self) -> Text {
   "{@history.schema.source()}\n{declarations.join("\n")}\nstory \"random\" \{\n{steps}\n}"
 }
 
-fn World.sites(self) -> List<Int> { List.filled_by(@networks.size, site => Int(site)) }
+fn World.sites(self) -> List<Int> { List.filled_by(@received.size, site => Int(site)) }
 
 fn World.applied(self, site: Int) -> Set<Int> { @history.applied(@received[site]) }
+
+fn World.link(edit self, sites: [Int]) {
+  for a in sites { @links.extend(sites.map(b => (a, b))) }
+}
+
+// This site, and all that a chain of links joins it to, in order.
+fn World.contacts(self, site: Int) -> List<Int> {
+  var found: List<Int> = [site]
+  for _ in @sites() {
+    found = @sites().filter(b => found.any(a => a == b or @links.has((a, b))))
+  }
+
+  found
+}
+
+fn World.disconnect(edit self, sites: [Int]) {
+  others = @sites().filter(site => not sites.has(site))
+  before = others.map(site => @contacts(site).filter(other => others.has(other)))
+  @links.retain(((a, b)) => others.has(a) and others.has(b))
+  if others.map(site => @contacts(site)) != before { @has_broken_a_chain = true }
+}
 
 // The networks of these sites, each as a list of its sites.
 fn World.networks_of(self, sites: [Int]) -> List<List<Int>> {
   @sites()
-    .group_by(site => @networks[site])
+    .group_by(site => @contacts(site))
     .values()
     .filter(all => all.any(site => sites.has(site)))
 }
@@ -76,19 +100,24 @@ fn World.take_step(edit self, edit rng: random.Rng) {
   missing = List
     .filled_by(@history.updates.size, update => Int(update))
     .filter(update => not @received[to].has(update))
-  match if @networks.all(network => network == @networks[0]) {
-    rng.below(4)
-  } else {
-    rng.below(20)
-  } {
+  match if @contacts(0) == @sites() { rng.below(4) } else { rng.below(24) } {
     0 | 1 => {
-      for site in sites { @networks[site] = (@networks.max() else 0) + 1 }
+      @disconnect(sites)
       @steps.push(Step { source: "disconnect {names}", blocks: [] })
     }
     4 => {
       @transfer("connect {names}", shared, sites)
-      joined = (@networks.max() else 0) + 1
-      for site in @networks_of(sites).flatten() { @networks[site] = joined }
+      @link(sites)
+    }
+    // Chains are made of single links, and are broken a site at a time.
+    20 | 21 => {
+      link = "connect {site_names[from]}, {site_names[to]}"
+      @transfer(link, @received[from].union(@received[to]), [from, to])
+      @link([from, to])
+    }
+    22 | 23 => {
+      @disconnect([from])
+      @steps.push(Step { source: "disconnect {site_names[from]}", blocks: [] })
     }
     5 | 6 => @transfer("exchange {names}", shared, sites)
     7 => @transfer("{site_names[from]} -> {site_names[to]}", @received[from], [to], senders: [from])
@@ -274,7 +303,7 @@ fn World.show(edit self) {
 }
 
 fn World.note_failures(edit self) {
-  @failures.grow_to(@networks.size, [])
+  @failures.grow_to(@received.size, [])
   for site in @sites() {
     @failures[site].push(broken(@conditions, @history.data(@applied(site))))
   }
