@@ -2,9 +2,6 @@
 
 ## Open questions
 
-- **Do two ships stay in contact when shore, which joined them, is disconnected?** Here they do, since
-  `connect` joins whole networks. That can hide a race between the ships. If contact were a set of
-  links, they'd be cut off from each other.
 - **Is a listed member known by its value or by its position?** Here by its value. So if `n` is 2
   on each side and 4 after a merge, `all(x in {n}: x < 2)` is blamed on the merge "for x = 4", and is
   said to have held on both sides, which `n < 2` wouldn't be.
@@ -17,7 +14,8 @@
 2. Receiving an update twice changes nothing.
 3. An edit replaces only values its author had seen, unless the type explicitly declares another
    winner.
-4. No update that reached a site is lost, and none reaches a site that's out of contact.
+4. No update that reached a site is lost, and an update reaches a site only along a chain of links,
+   or by a step that sends it there. Sites in contact hold identical data.
 5. An operation happens whole or not at all.
 6. Every condition that held on each side of a merge and fails after it is reported, and a merge
    is never blamed for one that was already broken.

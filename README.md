@@ -113,14 +113,15 @@ dividing by zero, or passing 64 bits. That refuses an operation, breaks a condit
 
 ### Stories
 
-Sites start empty and in contact. Sites in contact get each other's updates at once, and pass on
-whatever reaches them.
+Sites start empty, and each is linked to every other. Two sites are *in contact* if a chain of links
+joins them. Sites in contact get each other's updates at once, and pass on whatever reaches them.
+Only `connect` and `disconnect` change links.
 
 | Step | |
 |-|-|
 | `aurora: book("Bo")` | Runs an operation. Aurora's updates are named `aurora#1`, `aurora#2` and so on. |
-| `disconnect aurora, borealis` | Cuts each of them off from every other site. The rest stay in contact with each other. |
-| `connect aurora, shore` | They share everything, and stay in contact, along with all of each other's contacts. |
+| `disconnect aurora, borealis` | Removes all of their links, and no others. Sites that were joined only through them lose contact. |
+| `connect aurora, shore` | Links each of them to the others that it names. They and all their contacts share everything. |
 | `exchange aurora, borealis` | They share everything once. These three steps also take `all`. |
 | `aurora -> shore` | Shore gets all that aurora has, one way. |
 | `deliver aurora#2 to shore` | One update gets through: late, early or again. It waits until all that its author had seen has arrived. |
@@ -150,7 +151,8 @@ Proved, for any updates in any order, and for calls that return:
 | Registers | `keep all` shows every competing value. `latest`, `highest` and `lowest` show one that no other beats. A site that wins shows its own, or else all are kept. | Finding a place's type, and giving each update its position in the story, are only tested. |
 | Sets and maps | Their members are just the keys that some edit stands at or under. | Their order, the `in` test and a counter's total are only tested. |
 | Operations | One that's refused changes nothing at any site. Otherwise its whole update is applied at once, by just the sites in contact. | Whether it should be refused, and which edits go into its update, are only tested. |
-| Steps | `connect`, `exchange`, `->` and `deliver` give the receivers' networks just the updates that they should, and change no other copy. `connect` joins just those networks, and `disconnect` cuts off just that site. No step makes a site lose an update. | Turning a story's words into these steps is only tested. |
+| Contact | Sites are in contact just if a chain of links joins them. All are linked at the start. `connect` adds just the links between the sites that it names, and `disconnect` removes just those sites' links. Operations, `exchange`, `->` and `deliver` change no link. | How the report groups and names sites is only tested. |
+| Steps | `connect`, `exchange`, `->` and `deliver` give the receivers and their contacts just the updates that they should, and change no other copy. No step makes a site lose an update. | Turning a story's words into these steps is only tested. |
 | Blame | Of the copies that meet, one is left out of the sides only if a side has all its updates, and no side is behind another. The merge is blamed for exactly the cases that fail after it and held on every side. | Gathering those copies, including the author's copy for a late update, and evaluating a condition, are only tested. |
 | Breaches | If a case held at a site before an operation or a transfer, and fails there after it, the story counts as having gone wrong, whoever is to blame. | Taking each site's cases before the step, finding what's `BROKEN FROM THE START`, and turning that into the exit code are only tested. |
 

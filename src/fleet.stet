@@ -1,6 +1,7 @@
 // Every site's copy, and which sites are in contact. Updates are made and moved only here.
 part proofs/fleet
 
+import ./links { Links, has_linked, has_unlinked, is_reached, reaches }
 import ./merge/change { Change, Site, UpdateId }
 import ./merge/inbox { Update }
 import ./merge/replica { Replica, had_seen }
@@ -12,12 +13,12 @@ import ./shape { Shape }
 pub type Fleet {
   pub readonly state: Shape,
   pub readonly replicas: List<Replica>,
-  pub readonly networks: List<Int>,
-} where replicas.size == networks.size
+  pub readonly links: Links,
+} where replicas.size == links.networks.size
   // Sites in contact hold the same updates, so any one of them can speak for its network.
   claim every a in 0..@replicas.size {
     every b in 0..@replicas.size {
-      if @networks[a] == @networks[b] { hold_the_same(@replicas[a], @replicas[b]) }
+      if @links.networks[a] == @links.networks[b] { hold_the_same(@replicas[a], @replicas[b]) }
     }
   }
   // Wherever an update is, its author has applied it, and it obeys the declared types.
@@ -51,87 +52,55 @@ pub spec fn is_at_its_author(update: Frozen<Update>, replicas: [Replica]) -> Boo
 // All sites start empty and in contact.
 pub fn Fleet.new(sites: Size, state: Shape) -> Fleet {
   claim result.replicas.size == sites and identical(result.state, state)
+  claim result.links.is_complete()
   claim every site in 0..sites {
-    result.networks[site] == result.networks[0] and result.replicas[site].inbox.applied.is_empty()
+    result.links.networks[site] == result.links.networks[0]
+      and result.replicas[site].inbox.applied.is_empty()
   }
 
-  Fleet { state, replicas: List.filled(sites, Replica.new()), networks: List.filled(sites, 0) }
+  Fleet { state, replicas: List.filled(sites, Replica.new()), links: Links(sites) }
 }
 
-// `other` is in contact with one of these sites.
-pub spec fn is_reached(networks: [Int], sites: [Site], other: Int) -> Bool {
-  0 <= other < networks.size
-    and any site in sites { site < networks.size and networks[site] == networks[other] }
-}
+pub fn Fleet.disconnect(edit self, sites: [Site]) {
+  claim has_unlinked(@links, old @links, sites) and identical(@replicas, old @replicas)
 
-fn reaches(networks: [Int], sites: [Site], other: Site) -> Bool {
-  claim result == is_reached(networks, sites, other)
-
-  sites.any(site => networks[site] == networks[other])
-}
-
-// The networks that these sites are on, each as a list of all its sites.
-pub fn Fleet.groups(self, sites: [Site]) -> List<List<Site>> {
-  claim every group in result {
-    group.size > 0 and every site in group {
-      is_reached(@networks, sites, site) and @networks.get(site) == @networks.get(group[0])
+  // Each of them is left in contact with nobody.
+  claim every site in sites {
+    every other in 0..@replicas.size {
+      other == site or @links.networks.get(other) != @links.networks.get(site)
     }
   }
 
-  claim every site in 0..@networks.size {
-    if is_reached(@networks, sites, site) {
-      any group in result { group.has(site) }
-    }
-  }
-
-  reached = List<Site>
-    .filled_by(@networks.size, site => site)
-    .filter(site => reaches(@networks, sites, site))
-  reached.group_by(site => @networks[site]).values()
-}
-
-pub fn Fleet.disconnect(edit self, site: Site) {
-  claim every other in 0..@networks.size { other == site or @networks[other] != @networks[site] }
-  claim every other in 0..@networks.size {
-    other == site or @networks[other] == (old @networks)[other]
-  }
-
-  claim identical(@replicas, old @replicas)
-
-  @networks[site] = (@networks.max() else 0) + 1
+  @links.disconnect(sites)
 }
 
 // Lets these sites, and all that are in contact with them, share what they have from now on.
 pub fn Fleet.connect(edit self, sites: [Site]) {
-  claim has_shared(@replicas, old self, sites, sites)
+  claim has_linked(@links, old @links, sites) and has_shared(@replicas, old self, sites, sites)
 
   // Their networks become one, and no other contact is made or lost.
-  claim every a in 0..@networks.size {
-    every b in 0..@networks.size {
-      (@networks[a] == @networks[b])
-        == ((old @networks)[a] == (old @networks)[b]
-          or (is_reached(old @networks, sites, a) and is_reached(old @networks, sites, b)))
+  claim every a in 0..@links.networks.size {
+    every b in 0..@links.networks.size {
+      (@links.networks[a] == @links.networks[b])
+        == ((old @links.networks)[a] == (old @links.networks)[b]
+          or (is_reached(old @links.networks, sites, a)
+            and is_reached(old @links.networks, sites, b)))
     }
   }
 
   @exchange(sites)
-  joined = @networks[sites[0]]
-  @networks = List.filled_by(@networks.size, other => if reaches(@networks, sites, other) {
-    joined
-  } else {
-    @networks[other]
-  })
+  @links.connect(sites)
 }
 
 // Lets them share what they have now, and stay apart.
 pub fn Fleet.exchange(edit self, sites: [Site]) {
-  claim has_shared(@replicas, old self, sites, sites) and @networks == old @networks
+  claim has_shared(@replicas, old self, sites, sites) and identical(@links, old @links)
 
   @pass_on(@received_by(sites), sites)
 }
 
 pub fn Fleet.send(edit self, from: Site, to: Site) {
-  claim has_shared(@replicas, old self, [from], [to]) and @networks == old @networks
+  claim has_shared(@replicas, old self, [from], [to]) and identical(@links, old @links)
 
   @pass_on(@received_by([from]), [to])
 }
@@ -145,7 +114,7 @@ pub spec fn has_shared(
   receivers: [Site],
 ) -> Bool {
   after.size == before.replicas.size and every site in 0..after.size {
-    if is_reached(before.networks, receivers, site) {
+    if is_reached(before.links.networks, receivers, site) {
       every update: Frozen<Update> {
         after[site].inbox.holds(update)
           == (before.replicas[site].inbox.holds(update) or before.is_held_by(senders, update))
@@ -158,9 +127,9 @@ pub spec fn has_shared(
 
 pub fn Fleet.deliver(edit self, id: UpdateId, to: Site) {
   require @has_made(id)
-  claim @networks == old @networks
+  claim identical(@links, old @links)
   claim any update in (old @replicas)[id.site].inbox.applied {
-    update.origin.id == id and has_spread(@replicas, old @replicas, @networks, [update], [to])
+    update.origin.id == id and has_spread(@replicas, old @replicas, @links.networks, [update], [to])
   }
 
   update = @replicas[id.site].inbox.applied.first_where(update => update.origin.id == id)
@@ -184,11 +153,12 @@ pub fn Fleet.perform(
   claim if fails or result is none { identical(self, old self) }
 
   // Otherwise its whole update is applied at once, by just the sites that are in contact.
-  claim @networks == old @networks
+  claim identical(@links, old @links)
   claim if succeeds and result is some(update) {
-    has_spread(@replicas, old @replicas, @networks, [update], [site])
+    has_spread(@replicas, old @replicas, @links.networks, [update], [site])
       and every other in 0..@replicas.size {
-        @replicas[other].inbox.applied.has(update) == (@networks[other] == @networks[site])
+        @replicas[other].inbox.applied.has(update)
+          == (@links.networks[other] == @links.networks[site])
       }
   }
 
@@ -205,12 +175,14 @@ pub fn Fleet.perform(
   if update.changes.is_empty() { return none }
   proof inbox.ids_follow_counts(@replicas[site].inbox.applied)
   prove every other in 0..@replicas.size { not @replicas[other].inbox.holds_id(update.origin.id) }
-  spread(edit @replicas, @networks, [update], [site])
+  spread(edit @replicas, @links.networks, [update], [site])
   proof inbox.ids_follow_counts(@replicas[site].inbox.applied)
   prove @replicas[site].inbox.holds(update)
   prove @replicas[site].inbox.applied.has(update)
   prove every other in 0..@replicas.size {
-    if @networks[other] == @networks[site] { @replicas[other].inbox.applied.has(update) }
+    if @links.networks[other] == @links.networks[site] {
+      @replicas[other].inbox.applied.has(update)
+    }
   } by {
     inbox.same_received_same_applied(@replicas[site].inbox, @replicas[other].inbox)
   }
@@ -242,14 +214,14 @@ fn Fleet.pass_on(edit self, updates: [Frozen<Update>], sites: [Site]) {
     is_at_its_author(update, @replicas) and @state.governs(update.changes)
   }
 
-  claim @networks == old @networks
-    and has_spread(@replicas, old @replicas, @networks, updates, sites)
+  claim identical(@links, old @links)
+    and has_spread(@replicas, old @replicas, @links.networks, updates, sites)
 
   prove every replica in @replicas { inbox.has_distinct_ids(replica.inbox.applied) } by {
     inbox.ids_follow_counts(replica.inbox.applied)
   }
 
-  spread(edit @replicas, @networks, updates, sites)
+  spread(edit @replicas, @links.networks, updates, sites)
 }
 
 // The updates have reached every site that's in contact with one of these, and no other site has
@@ -326,7 +298,9 @@ pub proof fn ids_are_unique(
 
 // Sites in contact hold identical data.
 pub proof fn contact_means_same_data(fleet: Fleet, a: Site, b: Site) {
-  require a < fleet.replicas.size, b < fleet.replicas.size, fleet.networks[a] == fleet.networks[b]
+  require a < fleet.replicas.size,
+    b < fleet.replicas.size,
+    fleet.links.networks[a] == fleet.links.networks[b]
   claim fleet.replicas[a].store.standing == fleet.replicas[b].store.standing
 
   replica.same_updates_same_data(fleet.replicas[a], fleet.replicas[b])

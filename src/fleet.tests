@@ -21,7 +21,7 @@ fn Fleet.counts(self) -> List<Int> { @replicas.map(replica => replica.inbox.appl
 fn apart(sites: Size) -> Fleet {
   var fleet = fleet_of(sites)
   for site in 0..sites {
-    fleet.disconnect(site)
+    fleet.disconnect([site])
     fleet.act(site)
   }
 
@@ -31,9 +31,9 @@ fn apart(sites: Size) -> Fleet {
 test "an update reaches just the sites that are in contact" {
   var fleet = fleet_of(3)
   fleet.act(0)
-  fleet.disconnect(0)
+  fleet.disconnect([0])
   fleet.act(1)
-  expect fleet.counts() == [1, 2, 2] and fleet.groups([0, 1]) == [[0], [1, 2]]
+  expect fleet.counts() == [1, 2, 2] and fleet.links.groups([0, 1]) == [[0], [1, 2]]
 }
 
 test "connecting two sites joins their whole networks, and no other" {
@@ -42,7 +42,7 @@ test "connecting two sites joins their whole networks, and no other" {
   fleet.connect([2, 3])
   fleet.connect([3, 1])
   fleet.act(0)
-  expect fleet.counts() == [5, 5, 5, 5, 1] and fleet.groups([2]) == [[0, 1, 2, 3]]
+  expect fleet.counts() == [5, 5, 5, 5, 1] and fleet.links.groups([2]) == [[0, 1, 2, 3]]
 }
 
 test "an exchange leaves sites apart, and a ship carries others' updates" {

@@ -55,7 +55,7 @@ fn Player.play_step(edit self, step: Step, time: Int) {
   match step.event {
     :narrate(_) => {}
     :perform(site, index, arguments) => @perform(site, @program.operations[index], arguments, time)
-    :disconnect(sites) => for site in sites { @fleet.disconnect(site) }
+    :disconnect(sites) => @fleet.disconnect(sites)
     :connect(sites) => @meet(sites, [], (edit fleet) => fleet.connect(sites))
     :exchange(sites) => @meet(sites, [], (edit fleet) => fleet.exchange(sites))
     :send(from, to) => @meet([to], [from], (edit fleet) => fleet.send(from, to))
@@ -78,7 +78,7 @@ fn Player.perform(edit self, site: Site, operation: Operation, arguments: [Value
   }
 
   update = made else return @report.add(2, "changes nothing, so there's no update")
-  network = @fleet.groups([site])[0]
+  network = @fleet.links.groups([site])[0]
   others = network.filter(other => other != site)
   audience = if others.is_empty() {
     "which stays at {@program.sites[site]}"
@@ -100,10 +100,10 @@ fn Player.perform(edit self, site: Site, operation: Operation, arguments: [Value
 // Reports on a `transfer` that brings updates to the networks of `receivers`, and leaves them all
 // with the same ones. `senders` only give.
 fn Player.meet(edit self, receivers: [Site], senders: [Site], transfer: fn(edit Fleet)) {
-  groups = @fleet.groups(receivers)
+  groups = @fleet.links.groups(receivers)
   before = groups.map(group => @fleet.replicas[group[0]].inbox)
   broken = groups.map(group => (site_names(@program, group), @broken_at(group[0])))
-  var copies = (groups + @fleet.groups(senders)).map(group => {
+  var copies = (groups + @fleet.links.groups(senders)).map(group => {
     Side(network_name(@program, group), @fleet.replicas[group[0]])
   })
 

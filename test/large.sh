@@ -39,6 +39,14 @@ grep -q 'at shore and ship (up to date)' out
   echo 'connect all  expect shore: size(guests) == 199 }'
 } | play
 
+# 2,000 ships that are each linked only to shore, and then leave it one at a time.
+{
+  echo "sites shore $(each ', ship&' 2000) $declarations story \"star\" { disconnect all"
+  each 'connect shore, ship&' 2000
+  each 'disconnect ship&' 3 2000
+  echo 'ship1: book(1)  disconnect shore  ship1: book(2)  expect ship2: guests == {1} }'
+} | play
+
 # Runs the statement $1 for each of 4,000 guests on each of 28 days, and then expects $2.
 daily() {
   {

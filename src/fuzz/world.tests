@@ -39,7 +39,7 @@ pub fn random_world(seed: u64) -> World {
     world.note_failures()
   }
 
-  for _ in 0..30 {
+  for _ in 0..36 {
     world.take_step(edit rng)
     world.note_failures()
     world.show()
