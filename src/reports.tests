@@ -158,3 +158,90 @@ test "the first links stay, but a ship that came back has only its new one" {
     `
   expect played(source) == (expected, :ok)
 }
+
+test "an `any` that one member passes holds, though an earlier one has no answer" {
+  source = `
+    sites shore, aurora
+    state { venue: map<text, register<text, keep all>, add wins> }
+    operation put(a: text, v: text) { venue[a] = v }
+    condition "spa in use" { size(venue) == 0 or any(a in venue: venue[a] == "Spa") }
+    story "art" {
+      shore: put("massage", "Spa")
+      disconnect aurora
+      shore: put("art", "Deck")
+      aurora: put("art", "Lounge")
+      connect all
+    }
+    `
+  expected = `
+    story "art"
+      shore: put("massage", "Spa")
+        makes shore#1, which reaches aurora
+      disconnect aurora
+      shore: put("art", "Deck")
+        makes shore#2, which stays at shore
+      aurora: put("art", "Lounge")
+        makes aurora#1, which stays at aurora
+      connect all
+        shore applies aurora#1
+        aurora applies shore#2
+        merge: venue["art"] is {"Deck", "Lounge"} (competing), since the register keeps all competing values
+          kept "Deck" from shore#2 put("art", "Deck")
+          kept "Lounge" from aurora#1 put("art", "Lounge")
+      in the end
+        at shore and aurora (up to date)
+          venue:
+            "art": {"Deck", "Lounge"} (competing)
+            "massage": "Spa"
+      result: ok
+    `
+  expect played(source) == (expected, :ok)
+}
+
+test "an operation is refused for the first member with no answer, unless another settles it" {
+  source = `
+    sites shore
+    state { seats: map<text, register<int, keep all>, add wins> }
+    operation plan(a: text) { add a to seats }
+    operation put(a: text, n: int) { seats[a] = n }
+    operation some_full() { require any(a in seats: seats[a] == 0) else "none is full" }
+    operation not_all_open() { require not all(a in seats: seats[a] > 0) else "all are open" }
+    story "s" {
+      shore: plan("art")
+      shore: plan("chess")
+      shore: put("yoga", 5)
+      shore: some_full()
+      shore: not_all_open()
+      shore: put("yoga", 0)
+      shore: some_full()
+      shore: not_all_open()
+    }
+    `
+  expected = `
+    story "s"
+      shore: plan("art")
+        makes shore#1, which stays at shore
+      shore: plan("chess")
+        makes shore#2, which stays at shore
+      shore: put("yoga", 5)
+        makes shore#3, which stays at shore
+      shore: some_full()
+        refused: seats["art"] has no value
+      shore: not_all_open()
+        refused: seats["art"] has no value
+      shore: put("yoga", 0)
+        makes shore#4, which stays at shore
+      shore: some_full()
+        changes nothing, so there's no update
+      shore: not_all_open()
+        changes nothing, so there's no update
+      in the end
+        at shore (up to date)
+          seats:
+            "art": no value
+            "chess": no value
+            "yoga": 0
+      result: ok
+    `
+  expect played(source) == (expected, :ok)
+}
