@@ -77,3 +77,42 @@ expect answer("9223372036854775807 + 1") == "9223372036854775807 + 1 doesn't fit
 
 expect answer("sum(n in \{9223372036854775807, 1}: n)")
   == "the sum 9223372036854775808 doesn't fit in 64 bits"
+
+type Verdict = passes | flunks | unanswered
+type Row = List<Verdict> where 1 <= it.size <= 4
+type Rows = List<Row> where 1 <= it.size <= 4
+
+// An `any` or an `all` over the members 0, 1 and so on, which each have a test of their own.
+fn quantified(is_any: Bool, variable: Str, tests: [Text]) -> Text {
+  members = List.filled_by(tests.size, at => "{at}").join(", ")
+  body = List.filled_by(tests.size, at => "{variable} == {at} and {tests[at]}").join(" or ")
+  "{if is_any { "any" } else { "all" }}({variable} in \{{members}}: {body})"
+}
+
+// What that should give, if its members give these answers.
+fn combined(is_any: Bool, answers: [Text]) -> Text {
+  if is_any and answers.has("true") { return "true" }
+  if not is_any and answers.has("false") { return "false" }
+  answers.first_where(given => given is not "true" | "false") else answers[0]
+}
+
+test "`any` and `all` give the same verdict wherever their members stand, and the first reason" (
+  rows: Rows,
+) {
+  (outer, inner) = (each(true, false), each(true, false))
+  tests = rows.map(row => quantified(inner, "y", row.map(verdict => match verdict {
+    :passes => "true"
+    :flunks => "false"
+    :unanswered => "(10 * x + y) / 0 == 1"
+  })))
+
+  answers = List.filled_by(rows.size, x => {
+    combined(inner, List.filled_by(rows[x].size, y => match rows[x][y] {
+      :passes => "true"
+      :flunks => "false"
+      :unanswered => "{10 * x + y} / 0 divides by zero"
+    }))
+  })
+
+  expect answer(quantified(outer, "x", tests)) == combined(outer, answers)
+}

@@ -9,6 +9,7 @@ pub type Members = stored(List<Term>) | just(Term)
 
 pub type Test =
   | all(Members, Test)
+  | any(Members, Test)
   | either(Test, Test)
   | total_at_most(List<Term>, Int)
   | size_at_most(List<Term>, Int)
@@ -18,6 +19,10 @@ pub type Test =
 fn random_term(edit rng: random.Rng, schema: Schema, variables: Int) -> Term {
   if variables > 0 and rng.chance(0.4) { return :variable(rng.below(variables)) }
   if rng.chance(0.4) { :register([:constant(0)]) } else { :constant(schema.random_value(edit rng)) }
+}
+
+fn quantified(edit rng: random.Rng, members: Members, body: Test) -> Test {
+  if rng.chance(0.75) { :all(members, body) } else { :any(members, body) }
 }
 
 // Makes up a test of something in the part at `address`.
@@ -40,17 +45,20 @@ pub fn random_test(
       at = rng.below(fields.size)
       random_test(edit rng, schema, fields[at], copy address + [:constant(at)], variables)
     }
-    (:map(entry, _), 0..=3) => :all(
+    (:map(entry, _), 0..=3) => quantified(
+      edit rng,
       :stored(address),
       random_test(edit rng, schema, entry, copy address + [variable], variables + 1),
     )
     (:map(entry, _), 4 | 5) =>
       random_test(edit rng, schema, entry, copy address + [term], variables)
-    (:register(_), 0 | 1) => :all(
+    (:register(_), 0 | 1) => quantified(
+      edit rng,
       :just(:register(address)),
       random_test(edit rng, schema, schema.state, [], variables + 1),
     )
-    (:register(_) | :set(_), 2..=4) => :all(:stored(address), :differs(variable, term))
+    (:register(_) | :set(_), 2..=4) =>
+      quantified(edit rng, :stored(address), :differs(variable, term))
     (_, 6) => :lacks(address, term)
     else => :size_at_most(address, 1)
   }
@@ -81,13 +89,14 @@ fn Term.source(self, schema: Schema) -> Text {
 
 pub fn Test.source(self, schema: Schema, variables: Int = 0) -> Text {
   match self {
-    :all(members, body) => {
+    :all(members, body) | :any(members, body) => {
       collection = match members {
         :stored(address) => address_source(schema, address)
         :just(term) => "\{{term.source(schema)}}"
       }
 
-      "all(v{variables} in {collection}: {body.source(schema, variables + 1)})"
+      word = if self is :all(_, _) { "all" } else { "any" }
+      "{word}(v{variables} in {collection}: {body.source(schema, variables + 1)})"
     }
     :either(first, second) =>
       "({first.source(schema, variables)} or {second.source(schema, variables)})"
@@ -141,20 +150,23 @@ fn Trial.value(edit self, data: Data, term: Term) -> Int? {
 
 fn Trial.holds(edit self, data: Data, test: Test) -> Bool? {
   match test {
-    :all(members, body) => {
+    :all(members, body) | :any(members, body) => {
       values = match members {
         :stored(address) => try @list(data, address)
         :just(term) => [try @value(data, term)]
       }
 
+      // One member that passes settles an `any`, and one that fails settles an `all`.
+      settling = test is :any(_, _)
+      var answers = List<Bool?>()
       for value in values {
         @members.push(value)
-        answer = @holds(data, body)
+        answers.push(@holds(data, body))
         _ = @members.pop()
-        if answer != true { return answer }
+        if answers.has(settling) { return settling }
       }
 
-      true
+      if answers.has(none) { none } else { not settling }
     }
     :either(first, second) => (try @holds(data, first)) or (try @holds(data, second))
     :total_at_most(address, limit) => {
