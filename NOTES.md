@@ -5,8 +5,9 @@
 - **Is a listed member known by its value or by its position?** Here by its value. So if `n` is 2
   on each side and 4 after a merge, `all(x in {n}: x < 2)` is blamed on the merge "for x = 4", and is
   said to have held on both sides, which `n < 2` wouldn't be.
-- **What's an `any` if one member passes and another has no answer?** Here the first in order
-  decides, so renaming a key can change the verdict. It could be true whenever some member passes.
+- **Should an item of a written list that has no answer count as a member with no answer?** Here it
+  doesn't. The list can't be worked out, so `any(v in {a, b}: v == "Spa")` has no answer if `a` has
+  competing values, even if `b` is "Spa". That's so in either order.
 
 ## Rules that must always hold
 
@@ -19,6 +20,8 @@
 5. An operation happens whole or not at all.
 6. Every condition that held on each side of a merge and fails after it is reported, and a merge
    is never blamed for one that was already broken.
+7. Whether an `any` or an `all` is true, false or without an answer never depends on the order of
+   its members.
 
 ## Other rules
 
@@ -47,7 +50,9 @@
 - If the collection of an `all` that goes member by member has no answer, none of its members holds.
   So one that's broken when the answer returns isn't a new breach. Nor is losing the answer, if a
   member was already broken.
-- `and`, `or`, `all` and `any` stop as soon as their answer is settled. Members go in order.
+- `and`, `or`, `all` and `any` stop as soon as their answer is settled, and a report shows what was
+  read until then. Members go in order of value, even those of a written list. `and`, `or`, `count`
+  and `sum` also stop at the first thing that has no answer.
 - "Caused by" names the updates that some side lacked, and that edited a counter, a register or a
   member that the condition asked about, and that some side had differently. No side had them all.
 - A merge is explained where competing edits come together, and not again as the result spreads.

@@ -111,6 +111,10 @@ Using a register as one value has *no answer* if it's empty or has competing val
 dividing by zero, or passing 64 bits. That refuses an operation, breaks a condition and fails an
 `expect`. To allow for it, use the register as a collection, as in `size(venue) == 1`.
 
+`any` is true if some member passes, and `all` is false if some member fails, even if other members
+have no answer. Otherwise, if a member has no answer, neither has the whole, and the reason is that
+of the first such member.
+
 ### Stories
 
 Sites start empty, and each is linked to every other. Two sites are *in contact* if a chain of links

@@ -138,8 +138,8 @@ fn operate(left: Value, operator: Operator, right: Value) -> Value {
 
 fn Reader.quantify(edit self, quantifier: Quantifier, members: [Value], body: Expression) -> Value {
   match quantifier {
-    :all => :bool(members.all(member => @value_for(member, body) is :bool(true)))
-    :any => :bool(members.any(member => @value_for(member, body) is :bool(true)))
+    :all => :bool(not @some_member_gives(false, members, body))
+    :any => :bool(@some_member_gives(true, members, body))
     :count => :int(members.count(member => @value_for(member, body) is :bool(true)))
     :sum => {
       var total: i128 = 0
@@ -149,10 +149,31 @@ fn Reader.quantify(edit self, quantifier: Quantifier, members: [Value], body: Ex
   }
 }
 
-// A failure leaves the variable behind, so a Reader isn't used again after one.
+// A member with no answer only matters if no other gives `wanted`. Then the first one's is the
+// reason.
+fn Reader.some_member_gives(edit self, wanted: Bool, members: [Value], test: Expression) -> Bool {
+  var unanswered: NoAnswer? = none
+  for member in members {
+    value = @value_for(member, test) catch e {
+      if unanswered is none { unanswered = e }
+      continue
+    }
+
+    if value == :bool(wanted) { return true }
+  }
+
+  if unanswered is some(first) { fail first }
+  false
+}
+
+// The variable goes even if there's no answer, since the next member may still be tried.
 fn Reader.value_for(edit self, member: Value, body: Expression) -> Value {
   @locals.push(member)
-  value = @value(body)
+  value = @value(body) catch e {
+    _ = @locals.pop()
+    fail e
+  }
+
   _ = @locals.pop()
   value
 }

@@ -116,3 +116,10 @@ test "`any` and `all` give the same verdict wherever their members stand, and th
 
   expect answer(quantified(outer, "x", tests)) == combined(outer, answers)
 }
+
+// `count`, `sum`, `and` and `or` don't go on past what has no answer, and a list needs every item.
+expect answer("count(n in \{0, 1}: 1 / n == 1)") == "1 / 0 divides by zero"
+expect answer("sum(n in \{0, 1}: 1 / n)") == "1 / 0 divides by zero"
+expect answer("1 / 0 == 1 or true") == "1 / 0 divides by zero"
+expect answer("1 / 0 == 1 and false") == "1 / 0 divides by zero"
+expect answer(`any(name in {"Ann", host}: name == "Ann")`) == "host has no value"

@@ -28,7 +28,7 @@ pub fn random_world(seed: u64) -> World {
   schema = random_schema(edit rng)
   var world = World {
     history: History { schema },
-    conditions: List.filled_by(3, _ => random_test(edit rng, schema, schema.state, [], 0)),
+    conditions: List.filled_by(4, _ => random_test(edit rng, schema, schema.state, [], 0)),
     received: List.filled(schema.sites, Set<Int>()),
   }
 
@@ -192,7 +192,7 @@ fn World.perform(edit self, edit rng: random.Rng) {
   }
 
   after = Data(schema, known)
-  demands = @conditions.filter(_ => rng.chance(0.2))
+  demands = @conditions.filter(_ => rng.chance(0.15))
   for demand in demands {
     statements.push("require {demand.source(schema)} else \"no\"")
   }
