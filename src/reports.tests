@@ -245,3 +245,98 @@ test "an operation is refused for the first member with no answer, unless anothe
     `
   expect played(source) == (expected, :ok)
 }
+
+test "a merge isn't blamed for a listed member that was already too large on both sides" {
+  source = `
+    sites shore, aurora
+    state { n: counter }
+    operation up() { n += 2 }
+    condition "small" { all(x in {n}: x < 2) }
+    story "s" {
+      disconnect aurora
+      shore: up()
+      aurora: up()
+      connect all
+    }
+    `
+  expected = `
+    story "s"
+      disconnect aurora
+      shore: up()
+        makes shore#1, which stays at shore
+        BROKEN BY THIS OPERATION: "small"
+          now it's false
+          n: 2
+      aurora: up()
+        makes aurora#1, which stays at aurora
+        BROKEN BY THIS OPERATION: "small"
+          now it's false
+          n: 2
+      connect all
+        shore applies aurora#1
+        aurora applies shore#1
+        merge: n is 4, since a counter adds up every site's changes
+          +2 from shore#1
+          +2 from aurora#1
+      in the end
+        at shore and aurora (up to date)
+          n: 4
+          ! breaks "small"
+      result: "small" broke without any merge
+    `
+  expect played(source) == (expected, :went_wrong)
+}
+
+test "an `all` over fixed members goes member by member, around one that reads data" {
+  source = `
+    sites shore, aurora
+    state { stock: map<text, counter, add wins> }
+    operation change(item: text, n: int) { stock[item] += n }
+    condition "stocked" { all(item in {"soap", "tea"}: all(left in {stock[item]}: left >= 0)) }
+    story "the last soap" {
+      shore: change("soap", 1)
+      disconnect aurora
+      shore: change("tea", -1)
+      shore: change("soap", -1)
+      aurora: change("soap", -1)
+      connect all
+    }
+    `
+  expected = `
+    story "the last soap"
+      shore: change("soap", 1)
+        makes shore#1, which reaches aurora
+      disconnect aurora
+      shore: change("tea", -1)
+        makes shore#2, which stays at shore
+        BROKEN BY THIS OPERATION: "stocked" for item = "tea"
+          now it's false
+          stock["tea"]: -1
+      shore: change("soap", -1)
+        makes shore#3, which stays at shore
+      aurora: change("soap", -1)
+        makes aurora#1, which stays at aurora
+      connect all
+        shore applies aurora#1
+        aurora applies shore#2-3
+        merge: stock["soap"] is -1, since a counter adds up every site's changes
+          -1 from shore#3
+          -1 from aurora#1
+        BROKEN BY MERGING: "stocked" for item = "soap"
+          it held at shore and at aurora, but now it's false
+          stock["soap"]: -1
+            was 0 at shore
+            was 0 at aurora
+          caused by shore#3 change("soap", -1) and aurora#1 change("soap", -1)
+        arrives already broken at aurora: "stocked" for item = "tea"
+      in the end
+        at shore and aurora (up to date)
+          stock:
+            "soap": -1
+            "tea": -1
+          ! breaks "stocked" for item = "soap"
+          ! breaks "stocked" for item = "tea"
+      result: "stocked" broke without any merge; "stocked" broke by merging
+    `
+  expect played(source) == (expected, :went_wrong)
+}
