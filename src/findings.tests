@@ -208,3 +208,59 @@ test "a breach isn't put down to a write that left a value as every side had it"
   expect report_of(room, "{last_seat}  b: open(1, 1)  connect all").text
     .contains("caused by a#2 book(1, \"Ann\") and b#1 book(1, \"Bo\")\n")
 }
+
+// Each of these works out a number from another, which goes in place of the `_`.
+table Wrapper | source: Str {
+  left_operand  | "(_ + 0)"
+  right_operand | "(0 + _)"
+  summed        | `sum($ in {_, 0}: $)`
+  body          | `sum($ in {0}: _)`
+  negated       | `count($ in {1, 2}: not $ > _)`
+  sought        | `count($ in {1, 2}: _ in {2})`
+  searched      | `count($ in {1, 2}: 2 in {_})`
+  sized         | `size({1, _})`
+  left_list     | `count($ in {1, 2}: {_} == {2})`
+  right_list    | `count($ in {1, 2}: {2} == {_})`
+}
+
+type Wrappers = List<Wrapper> where it.size <= 3
+
+fn wrapped(core: Str, wrappers: [Wrapper]) -> Text {
+  var source: Text = core
+  for at, wrapper in wrappers { source = wrapper.source.replace("$", "v{at}").replace("_", source) }
+  source
+}
+
+const two_talks = "disconnect all  a: open(1, 2)  a: start(1)  b: open(2, 3)  b: open(1, 4)  connect all"
+
+test "naming what's stored through a list changes nothing in the report, however it's read" (
+  wrappers: Wrappers,
+) {
+  core = each(
+    "size(talks)",
+    "talks[1].seats",
+    "sum(id in talks: id)",
+    `count(id in {1, 2}: id in talks)`,
+    `count(id in {1, 2}: talks == {1, 2})`,
+  )
+  (number, limit) = (wrapped(core, wrappers), each(0, 2, 3))
+  expect report_of("condition \"c\" \{ all(x in \{{number}}: x < {limit}) }", two_talks).text
+    == report_of("condition \"c\" \{ {number} < {limit} }", two_talks).text
+}
+
+test "a list that reads no stored data goes member by member, however it's worked out" (
+  wrappers: Wrappers,
+) {
+  test = "all(id in talks: all(x in \{-1, {wrapped(each("2", "id"), wrappers)}}: x >= 0))"
+  expect findings("condition \"c\" \{ {test} }", "a: open(1, 1)")
+    == [`BROKEN BY THIS OPERATION: "c" for id = 1, x = -1`, `result: "c" broke without any merge`]
+}
+
+test "an `all` inside one that's judged as a whole is part of that whole" {
+  fits = `condition "fits" { all(n in {1, size(talks)}: all(id in talks: talks[id].seats >= n)) }`
+  expect findings(fits, "disconnect all  a: open(1, 0)  b: open(2, 1)  connect a, b") == [
+    `BROKEN BY THIS OPERATION: "fits"`,
+    `arrives already broken at b: "fits"`,
+    `result: "fits" broke without any merge`,
+  ]
+}

@@ -34,8 +34,14 @@ pub fn after_merge(
 ) -> List<Block> {
   now = broken(conditions, merged)
   on_sides = sides.flat_map(side => broken(conditions, side.data))
-  var blocks =
-    now.filter(trial => trial.held(on_sides)).map(trial => blame(history, trial, sides, merged))
+  blamed = now.filter(trial => trial.held(on_sides))
+
+  // However cases are told apart, a merge is never blamed for what one of its sides had broken.
+  for trial in blamed {
+    expect sides.all(side => trial.is_true_in(side.data, conditions[trial.condition]))
+  }
+
+  var blocks = blamed.map(trial => blame(history, trial, sides, merged))
   for (name, before) in receivers {
     was = broken(conditions, before)
     for trial in now.filter(trial => trial.held(was) and not trial.held(on_sides)) {

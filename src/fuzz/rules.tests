@@ -5,7 +5,7 @@ import ./schema { Kind, Route, Schema }
 
 pub type Term = constant(Int) | variable(Int) | register(List<Term>)
 
-pub type Members = stored(List<Term>) | just(Term)
+pub type Members = stored(List<Term>) | listed(List<Term>)
 
 pub type Test =
   | all(Members, Test)
@@ -41,6 +41,11 @@ pub fn random_test(
       first = random_test(edit rng, schema, kind, address, variables)
       :either(first, random_test(edit rng, schema, kind, address, variables))
     }
+    (:record(_), 1) => quantified(
+      edit rng,
+      :listed([term, random_term(edit rng, schema, variables)]),
+      random_test(edit rng, schema, kind, address, variables + 1),
+    )
     (:record(fields), _) => {
       at = rng.below(fields.size)
       random_test(edit rng, schema, fields[at], copy address + [:constant(at)], variables)
@@ -54,7 +59,7 @@ pub fn random_test(
       random_test(edit rng, schema, entry, copy address + [term], variables)
     (:register(_), 0 | 1) => quantified(
       edit rng,
-      :just(:register(address)),
+      :listed(if rng.chance(0.5) { [:register(address)] } else { [term, :register(address)] }),
       random_test(edit rng, schema, schema.state, [], variables + 1),
     )
     (:register(_) | :set(_), 2..=4) =>
@@ -92,7 +97,7 @@ pub fn Test.source(self, schema: Schema, variables: Int = 0) -> Text {
     :all(members, body) | :any(members, body) => {
       collection = match members {
         :stored(address) => address_source(schema, address)
-        :just(term) => "\{{term.source(schema)}}"
+        :listed(terms) => "\{{terms.map(term => term.source(schema)).join(", ")}}"
       }
 
       word = if self is :all(_, _) { "all" } else { "any" }
@@ -148,12 +153,19 @@ fn Trial.value(edit self, data: Data, term: Term) -> Int? {
   }
 }
 
+// The members of a written list, in order and without repeats.
+fn Trial.values(edit self, data: Data, terms: [Term]) -> List<Int>? {
+  var found = Set<Int>()
+  for term in terms { found.add(try @value(data, term)) }
+  found.keys().sorted()
+}
+
 fn Trial.holds(edit self, data: Data, test: Test) -> Bool? {
   match test {
     :all(members, body) | :any(members, body) => {
       values = match members {
         :stored(address) => try @list(data, address)
-        :just(term) => [try @value(data, term)]
+        :listed(terms) => try @values(data, terms)
       }
 
       // One member that passes settles an `any`, and one that fails settles an `all`.
@@ -191,14 +203,16 @@ pub fn Test.answer(self, data: Data) -> Bool? {
 }
 
 fn broken_in(take trial: Trial, data: Data, test: Test) -> List<Trial> {
-  :all(members, body) = test else return if trial.holds(data, test) == true { [] } else { [trial] }
-  match members {
-    :just(term) => {
-      value = trial.value(data, term) else return [trial]
-      trial.members.push(value)
-      broken_in(trial, data, body)
+  match test {
+    :all(:listed(terms), body) if not terms.any(term => term is :register(_)) => {
+      values = trial.values(data, terms) else panic("only a register can lack an answer")
+      values.flat_map(value => {
+        var inner = copy trial
+        inner.members.push(value)
+        broken_in(inner, data, body)
+      })
     }
-    :stored(address) => {
+    :all(:stored(address), body) => {
       route = trial.route(data, address) else return [trial]
       data.members(route).flat_map(member => {
         var inner = copy trial
@@ -208,7 +222,24 @@ fn broken_in(take trial: Trial, data: Data, test: Test) -> List<Trial> {
         broken_in(inner, data, body)
       })
     }
+    else => if trial.holds(data, test) == true { [] } else { [trial] }
   }
+}
+
+// Returns whether a copy passes `test` for the members that this case names, or doesn't store one
+// of them. A written list that lacks the member is no excuse. This compares no cases.
+pub fn Trial.is_true_in(self, data: Data, test: Test, depth: Int = 0) -> Bool {
+  var outer = Trial { condition: @condition, members: copy @members[..depth] }
+  if depth == @members.size { return outer.holds(data, test) == true }
+  :all(members, body) = test else panic("each member comes from an `all`")
+  found = match members {
+    :stored(address) => outer.list(data, address)
+    :listed(terms) => outer.values(data, terms)
+  }
+
+  values = found else return false
+  if not values.has(@members[depth]) { return members is :stored(_) }
+  @is_true_in(data, body, depth + 1)
 }
 
 pub fn broken(conditions: [Test], data: Data) -> List<Trial> {
