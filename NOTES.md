@@ -2,9 +2,6 @@
 
 ## Open questions
 
-- **Is a listed member known by its value or by its position?** Here by its value. So if `n` is 2
-  on each side and 4 after a merge, `all(x in {n}: x < 2)` is blamed on the merge "for x = 4", and is
-  said to have held on both sides, which `n < 2` wouldn't be.
 - **Should an item of a written list that has no answer count as a member with no answer?** Here it
   doesn't. The list can't be worked out, so `any(v in {a, b}: v == "Spa")` has no answer if `a` has
   competing values, even if `b` is "Spa". That's so in either order.
@@ -19,7 +16,7 @@
    or by a step that sends it there. Sites in contact hold identical data.
 5. An operation happens whole or not at all.
 6. Every condition that held on each side of a merge and fails after it is reported, and a merge
-   is never blamed for one that was already broken.
+   is never blamed for something that one of its sides had already broken.
 7. Whether an `any` or an `all` is true, false or without an answer never depends on the order of
    its members.
 
@@ -47,6 +44,8 @@
   author's copy just after making it.
 - A merge isn't blamed if any of its sides was already broken, even if two others would have broken
   the condition together. So `connect all` may not blame what `connect a, b` would.
+- A written list reads stored data if it names any, even in a part that's never worked out. The
+  variable of an `all` around it isn't stored data.
 - If the collection of an `all` that goes member by member has no answer, none of its members holds.
   So one that's broken when the answer returns isn't a new breach. Nor is losing the answer, if a
   member was already broken.

@@ -136,9 +136,13 @@ Only `connect` and `disconnect` change links.
 ### Conditions
 
 Conditions are checked after every operation and every transfer. One that begins with `all` is
-checked for each member separately. A breach is `BROKEN BY MERGING` if it held on every side that
-met, and `BROKEN BY THIS OPERATION` if one site broke it alone. A condition may be false of empty
-data, but it's `BROKEN FROM THE START` if some site has it false from the start to the end.
+checked for each member separately, and so is an `all` directly inside it. But an `all` over a
+written list that reads stored data, as in `all(x in {n}: x < 2)`, is judged as a whole, along with
+whatever is inside it, and its variable isn't in the breach's name.
+
+A breach is `BROKEN BY MERGING` if it held on every side that met, and `BROKEN BY THIS OPERATION`
+if one site broke it alone. A condition may be false of empty data, but it's `BROKEN FROM THE START`
+if some site has it false from the start to the end.
 
 `meet` only plays the stories that you write. It doesn't search for others that would break a
 condition.
@@ -157,7 +161,7 @@ Proved, for any updates in any order, and for calls that return:
 | Operations | One that's refused changes nothing at any site. Otherwise its whole update is applied at once, by just the sites in contact. | Whether it should be refused, and which edits go into its update, are only tested. |
 | Contact | Sites are in contact just if a chain of links joins them. All are linked at the start. `connect` adds just the links between the sites that it names, and `disconnect` removes just those sites' links. Operations, `exchange`, `->` and `deliver` change no link. | How the report groups and names sites is only tested. |
 | Steps | `connect`, `exchange`, `->` and `deliver` give the receivers and their contacts just the updates that they should, and change no other copy. No step makes a site lose an update. | Turning a story's words into these steps is only tested. |
-| Blame | Of the copies that meet, one is left out of the sides only if a side has all its updates, and no side is behind another. The merge is blamed for exactly the cases that fail after it and held on every side. | Gathering those copies, including the author's copy for a late update, and evaluating a condition, are only tested. |
+| Blame | Of the copies that meet, one is left out of the sides only if a side has all its updates, and no side is behind another. The merge is blamed for exactly the cases that fail after it and held on every side. | Gathering those copies, including the author's copy for a late update, splitting a condition into cases, and evaluating them, are only tested. |
 | Breaches | If a case held at a site before an operation or a transfer, and fails there after it, the story counts as having gone wrong, whoever is to blame. | Taking each site's cases before the step, finding what's `BROKEN FROM THE START`, and turning that into the exit code are only tested. |
 
 Also only tested: parsing and type checking, expressions, the explanations, "caused by", the exit
@@ -166,7 +170,7 @@ code and all other output. It isn't proved that the command never panics.
 The tests compare the command with two plain models that share no code with it:
 
 - src/fuzz/ makes up whole programs, with two to five sites, every type and winner, records, nested
-  maps, mixed biases, and conditions with nested `all`. After every step it checks each copy, what
+  maps, mixed biases, and conditions with nested `all` and `any`. After every step it checks each copy, what
   arrived or waited, each explanation, and each breach with its sides and its causes, and at the
   end, what was broken from the start. A program there has only one of `int`, `text` and `bool`, and
   its operations have no parameters, branches or loops. Those have example tests.

@@ -20,6 +20,14 @@ pub fn broken_cases(conditions: [Condition], state: Shape, data: Store) -> Set<C
   broken
 }
 
+// Returns the collection and the body of an `all` that has a case for each member. One over a
+// written list that reads data is judged as a whole, since its members change with the data, and so
+// don't say which case in one copy is which in another.
+fn by_member(test: Expression) -> (read Collection, read Expression)? {
+  :quantified(:all, _, collection, body) = test else return none
+  if collection is :listed(_) and collection.reads_data() { none } else { (collection, body) }
+}
+
 fn add_broken(
   edit broken: Set<Case>,
   take case: Case,
@@ -28,7 +36,7 @@ fn add_broken(
   data: Store,
 ) {
   var reader = Reader { data, state, locals: case.members }
-  :quantified(:all, _, collection, body) = test else {
+  (collection, body) = by_member(test) else {
     if reader.problem_with(test) is not none { broken.add(case) }
     return
   }
@@ -148,11 +156,9 @@ pub fn Case.diagnose(self, conditions: [Condition], state: Shape, data: Store) -
   (loops, test) = @parts(conditions)
   var reader = Reader { data, state, reads: Set() }, sources = List<(Place, Value)>()
   for at, (_, collection) in loops {
-    match collection {
-      :stored(address) => sources.push((reader.place(address), @members[at]))
-      :listed(_) => _ = reader.members(collection)
-    } catch _ {
-      panic("the member was found here")
+    if collection is :stored(address) {
+      place = reader.place(address) catch _ { panic("the member was found here") }
+      sources.push((place, @members[at]))
     }
 
     reader.locals.push(@members[at])

@@ -36,3 +36,24 @@ pub table Operator | symbol: Str | level: Level {
   times            | "*"         | :multiplication
   divided          | "/"         | :multiplication
 }
+
+// Returns whether stored data is named anywhere in this, even in a part that's never worked out.
+pub fn Expression.reads_data(self) -> Bool {
+  match self {
+    :literal(_) | :local(_) | :here => false
+    :stored(_) => true
+    :inverse(test) => test.reads_data()
+    :chain(first, rest) => first.reads_data() or rest.any(((_, operand)) => operand.reads_data())
+    :has(collection, member) => collection.reads_data() or member.reads_data()
+    :size(collection) => collection.reads_data()
+    :same(left, right) => left.reads_data() or right.reads_data()
+    :quantified(_, _, collection, body) => collection.reads_data() or body.reads_data()
+  }
+}
+
+pub fn Collection.reads_data(self) -> Bool {
+  match self {
+    :stored(_) => true
+    :listed(members) => members.any(member => member.reads_data())
+  }
+}

@@ -210,7 +210,7 @@ test "a breach isn't put down to a write that left a value as every side had it"
 }
 
 // Each of these works out a number from another, which goes in place of the `_`.
-table Wrapper | source: Str {
+table Wrapper   | source: Str {
   left_operand  | "(_ + 0)"
   right_operand | "(0 + _)"
   summed        | `sum($ in {_, 0}: $)`
@@ -227,11 +227,15 @@ type Wrappers = List<Wrapper> where it.size <= 3
 
 fn wrapped(core: Str, wrappers: [Wrapper]) -> Text {
   var source: Text = core
-  for at, wrapper in wrappers { source = wrapper.source.replace("$", "v{at}").replace("_", source) }
+  for at, wrapper in wrappers {
+    source = wrapper.source.replace("$", "v{at}").replace("_", source)
+  }
+
   source
 }
 
-const two_talks = "disconnect all  a: open(1, 2)  a: start(1)  b: open(2, 3)  b: open(1, 4)  connect all"
+const two_talks =
+  "disconnect all  a: open(1, 2)  a: start(1)  b: open(2, 3)  b: open(1, 4)  connect all"
 
 test "naming what's stored through a list changes nothing in the report, however it's read" (
   wrappers: Wrappers,
