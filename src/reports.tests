@@ -340,3 +340,29 @@ test "an `all` over fixed members goes member by member, around one that reads d
     `
   expect played(source) == (expected, :went_wrong)
 }
+
+test "a condition is checked after a comment that ends in a carriage return" {
+  source = `
+    sites shore
+    state { n: counter }
+    operation take() { n -= 1 }
+    // stock<CR>condition "stock" { n >= 0 }
+    story "s" {
+      shore: take()
+    }
+    `.replace("<CR>", "\r")
+  expected = `
+    story "s"
+      shore: take()
+        makes shore#1, which stays at shore
+        BROKEN BY THIS OPERATION: "stock"
+          now it's false
+          n: -1
+      in the end
+        at shore (up to date)
+          n: -1
+          ! breaks "stock"
+      result: "stock" broke without any merge
+    `
+  expect played(source) == (expected, :went_wrong)
+}
