@@ -29,3 +29,30 @@ test "source is quoted back on one line" {
   while tokens.peek().kind is not :end { tokens.skip() }
   expect tokens.source_since(0) == "size(a) <= 2"
 }
+
+table Ending      | source: Str {
+  line_feed       | "\n"
+  carriage_return | "\r"
+  both            | "\r\n"
+}
+
+// A line has a word or nothing, and may have a comment.
+data Line { has_word: Bool, comment: Text?, ending: Ending }
+
+test "a comment hides the rest of its line and no more, however lines end" (lines: List<Line>) {
+  var source = "", words = List<Text>()
+  for at, line in lines {
+    if line.has_word {
+      words.push("w{at}")
+      source.add("w{at}")
+    }
+
+    if line.comment is some(comment) {
+      source.add("//{comment.replace("\n", " ").replace("\r", " ")}")
+    }
+
+    source.add(line.ending.source)
+  }
+
+  expect sources("{source}{each("", "//", "// the last line has no ending")}") == words + [""]
+}
