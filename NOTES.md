@@ -59,6 +59,7 @@
 - A counter's total is printed exactly, even past 64 bits. Division rounds toward zero.
 - Texts are compared byte by byte. They can't hold control characters or direction marks, and
   their only escapes are `\"` and `\\`. Names are ASCII.
-- A comment runs to the next line feed, so a lone carriage return doesn't end it.
+- A comment runs to the next line feed or carriage return. The line number in an error counts only
+  line feeds.
 - A site can't be named `all`, `keep`, `latest`, `highest` or `lowest`.
 - Types, blocks and expressions nest at most 200 deep, so that the stack can't overflow.

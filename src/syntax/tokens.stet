@@ -10,14 +10,21 @@ pub data Token { kind: Kind, source: Str, offset: Size }
 pub type Tokens { source: Str, all: List<Token>, pub readonly position: Size = 0 }
 
 const digits = ascii_set("0123456789")
+const line_ends = ascii_set("\n\r")
 const word_bytes = ascii_set_where(c => c is 'a'..='z' | 'A'..='Z' | '0'..='9' | '_')
 
 // A symbol comes before any that it starts with.
 const symbols = `-> += -= == != <= >= { } ( ) [ ] < > = + - * / , : . #`
 
 pub fn Tokens.new(source: Str) -> Tokens {
-  var input = scan.new(source, scan.Comments { line: "//" }), all = List<Token>()
+  var input = scan.new(source), all = List<Token>()
   while input.skip_to_token() is not none {
+    // The Scanner's own comments would run on past a lone carriage return.
+    if input.eat("//") {
+      _ = input.eat_until_one_of(line_ends)
+      continue
+    }
+
     offset = input.offset()
     kind = scan_token(edit input)
     all.push(Token { kind, source: source[offset..input.offset()], offset })
