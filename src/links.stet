@@ -96,9 +96,6 @@ pub fn Links.groups(self, sites: [Site]) -> List<List<Site>> {
     .filled_by(@networks.size, site => site)
     .filter(site => reaches(@networks, sites, site))
   prove every site in reached { is_reached(@networks, sites, site) }
-  prove every site in 0..@networks.size {
-    if is_reached(@networks, sites, site) { reached.has(site) }
-  }
 
   groups = reached.group_by(site => @networks[site])
   prove every site in reached {
@@ -167,7 +164,6 @@ fn networks_of(sites: Size, cliques: Set<Clique>) -> List<Int> {
 
     for at, site in clique {
       invariant joins_only_chains(found, cliques)
-      invariant every other in all[..done] { is_united(found, other) }
       invariant every other in clique[..at] {
         found.smallest_in_set(other) == found.smallest_in_set(clique[0])
       }

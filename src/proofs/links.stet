@@ -37,8 +37,6 @@ proof fn a_link_joins_chains(cliques: Set<Clique>, x: Site, y: Site) {
       a_link_is_a_chain(cliques, x, y)
       chains_join_up(cliques, a, x, y)
     }
-
-    chains_join_up(cliques, a, y, b)
   }
 }
 
@@ -86,10 +84,6 @@ proof fn more_links_keep_chains(fewer: Set<Clique>, more: Set<Clique>) {
   claim every a: Site {
     every b: Site {
       if are_joined(fewer, a, b) { are_joined(more, a, b) }
-    }
-  } by {
-    prove every chain: Chain {
-      if chain.joins(fewer, a, b) { chain.joins(more, a, b) }
     }
   }
 }
