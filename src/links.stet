@@ -116,18 +116,11 @@ pub spec fn has_linked(after: Links, before: Links, sites: [Site]) -> Bool {
 }
 
 pub fn Links.connect(edit self, sites: [Site]) {
-  require sites.all(site => site < @networks.size)
-
   claim has_linked(self, old self, sites)
 
   spec before = self
-  joined = @networks[sites[0]]
-  @networks = List.filled_by(@networks.size, other => if reaches(@networks, sites, other) {
-    joined
-  } else {
-    @networks[other]
-  })
-
+  met = sites.map(site => @networks[site])
+  @networks = @networks.map(network => if met.has(network) { met[0] } else { network })
   @cliques.add(copy sites)
   proof networks_merge(before.networks, before.cliques, sites, @networks, @cliques)
 }
