@@ -159,7 +159,7 @@ Proved, for any updates in any order, and for calls that return:
 | Registers | `keep all` shows every competing value. `latest`, `highest` and `lowest` show one that no other beats. A site that wins shows its own, or else all are kept. | Finding a place's type, and giving each update its position in the story, are only tested. |
 | Sets and maps | Their members are just the keys that some edit stands at or under. | Their order, the `in` test and a counter's total are only tested. |
 | Operations | One that's refused changes nothing at any site. Otherwise its whole update is applied at once, by just the sites in contact. | Whether it should be refused, and which edits go into its update, are only tested. |
-| Contact | Sites are in contact just if a chain of links joins them. All are linked at the start. `connect` adds just the links between the sites that it names, and `disconnect` removes just those sites' links. Operations, `exchange`, `->` and `deliver` change no link. | How the report groups and names sites is only tested. |
+| Contact | Sites are in contact just if a chain of links joins them. All are linked at the start. `connect` adds just the links between the sites that it names, and `disconnect` removes just those sites' links. Operations, `exchange`, `->` and `deliver` change no link. | Which sites a step's words name, and how the report groups them, are only tested. |
 | Steps | `connect`, `exchange`, `->` and `deliver` give the receivers and their contacts just the updates that they should, and change no other copy. No step makes a site lose an update. | Turning a story's words into these steps is only tested. |
 | Blame | Of the copies that meet, one is left out of the sides only if a side has all its updates, and no side is behind another. The merge is blamed for exactly the cases that fail after it and held on every side. | Gathering those copies, including the author's copy for a late update, splitting a condition into cases, and evaluating them, are only tested. |
 | Breaches | If a case held at a site before an operation or a transfer, and fails there after it, the story counts as having gone wrong, whoever is to blame. | Taking each site's cases before the step, finding what's `BROKEN FROM THE START`, and turning that into the exit code are only tested. |
@@ -181,8 +181,10 @@ has been made is delivered. Only a bug in `meet` could fail these checks.
 
 Time grows with the square of the number of edits. 5,000 operations of one edit each take about
 0.2 s, and 20,000 take 3 s. So do 100,000 edits that are made in loops. Conditions add to that, since
-each is worked out afresh after every step. Two kinds of story cost more:
+each is worked out afresh after every step. Three kinds of story cost more:
 
 - Each update that a story `deliver`s keeps a copy of its author's data, so 10,000 of them take 800 MB.
 - Passing on waiting updates again and again grows with the cube. Doing that after each of 4,000 that
   have to wait takes 16 s.
+- Each `disconnect` goes through all the links that are left. 10,000 of them among 200 sites, with a
+  `connect all` after each, take about 1 s.
