@@ -2,9 +2,12 @@
 
 ## Open questions
 
-- **Should an item of a written list that has no answer count as a member with no answer?** Here it
-  doesn't. The list can't be worked out, so `any(v in {a, b}: v == "Spa")` has no answer if `a` has
-  competing values, even if `b` is "Spa". That's so in either order.
+- **Should `search 0 { … }` say that its calls never made an update?** Here it does, for each of
+  them, since no continuation that it allows has a call. So "no new breach" can't pass for a test of
+  those calls.
+- **Does a call "change nothing" if its edits leave the data reading the same,** as when it adds a
+  guest who's already there? Here it's a step, since it makes an update, which can beat a removal.
+  Only a call that a story says "changes nothing" of isn't one.
 
 ## Rules that must always hold
 
@@ -19,6 +22,9 @@
    is never blamed for something that one of its sides had already broken.
 7. Whether an `any` or an `all` is true, false or without an answer never depends on the order of
    its members.
+8. A search is right both ways. Its steps, pasted in its place, break that condition at the last
+   step, and "no new breach" means that no continuation that it allows breaks it.
+9. A search leaves no trace. Every other step prints just what it would without it.
 
 ## Other rules
 
@@ -46,6 +52,8 @@
   the condition together. So `connect all` may not blame what `connect a, b` would.
 - A written list reads stored data if it names any, even in a part that's never worked out. The
   variable of an `all` around it isn't stored data.
+- A written list with an item that has no answer has none itself. So `any(v in {a, b}: v == "Spa")`
+  has no answer if `a` has competing values, even if `b` is "Spa".
 - If the collection of an `all` that goes member by member has no answer, none of its members holds.
   So one that's broken when the answer returns isn't a new breach. Nor is losing the answer, if a
   member was already broken.
@@ -56,6 +64,15 @@
   member that the condition asked about, and that some side had differently. No side had them all.
 - A merge is explained where competing edits come together, and not again as the result spreads.
 - Updates that are waiting are passed on along with those that are applied.
+- A search counts as a breach just what a story would report as a new one, including one that
+  "arrives already broken". Its continuations go on past breaches, of any condition.
+- A delivery that a search prints names the first of the sites in contact that it reaches. One that
+  lets waiting updates through is one step, and is judged on its result.
+- `"NAME" can break` comes last in a story's result, after the count of failed steps.
+- A search stops once every condition can break, however large its number is. It gives up at the
+  same point on every machine, and a breach that it reports then is the one that it would report if
+  it finished. If its calls are too many even to list, it gives up before it tries anything.
+- A search in `setup` runs in every story.
 - A counter's total is printed exactly, even past 64 bits. Division rounds toward zero.
 - Texts are compared byte by byte. They can't hold control characters or direction marks, and
   their only escapes are `\"` and `\\`. Names are ASCII.
