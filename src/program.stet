@@ -29,3 +29,6 @@ pub type Event =
   | deliver(UpdateId, Site)
   | show
   | check(Site, Expression)
+
+// An operation, by its position in the program, that a search may run at a site.
+pub data Call { site: Site, operation: Size, arguments: List<Value> }

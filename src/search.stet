@@ -1,0 +1,141 @@
+// Looks for the shortest continuation of a story that breaks each condition.
+import ./copies { Copies, CopyId, Input }
+import ./fleet { Fleet }
+import ./merge/change { Site, UpdateId }
+import ./program { Call, Program }
+
+pub type Move = call(Call) | deliver(UpdateId, Site)
+
+// `stories` has the steps that break each condition, if any do. `idle` has the calls that never
+// made an update, and is only complete if some condition has no story.
+pub data Findings { stories: List<List<Move>?>, idle: List<Call> }
+
+// Where a continuation stands: each network's copy, and the time that the next call is given. Time
+// only moves on when it matters, so that calls in another order often lead to the same position.
+data Position { copies: List<CopyId>, calls_left: Int, time: Int }
+
+// A step, and the network that it happens at.
+data Turn { network: Size, input: Input }
+
+// The last step of a continuation, and where in the trail the one before it is.
+data Mark { turn: Turn, previous: Size? }
+
+type Explorer {
+  calls: [Call],
+  // Each network's sites, ordered by the first of them, and then each site's network.
+  groups: List<List<Site>>,
+  networks: List<Size>,
+  copies: Copies,
+  stories: List<List<Move>?>,
+  used_calls: Set<Size> = Set(),
+}
+
+// `time` is the search's position in the story.
+pub fn search(
+  program: Program,
+  fleet: Fleet,
+  calls: [Call],
+  max_calls: Int,
+  time: Int,
+) -> Findings {
+  groups = fleet.links.groups(List.filled_by(program.sites.size, site => site))
+  var networks = List<Size>.filled(program.sites.size, 0)
+  for network, group in groups {
+    for site in group { networks[site] = network }
+  }
+
+  var explorer = Explorer {
+    calls,
+    groups,
+    networks,
+    copies: Copies(program, calls, groups.map(group => fleet.replicas[group[0]])),
+    stories: List.filled(program.conditions.size, none),
+  }
+
+  for calls_left in 0..=max_calls {
+    copies = List<CopyId>.filled_by(groups.size, network => network)
+    if not explorer.try_round(Position { copies, calls_left, time }) { break }
+  }
+
+  var idle = List<Call>()
+  for index, call in calls {
+    if not explorer.used_calls.has(index) { idle.push(call) }
+  }
+
+  Findings { stories: explorer.stories, idle }
+}
+
+// Tries the continuations from `start`, shortest first, and then in the order that settles ties.
+// Earlier rounds have tried those with fewer calls, so the first that breaks a condition is the one
+// to report. Returns whether a round with one more call could find more.
+fn Explorer.try_round(edit self, start: Position) -> Bool {
+  var trail = List<Mark>(), has_used_every_call = start.calls_left == 0
+
+  // Every way to a position has as many steps, so only those in one level can be the same.
+  var level = Map<Position, Size?>.of_pairs([(start, none)])
+  while not level.is_empty() {
+    var next = Map<Position, Size?>()
+    for position, previous in level {
+      for turn in @turns(position) {
+        outcome = @copies.outcome(position.copies[turn.network], turn.input) else continue
+        mark = Mark { turn, previous }
+        for condition in outcome.breaks {
+          if @stories[condition] is none { @stories[condition] = @story(trail, mark) }
+          if @stories.all(story => story is not none) { return false }
+        }
+
+        var after = copy position
+        after.copies[turn.network] = outcome.after
+        if outcome.is_timed { after.time += 1 }
+        if turn.input is :call(index, _) {
+          @used_calls.add(index)
+          after.calls_left -= 1
+          if after.calls_left == 0 { has_used_every_call = true }
+        }
+
+        if next.has(after) { continue }
+        next[after] = trail.size
+        trail.push(mark)
+      }
+    }
+
+    level = next
+  }
+
+  has_used_every_call
+}
+
+// What may be a step from here, in the order that settles ties. Sites in contact share a copy, so
+// the first of them stands for them all as a receiver.
+fn Explorer.turns(self, position: Position) -> List<Turn> {
+  var turns = List<Turn>()
+  if position.calls_left > 0 {
+    for index, call in @calls {
+      turns.push(Turn { network: @networks[call.site], input: :call(index, position.time) })
+    }
+  }
+
+  for site, home in @networks {
+    author = position.copies[home]
+    var wanted = List<(UpdateId, Size)>()
+    for network, receiver in position.copies {
+      id = UpdateId { site, number: @copies.version(receiver).count(site) + 1 }
+      if @copies.version(author).covers(id) { wanted.push((id, network)) }
+    }
+
+    for (id, network) in wanted.sorted() {
+      turns.push(Turn { network, input: :delivery(@copies.parcel(author, id)) })
+    }
+  }
+
+  turns
+}
+
+fn Explorer.story(self, trail: [Mark], last: Mark) -> List<Move> {
+  var marks: List<Mark> = [last]
+  while marks[marks.size - 1].previous is some(at) { marks.push(trail[at]) }
+  marks.reversed().map(mark => match mark.turn.input {
+    :call(index, _) => Move.call(@calls[index])
+    :delivery(parcel) => Move.deliver(parcel.id, @groups[mark.turn.network][0])
+  })
+}

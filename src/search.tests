@@ -1,0 +1,41 @@
+import ./syntax/parser { parse }
+
+const tour = `
+  sites shore, aurora, borealis
+  state { guests: set<text, add wins> }
+  operation book(guest: text) { require size(guests) < 1  add guest to guests }
+  condition "no overbooking" { size(guests) <= 1 }
+  story "s" {}
+  `
+
+fn book(site: Site, guest: Str) -> Call { Call { site, operation: 0, arguments: [:text(guest)] } }
+
+fn first_of(site: Site, to: Site) -> Move { :deliver(UpdateId { site, number: 1 }, to) }
+
+fn found(apart: [Site], calls: [Call], max_calls: Int) -> Findings {
+  program = parse(tour)
+  var fleet = Fleet(program.sites.size, program.state)
+  fleet.disconnect(apart)
+  search(program, fleet, calls, max_calls, 0)
+}
+
+test "the story has the fewest calls, which go in listed order, and deliveries go by author" {
+  (ann, bo) = (book(2, "Ann"), book(1, "Bo"))
+  expect found([0, 1, 2], [ann, bo], 1).stories == [none]
+  expect found([0, 1, 2], [ann, bo], each(2, 3)).stories
+    == [[:call(ann), :call(bo), first_of(1, 2)]]
+}
+
+test "sites in contact can't race, and the first of them receives for them all" {
+  (ann, bo, cy) = (book(0, "Ann"), book(1, "Bo"), book(2, "Cy"))
+  expect found([0], [bo, cy], 2).stories == [none]
+  expect found([0], [cy, ann], 2).stories == [[:call(cy), :call(ann), first_of(0, 1)]]
+}
+
+test "a search ends when its calls are all refused, however many it may make" {
+  expect found([0], [book(0, "Ann")], Int.max_value()) == Findings { stories: [none], idle: [] }
+}
+
+test "with no calls allowed, none makes an update" {
+  expect found([0], [book(0, "Ann")], 0).idle == [book(0, "Ann")]
+}
