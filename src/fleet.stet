@@ -139,6 +139,19 @@ pub fn Fleet.deliver(edit self, id: UpdateId, to: Site) {
 
 pub fn Fleet.has_made(self, id: UpdateId) -> Bool { @replicas[id.site].inbox.version.covers(id) }
 
+// Returns the copy that this update's author had just after making it.
+pub fn Fleet.author_as_of(self, id: UpdateId) -> Replica {
+  require @has_made(id)
+
+  var author = Replica.new()
+  for update in @replicas[id.site].inbox.applied {
+    author.receive(update)
+    if update.origin.id == id { break }
+  }
+
+  author
+}
+
 // Runs an operation at `site`, whose name is `here`. Returns its update, or none if it made no
 // edit.
 pub fn Fleet.perform(
@@ -169,7 +182,7 @@ pub fn Fleet.perform(
       and update.origin.seen == (old @replicas)[site].inbox.version
   }
 
-  call = "{operation.name}({arguments.map(argument => "{argument}").join(", ")})"
+  call = operation.call_text(arguments)
   update =
     Frozen.of(operation.run(arguments, @replicas[site].draft(site, time, call), @state, here))
   if update.changes.is_empty() { return none }

@@ -21,6 +21,11 @@ pub type Statement =
   | branch(Expression, List<Statement>, List<Statement>)
   | repeat(Collection, List<Statement>)
 
+// As in `book("Yoga", 2)`.
+pub fn Operation.call_text(self, arguments: [Value]) -> Text {
+  "{@name}({arguments.map(argument => "{argument}").join(", ")})"
+}
+
 pub data Refusal { reason: Text }
 
 type Run { draft: Draft, state: read Shape, here: Str, locals: List<Value> }

@@ -1,5 +1,5 @@
 // Plays a story at every site, and reports what happens.
-import ./condition { Case, still_broken }
+import ./condition { Case, newly_broken, still_broken }
 import ./evaluate { Reader }
 import ./explain { explain }
 import ./expression { Expression }
@@ -8,13 +8,17 @@ import ./fleet { Fleet }
 import ./meeting { Meeting, Side }
 import ./merge/change { Site, UpdateId, Version }
 import ./merge/inbox { Inbox }
+import ./merge/replica { Replica }
 import ./merge/store { Store }
 import ./merge/value { Value }
 import ./operation { Operation }
-import ./program { Program, Step, Story }
+import ./program { CallLine, Program, Step, Story }
 import ./report { Report }
+import ./search { Move, search }
 import ./view
-import ./wording { network_name, reading, site_names, sites_that, update_name, update_names }
+import ./wording {
+  call_name, network_name, reading, site_names, sites_that, update_name, update_names,
+}
 
 type Player {
   program: read Program,
@@ -68,6 +72,7 @@ fn Player.play_step(edit self, step: Step, time: Int) {
     }
     :show => @show_copies()
     :check(site, test) => @check(site, test)
+    :search(max_calls, lines) => @search(lines, max_calls, time)
   }
 }
 
@@ -90,11 +95,12 @@ fn Player.perform(edit self, site: Site, operation: Operation, arguments: [Value
   report_operation(edit @report, @program, before, @fleet.replicas[site].store)
   @forget_mended(network)
   if edit @authors.get(update.origin.id) is some(author) {
-    author = Side(
-      "{@program.sites[site]} as of {update_name(@program, update.origin.id)}",
-      @fleet.replicas[site],
-    )
+    author = author_side(@program, update.origin.id, @fleet.replicas[site])
   }
+}
+
+fn author_side(program: Program, id: UpdateId, author: Replica) -> Side {
+  Side("{program.sites[id.site]} as of {update_name(program, id)}", author)
 }
 
 // Reports on a `transfer` that brings updates to the networks of `receivers`, and leaves them all
@@ -182,6 +188,90 @@ fn Player.check(edit self, site: Site, test: Expression) {
   problem = reader.problem_with(test) else return
   @report.add_failure(problem)
   for place in reader.places_read() { @report.add(3, reading(@program, data, place)) }
+}
+
+fn Player.search(edit self, lines: [CallLine], max_calls: Int, time: Int) {
+  for group in @fleet.links.groups(List.filled_by(@program.sites.size, site => site)) {
+    if group.size > 1 {
+      @report.add(2, "{site_names(@program, group)} stay in contact")
+    }
+  }
+
+  findings = search(@program, @fleet, lines, max_calls, time)
+  for index, condition in @program.conditions {
+    if findings.stories[index] is some(moves) {
+      story = @rehearse(moves, index, time)
+      @report.add_breakable(condition.name)
+      for line in story.lines() { @report.add(2, line) }
+    } else {
+      @report.add(2, "{Value.text(condition.name)} has no new breach")
+    }
+  }
+
+  if findings.stories.any(story => story is none) {
+    for call in findings.idle {
+      @report.add(2, "never made an update: {call_name(@program, call)}")
+    }
+  }
+}
+
+// Plays these steps on a copy of the fleet, and returns them with all that the last one prints. The
+// search has copies of its own, so this also checks that they break the condition in a story.
+fn Player.rehearse(self, moves: [Move], condition: Size, time: Int) -> Text {
+  var stand_in = Player { program: @program, fleet: @fleet, authors: @authors, unmended: @unmended }
+
+  last = moves.size - 1
+  for at, move in moves[..last] {
+    stand_in.report.add(1, step_for(@program, move).source)
+    stand_in.play_quietly(move, time + at)
+  }
+
+  site = match moves[last] {
+    :call(call) => call.site
+    :deliver(id, to) => {
+      stand_in.authors[id] = author_side(@program, id, stand_in.fleet.author_as_of(id))
+      to
+    }
+  }
+
+  before = stand_in.broken_at(site)
+  stand_in.play_step(step_for(@program, moves[last]), time + last)
+  if not newly_broken(before, stand_in.broken_at(site)).any(case => case.condition == condition) {
+    panic("the search found that these steps break the condition")
+  }
+
+  stand_in.report.text
+}
+
+fn Player.play_quietly(edit self, move: Move, time: Int) {
+  match move {
+    :call(call) => {
+      operation = @program.operations[call.operation]
+      _ = @fleet.perform(
+        call.site,
+        @program.sites[call.site],
+        operation,
+        call.arguments,
+        time,
+      ) catch _ {
+        panic("the search found that this call makes an update")
+      }
+    }
+    :deliver(id, to) => @fleet.deliver(id, to)
+  }
+}
+
+fn step_for(program: Program, move: Move) -> Step {
+  match move {
+    :call(call) => Step {
+      event: :perform(call.site, call.operation, call.arguments),
+      source: call_name(program, call),
+    }
+    :deliver(id, to) => Step {
+      event: :deliver(id, to),
+      source: "deliver {update_name(program, id)} to {program.sites[to]}",
+    }
+  }
 }
 
 fn Player.broken_at(self, site: Site) -> Set<Case> {

@@ -16,7 +16,7 @@ pub data Program {
 
 pub data Story { name: Text, steps: List<Step> }
 
-// `source` is the step as it was written.
+// `source` is the step as it was written, without a search's calls.
 pub data Step { event: Event, source: Text }
 
 pub type Event =
@@ -29,6 +29,10 @@ pub type Event =
   | deliver(UpdateId, Site)
   | show
   | check(Site, Expression)
+  | search(max_calls: Int, List<CallLine>)
 
 // An operation, by its position in the program, that a search may run at a site.
 pub data Call { site: Site, operation: Size, arguments: List<Value> }
+
+// A line of a search, which stands for a call at each of its sites with each choice of arguments.
+pub data CallLine { sites: List<Site>, operation: Size, choices: List<List<Value>> }

@@ -13,6 +13,8 @@ pub type Report {
   // The conditions that arrived already broken at a site where they had held.
   spread: Set<Text> = Set(),
   failed_steps: Int = 0,
+  // The conditions that a search found a way to break.
+  breakable: Set<Text> = Set(),
 }
   claim @failed_steps >= 0
   // A problem is never forgotten, and nothing that was reported is taken back.
@@ -46,12 +48,22 @@ pub fn Report.add_spread(edit self, sites: Str, condition: Str, case: Str) {
   @spread.add(condition)
 }
 
+pub fn Report.add_breakable(edit self, condition: Str) {
+  claim @has_problems()
+
+  @add(2, "{Value.text(condition)} can break:")
+  @breakable.add(condition)
+}
+
 fn Report.has_breach_of(self, condition: Str) -> Bool {
   @breaches.any(breach => breach.0 == condition)
 }
 
 pub fn Report.has_problems(self) -> Bool {
-  @failed_steps > 0 or not @breaches.is_empty() or not @spread.is_empty()
+  @failed_steps > 0
+    or not @breaches.is_empty()
+    or not @spread.is_empty()
+    or not @breakable.is_empty()
 }
 
 pub fn Report.add_verdict(edit self) {
@@ -65,5 +77,6 @@ pub fn Report.add_verdict(edit self) {
   }
 
   if @failed_steps > 0 { problems.push("{@failed_steps.with_noun("step")} failed") }
+  for condition in @breakable { problems.push("{Value.text(condition)} can break") }
   @add(1, "result: {if @has_problems() { problems.join("; ") } else { "ok" }}")
 }

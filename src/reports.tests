@@ -366,3 +366,52 @@ test "a condition is checked after a comment that ends in a carriage return" {
     `
   expect played(source) == (expected, :went_wrong)
 }
+
+test "a search finds the last seat sold twice, and leaves no trace" {
+  source = `
+    sites shore, aurora
+    state { guests: set<text, add wins> }
+    operation book(guest: text) {
+      require size(guests) < 1 else "the tour is full"
+      add guest to guests
+    }
+    condition "no overbooking" { size(guests) <= 1 }
+    story "the last seat" {
+      disconnect all
+      search 1 {
+        all: book({"Bo", "Ann"})
+      }
+      search 3 {
+        all: book({"Bo", "Ann"})
+      }
+      aurora: book("Cy")
+    }
+    `
+  expected = `
+    story "the last seat"
+      disconnect all
+      search 1
+        "no overbooking" has no new breach
+      search 3
+        "no overbooking" can break:
+          shore: book("Bo")
+          aurora: book("Ann")
+          deliver shore#1 to aurora
+            aurora applies shore#1
+            BROKEN BY MERGING: "no overbooking"
+              it held at aurora and at shore as of shore#1, but now it's false
+              guests: {"Ann", "Bo"}
+                was {"Ann"} at aurora
+                was {"Bo"} at shore as of shore#1
+              caused by shore#1 book("Bo") and aurora#1 book("Ann")
+      aurora: book("Cy")
+        makes aurora#1, which stays at aurora
+      in the end
+        at shore (without aurora#1)
+          guests: {}
+        at aurora (up to date)
+          guests: {"Cy"}
+      result: "no overbooking" can break
+    `
+  expect played(source) == (expected, :went_wrong)
+}

@@ -2,7 +2,7 @@
 import ./copies { Copies, CopyId, Input }
 import ./fleet { Fleet }
 import ./merge/change { Site, UpdateId }
-import ./program { Call, Program }
+import ./program { Call, CallLine, Program }
 
 pub type Move = call(Call) | deliver(UpdateId, Site)
 
@@ -34,10 +34,11 @@ type Explorer {
 pub fn search(
   program: Program,
   fleet: Fleet,
-  calls: [Call],
+  lines: [CallLine],
   max_calls: Int,
   time: Int,
 ) -> Findings {
+  calls = listed_calls(lines)
   groups = fleet.links.groups(List.filled_by(program.sites.size, site => site))
   var networks = List<Size>.filled(program.sites.size, 0)
   for network, group in groups {
@@ -63,6 +64,24 @@ pub fn search(
   }
 
   Findings { stories: explorer.stories, idle }
+}
+
+// A line's calls go by site, then by arguments, the leftmost changing slowest. One that's listed
+// twice keeps its first place.
+fn listed_calls(lines: [CallLine]) -> List<Call> {
+  var listed = Set<Call>()
+  for line in lines {
+    var calls = line.sites.map(site => Call { site, operation: line.operation, arguments: [] })
+    for values in line.choices {
+      calls = calls.flat_map(call => values.map(value => {
+        Call { ..call, arguments: copy call.arguments + [value] }
+      }))
+    }
+
+    listed.extend(calls)
+  }
+
+  listed.keys()
 }
 
 // Tries the continuations from `start`, shortest first, and then in the order that settles ties.

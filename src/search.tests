@@ -1,3 +1,4 @@
+import ./merge/value { Value }
 import ./syntax/parser { parse }
 
 const tour = `
@@ -16,7 +17,11 @@ fn found(apart: [Site], calls: [Call], max_calls: Int) -> Findings {
   program = parse(tour)
   var fleet = Fleet(program.sites.size, program.state)
   fleet.disconnect(apart)
-  search(program, fleet, calls, max_calls, 0)
+  lines = calls.map(call => {
+    CallLine { sites: [call.site], operation: 0, choices: [call.arguments] }
+  })
+
+  search(program, fleet, lines, max_calls, 0)
 }
 
 test "the story has the fewest calls, which go in listed order, and deliveries go by author" {
@@ -38,4 +43,15 @@ test "a search ends when its calls are all refused, however many it may make" {
 
 test "with no calls allowed, none makes an update" {
   expect found([0], [book(0, "Ann")], 0).idle == [book(0, "Ann")]
+}
+
+test "a line's calls go by site and then by arguments, and a repeat keeps its first place" {
+  (one, two): (Value, Value) = (:int(1), :int(2))
+  calls = listed_calls([
+    CallLine { sites: [1], operation: 0, choices: [[one], [two]] },
+    CallLine { sites: [0, 1], operation: 0, choices: [[two, one], [one, two]] },
+  ])
+
+  expect calls.map(call => "{call.site}:{call.arguments[0]}{call.arguments[1]}").join(" ")
+    == "1:12 0:21 0:22 0:11 0:12 1:21 1:22 1:11"
 }

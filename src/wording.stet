@@ -2,7 +2,7 @@
 import ./merge/change { Change, Site, UpdateId }
 import ./merge/store { Store }
 import ./merge/value { Place }
-import ./program { Program }
+import ./program { Call, Program }
 import ./view
 
 // As in "a, b and c".
@@ -27,6 +27,11 @@ pub fn sites_that(program: Program, sites: [Site], singular: Str, plural: Str) -
 
 pub fn update_name(program: Program, id: UpdateId) -> Text {
   "{program.sites[id.site]}#{id.number}"
+}
+
+// As in `shore: book("Ann")`.
+pub fn call_name(program: Program, call: Call) -> Text {
+  "{program.sites[call.site]}: {program.operations[call.operation].call_text(call.arguments)}"
 }
 
 // As in "shore#2 and aurora#1-3".

@@ -22,11 +22,7 @@ fn parse_program(edit input: Tokens) -> Program {
 
   var program = Program { sites: names.sites, state: :record(scope.state) }
   while parse_declaration(edit input, edit program, scope) {}
-  setup = if input.eat("setup") {
-    parse_steps(edit input, names, scope, program.operations)
-  } else {
-    []
-  }
+  setup = if input.eat("setup") { parse_steps(edit input, names, scope, program) } else { [] }
 
   if input.peek().source != "story" {
     fail input.unexpected(
@@ -72,6 +68,6 @@ fn add_story(edit input: Tokens, edit program: Program, names: Types, scope: Sco
     fail input.error_at(start, "there's already a story with this name")
   }
 
-  steps = parse_steps(edit input, names, scope, program.operations)
+  steps = parse_steps(edit input, names, scope, program)
   program.stories.push(Story { name, steps: setup + steps })
 }

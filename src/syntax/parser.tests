@@ -1,7 +1,7 @@
 import random
 import scan { ParseError }
 import ../merge/change { UpdateId }
-import ../program { Event }
+import ../program { CallLine, Event }
 
 const header = `
   sites shore, ship
@@ -123,4 +123,43 @@ test "however records use each other, they're read unless a type is over 200 dee
   } else {
     expect parse(source) fails ParseError { message: "this is nested more than 200 deep", .. }
   }
+}
+
+fn search_mistake(step: Str) -> Text {
+  mistake("condition \"c\" \{ true } story \"a\" \{\n{step} }")
+}
+
+test search_mistake {
+  `search 0 {}`                                  => "none"
+  `search -1 {}`                                 => "5:8: the number of calls can't be negative"
+  `search {}`                                    => "5:8: expected a number, but found `\{`"
+  `search 1 { all: order({}, 1, true) }`         => "5:23: there's no value to try in an empty list"
+  `search 1 { all: order("a", {1, "b"}, true) }` => "5:32: expected an int for `amount`, but found `\"b\"`"
+  `search 1 { all: order("a", 1) }`              => "5:29: expected `,` and a bool for `is_urgent`, but found `)`"
+  `search 1 { moon: order("a", 1, true) }`       => "5:12: there's no site named `moon`"
+  `search 1 { ship: sink() }`                    => "5:18: there's no operation named `sink` above"
+  `ship: order({"a"}, 1, true)`                  => "5:13: expected a text for `item`, but found `\{`"
+}
+
+expect mistake(`story "a" { search 0 {} }`)
+  == "4:13: a search needs a condition to break, and this program has none"
+
+test "a site may be named search" {
+  source = `
+    sites shore, search
+    state { towels: counter }
+    operation order(amount: int) { towels += amount }
+    condition "c" { true }
+    story "a" {
+      search: order(1)  search -> shore  disconnect search  search 2 { search: order({2, -1}) }
+    }
+    `
+  steps = parse(source).stories[0].steps
+  expect steps[3].source == "search 2"
+  expect steps.map(step => step.event) == [
+    :perform(1, 0, [:int(1)]),
+    :send(1, 0),
+    :disconnect([1]),
+    :search(2, [CallLine { sites: [1], operation: 0, choices: [[:int(2), :int(-1)]] }]),
+  ]
 }
