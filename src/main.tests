@@ -109,3 +109,30 @@ test "a reader that goes away ends the tool with 141" with scenarios {
     expect process.wait_for_exit(1m) == 141
   })
 }
+
+test "a search exits with 1 if a condition can break, and with 2 for a mistake" with scenarios {
+  source = `
+    sites shore, aurora
+    state { guests: set<text, add wins> }
+    operation book(guest: text) {
+      require size(guests) < 1 else "the tour is full"
+      add guest to guests
+    }
+    condition "no overbooking" { size(guests) <= 1 }
+    story "s" {
+      search 2 {
+        all: book({"Ann", 7})
+      }
+    }
+    `
+  with_tool(() => {
+    expect run_example(source) == CommandResult {
+      exit_code: 2,
+      stderr: "example.meet:10:23: expected a text for `guest`, but found `7`\n",
+    }
+
+    mended = source.replace("7", `"Bo"`)
+    expect run_example(mended).exit_code == 0
+    expect run_example(mended.replace("search", "disconnect all  search")).exit_code == 1
+  })
+}
