@@ -16,7 +16,7 @@ pub fn History.applied(self, received: Set<Int>) -> Set<Int> {
   Set.of(received.keys().filter(update => received.has_all(@updates[update].seen)))
 }
 
-fn History.id(self, update: Int) -> (Int, Int) {
+pub fn History.id(self, update: Int) -> (Int, Int) {
   site = @updates[update].site
   (site, @updates[..=update].count(other => other.site == site))
 }

@@ -9,22 +9,24 @@ import ./schema { Kind, Route, Schema, random_schema, site_names }
 
 pub data Step { source: Text, blocks: List<Block> }
 
+data Operation { edits: List<(Route, Deed)>, demands: List<Test> }
+
 pub type World {
-  history: History,
-  conditions: List<Test>,
-  received: List<Set<Int>>,
+  pub readonly history: History,
+  pub readonly conditions: List<Test>,
+  pub readonly received: List<Set<Int>>,
   // Each link is here both ways round.
   links: Set<(Int, Int)> = Set(),
   // For each site, the cases that were broken there at the start, and then after each step.
   failures: List<List<List<Trial>>> = [],
-  operations: List<Text> = [],
+  operations: List<Operation> = [],
   pub readonly steps: List<Step> = [],
   // Whether a `disconnect` has parted two sites that it didn't name.
   pub readonly has_broken_a_chain: Bool = false,
 }
 
-pub fn random_world(seed: u64) -> World {
-  var rng = random.new(seed)
+// A program whose story has no steps yet.
+pub fn World.new(edit rng: random.Rng) -> World {
   schema = random_schema(edit rng)
   var world = World {
     history: History { schema },
@@ -33,6 +35,11 @@ pub fn random_world(seed: u64) -> World {
   }
 
   world.link(world.sites())
+  world
+}
+
+pub fn random_world(seed: u64) -> World {
+  var rng = random.new(seed), world = World(edit rng)
   world.note_failures()
   for _ in 0..rng.below(5) {
     world.perform(edit rng)
@@ -48,18 +55,24 @@ pub fn random_world(seed: u64) -> World {
   world
 }
 
-pub fn World.source(self) -> Text {
-  steps = @steps.map(step => step.source).join("\n")
-  declarations = @operations + List.filled_by(@conditions.size, at => {
+pub fn World.source(self) -> Text { @source_with(@steps.map(step => step.source)) }
+
+// The program, with a story of these steps.
+pub fn World.source_with(self, steps: [Text]) -> Text {
+  operations = List.filled_by(@operations.size, at => {
+    "operation op{at}() \{ {@operations[at].source(@history.schema)} }"
+  })
+
+  declarations = operations + List.filled_by(@conditions.size, at => {
     "condition \"c{at}\" \{ {@conditions[at].source(@history.schema)} }"
   })
 
-  "{@history.schema.source()}\n{declarations.join("\n")}\nstory \"random\" \{\n{steps}\n}"
+  "{@history.schema.source()}\n{declarations.join("\n")}\nstory \"random\" \{\n{steps.join("\n")}\n}"
 }
 
-fn World.sites(self) -> List<Int> { List.filled_by(@received.size, site => Int(site)) }
+pub fn World.sites(self) -> List<Int> { List.filled_by(@received.size, site => Int(site)) }
 
-fn World.applied(self, site: Int) -> Set<Int> { @history.applied(@received[site]) }
+pub fn World.applied(self, site: Int) -> Set<Int> { @history.applied(@received[site]) }
 
 fn World.link(edit self, sites: [Int]) {
   for a in sites { @links.extend(sites.map(b => (a, b))) }
@@ -83,14 +96,14 @@ fn World.disconnect(edit self, sites: [Int]) {
 }
 
 // The networks of these sites, each as a list of its sites.
-fn World.networks_of(self, sites: [Int]) -> List<List<Int>> {
+pub fn World.networks_of(self, sites: [Int]) -> List<List<Int>> {
   @sites()
     .group_by(site => @contacts(site))
     .values()
     .filter(all => all.any(site => sites.has(site)))
 }
 
-fn World.take_step(edit self, edit rng: random.Rng) {
+pub fn World.take_step(edit self, edit rng: random.Rng) {
   var sites = @sites()
   rng.shuffle(edit sites)
   (from, to) = (sites[0], sites[1])
@@ -178,37 +191,55 @@ fn World.record_edit(self, edit known: List<Edit>, site: Int, route: Route, deed
   known.push(Edit { number, update, site, route, deed, seen })
 }
 
-// Makes up an operation, and runs it once. Some are refused after they have made their edits.
-fn World.perform(edit self, edit rng: random.Rng) {
-  schema = @history.schema
-  site = rng.below(schema.sites)
+// Makes up an operation, and returns its number. It requires each condition with this chance.
+pub fn World.invent(edit self, edit rng: random.Rng, caution: F64) -> Size {
+  size = if rng.chance(0.6) { 1 } else { 2 + rng.below(2) }
+  edits = List.filled_by(size, _ => random_edit(edit rng, @history.schema, []))
+  @operations.push(Operation { edits, demands: @conditions.filter(_ => rng.chance(caution)) })
+  @operations.size - 1
+}
+
+fn Operation.source(self, schema: Schema) -> Text {
+  edits = @edits.map(((route, deed)) => statement(schema, route, deed))
+  demands = @demands.map(demand => "require {demand.source(schema)} else \"no\"")
+  (edits + demands).join("  ")
+}
+
+// Runs an operation, and returns the reason if it's refused. That's after it has made its edits.
+pub fn World.attempt(edit self, site: Int, operation: Size) -> Text? {
   seen = @applied(site)
-  before = @history.data(seen)
-  var known = copy before.edits, statements = List<Text>()
-  for _ in 0..if rng.chance(0.6) { 1 } else { 2 + rng.below(2) } {
-    (route, deed) = random_edit(edit rng, schema, [])
-    statements.push(statement(schema, route, deed))
-    @make_edit(edit known, site, route, deed)
+  var known = copy @history.data(seen).edits
+  had = known.size
+  for (route, deed) in @operations[operation].edits { @make_edit(edit known, site, route, deed) }
+
+  after = Data(@history.schema, known)
+  if @operations[operation].demands.first_where(demand => demand.answer(after) != true)
+      is some(unmet) {
+    return if unmet.answer(after) is none { "no answer" } else { "no" }
   }
 
-  after = Data(schema, known)
-  demands = @conditions.filter(_ => rng.chance(0.15))
-  for demand in demands {
-    statements.push("require {demand.source(schema)} else \"no\"")
+  @history.updates.push(Made { site, call: "op{operation}()", seen, edits: copy known[had..] })
+  @receive(site, @history.updates.size - 1)
+  none
+}
+
+pub fn World.receive(edit self, site: Int, update: Int) {
+  for other in @contacts(site) { @received[other].add(update) }
+}
+
+// Makes up an operation, and runs it once.
+pub fn World.perform(edit self, edit rng: random.Rng) {
+  site = rng.below(@history.schema.sites)
+  operation = @invent(edit rng, 0.15)
+  source = "{site_names[site]}: op{operation}()"
+  before = @history.data(@applied(site))
+  if @attempt(site, operation) is some(reason) {
+    return @steps.push(Step { source, blocks: [Block { heading: "refused: {reason}" }] })
   }
 
-  call = "op{@operations.size}()"
-  @operations.push("operation {call} \{ {statements.join("  ")} }")
-  source = "{site_names[site]}: {call}"
-  if demands.first_where(demand => demand.answer(after) != true) is some(unmet) {
-    heading = if unmet.answer(after) is none { "refused: no answer" } else { "refused: no" }
-    return @steps.push(Step { source, blocks: [Block { heading }] })
-  }
-
-  update = @history.updates.size
-  @history.updates.push(Made { site, call, seen, edits: copy known[before.edits.size..] })
+  update = @history.updates.size - 1
+  after = @history.data(@applied(site))
   network = @networks_of([site])[0]
-  for other in network { @received[other].add(update) }
   others = network.filter(other => other != site)
   audience = if others.is_empty() {
     "stays at {site_names[site]}"
