@@ -18,7 +18,7 @@ Parcel is Ordered
 // Sites that have received the same updates hold identical data, so this settles what its copy is.
 data Contents { network: Size, gains: List<Parcel> }
 
-data Reached { contents: Contents, replica: Replica, broken: Set<Case> }
+data Reached { contents: Contents, replica: Replica, broken: Set<Case>, has_news: Bool }
 
 // A call goes by its position in the search's list.
 pub type Input = call(Size, time: Int) | delivery(Parcel)
@@ -38,11 +38,17 @@ pub type Copies {
 // `replicas` has one for each network.
 pub fn Copies.new(program: Program, calls: [Call], replicas: [Replica]) -> Copies {
   var copies = Copies { program, calls }
-  for network, replica in replicas { _ = copies.add(Contents { network, gains: [] }, replica) }
+  for network, replica in replicas {
+    _ = copies.add(Contents { network, gains: [] }, replica, false)
+  }
+
   copies
 }
 
 pub fn Copies.version(self, at: CopyId) -> read Version { @reached[at].replica.inbox.version }
+
+// Returns whether the search has delivered something to this copy since its last call.
+pub fn Copies.has_news(self, at: CopyId) -> Bool { @reached[at].has_news }
 
 // `author` is a copy of the network that made this update.
 pub fn Copies.parcel(self, author: CopyId, id: UpdateId) -> Parcel {
@@ -76,7 +82,7 @@ fn Copies.perform(edit self, before: CopyId, call: Call, time: Int) -> Outcome? 
   })
 
   parcel = Parcel { id: update.origin.id, source: @reached.size }
-  Outcome { ..@receive(before, parcel, Frozen.of(update)), is_timed }
+  Outcome { ..@receive(before, parcel, Frozen.of(update), is_delivery: false), is_timed }
 }
 
 fn Copies.deliver(edit self, before: CopyId, parcel: Parcel) -> Outcome? {
@@ -84,26 +90,32 @@ fn Copies.deliver(edit self, before: CopyId, parcel: Parcel) -> Outcome? {
   update = held.last_where(update => update.origin.id == parcel.id)
     else panic("a site keeps the updates that it made")
   if not @version(before).includes(update.origin.seen) { return none }
-  @receive(before, parcel, update)
+  @receive(before, parcel, update, is_delivery: true)
 }
 
-fn Copies.receive(edit self, before: CopyId, parcel: Parcel, update: Frozen<Update>) -> Outcome {
+fn Copies.receive(
+  edit self,
+  before: CopyId,
+  parcel: Parcel,
+  update: Frozen<Update>,
+  is_delivery: Bool,
+) -> Outcome {
   var contents = copy @reached[before].contents
   contents.gains.insert(contents.gains.partition_point(other => other < parcel), parcel)
   after = @ids.get(contents) else {
     var replica = copy @reached[before].replica
     replica.receive(update)
-    @add(contents, replica)
+    @add(contents, replica, is_delivery)
   }
 
   cases = newly_broken(@reached[before].broken, @reached[after].broken)
   Outcome { after, breaks: Set.of(cases.map(case => case.condition)).keys() }
 }
 
-fn Copies.add(edit self, take contents: Contents, take replica: Replica) -> CopyId {
+fn Copies.add(edit self, take contents: Contents, take replica: Replica, has_news: Bool) -> CopyId {
   id = @reached.size
   broken = broken_cases(@program.conditions, @program.state, replica.store)
   @ids[contents] = id
-  @reached.push(Reached { contents, replica, broken })
+  @reached.push(Reached { contents, replica, broken, has_news })
   id
 }

@@ -127,17 +127,22 @@ fn Explorer.try_round(edit self, start: Position) -> Bool {
 // What may be a step from here, in the order that settles ties. Sites in contact share a copy, so
 // the first of them stands for them all as a receiver.
 fn Explorer.turns(self, position: Position) -> List<Turn> {
+  open = @open_networks(position)
   var turns = List<Turn>()
   if position.calls_left > 0 {
     for index, call in @calls {
-      turns.push(Turn { network: @networks[call.site], input: :call(index, position.time) })
+      network = @networks[call.site]
+      if open.has(network) {
+        turns.push(Turn { network, input: :call(index, position.time) })
+      }
     }
   }
 
   for site, home in @networks {
     author = position.copies[home]
     var wanted = List<(UpdateId, Size)>()
-    for network, receiver in position.copies {
+    for network in open {
+      receiver = position.copies[network]
       id = UpdateId { site, number: @copies.version(receiver).count(site) + 1 }
       if @copies.version(author).covers(id) { wanted.push((id, network)) }
     }
@@ -148,6 +153,15 @@ fn Explorer.turns(self, position: Position) -> List<Turn> {
   }
 
   turns
+}
+
+// The networks at which a shortest story could go on. Such a story only delivers to a network that
+// later makes a call or has the last step, since it would work as well without any other delivery.
+// So once it needs all of those for the networks that have news, it can't turn to another.
+fn Explorer.open_networks(self, position: Position) -> List<Size> {
+  all = List<Size>.filled_by(position.copies.size, network => network)
+  with_news = all.filter(network => @copies.has_news(position.copies[network]))
+  if with_news.size > position.calls_left { with_news } else { all }
 }
 
 fn Explorer.story(self, trail: [Mark], last: Mark) -> List<Move> {

@@ -11,7 +11,7 @@ pub fn Call.source(self) -> Text { "{site_names[@site]}: op{@operation}()" }
 // for a delivery.
 pub data Continuation { calls: Int = 0, ranks: List<List<Int>> = [], steps: List<Text> = [] }
 
-fn Continuation.then(self, rank: List<Int>, step: Text) -> Continuation {
+pub fn Continuation.then(self, rank: List<Int>, step: Text) -> Continuation {
   Continuation {
     calls: @calls + if rank[0] == 0 { 1 } else { 0 },
     ranks: copy @ranks + [rank],
@@ -21,6 +21,10 @@ fn Continuation.then(self, rank: List<Int>, step: Text) -> Continuation {
 
 fn Continuation.order(self) -> (Int, Int, List<List<Int>>) {
   (@calls, @steps.size - @calls, @ranks)
+}
+
+pub fn Continuation.beats(self, other: read Continuation?) -> Bool {
+  if other is some(rival) { @order() < rival.order() } else { true }
 }
 
 // Every update in the order that it was made, with what it had seen, and then who has which.
@@ -57,7 +61,7 @@ fn Survey.go_on(edit self, world: World, failing: [List<Trial>], way: Continuati
     world.history.updates.map(made => (made.site, made.call, made.seen.keys().sorted())),
     world.received.map(updates => updates.keys().sorted()),
   )
-  if @ways.get(situation) is some(other) and other.order() <= way.order() { return }
+  if not way.beats(@ways.get(situation)) { return }
   @ways[situation] = way
 
   for at, call in copy @calls {
