@@ -1,4 +1,5 @@
 // The copies that a search reaches. Many continuations share each one, so it's worked out once.
+import ./budget { Budget, change_weight, entry_weight, weight }
 import ./condition { Case, broken_cases, newly_broken }
 import ./merge/change { UpdateId, Version }
 import ./merge/inbox { Update }
@@ -30,15 +31,21 @@ pub data Outcome { after: CopyId, breaks: List<Size>, is_timed: Bool = false }
 pub type Copies {
   program: read Program,
   calls: [Call],
+  pub budget: Budget,
   reached: List<Reached> = [],
   ids: Map<Contents, CopyId> = Map(),
   outcomes: Map<(CopyId, Input), Outcome?> = Map(),
 }
 
 // `replicas` has one for each network.
-pub fn Copies.new(program: Program, calls: [Call], replicas: [Replica]) -> Copies {
-  var copies = Copies { program, calls }
-  for network, replica in replicas {
+pub fn Copies.new(
+  program: Program,
+  calls: [Call],
+  take replicas: List<Replica>,
+  budget: Budget,
+) -> Copies {
+  var copies = Copies { program, calls, budget }
+  for network, replica in take replicas {
     _ = copies.add(Contents { network, gains: [] }, replica, false)
   }
 
@@ -53,12 +60,15 @@ pub fn Copies.has_news(self, at: CopyId) -> Bool { @reached[at].has_news }
 // `author` is a copy of the network that made this update.
 pub fn Copies.parcel(self, author: CopyId, id: UpdateId) -> Parcel {
   contents = @reached[author].contents
-  contents.gains.last_where(parcel => parcel.id == id) else Parcel { id, source: contents.network }
+  at = contents.gains.partition_point(parcel => parcel.id < id)
+  if contents.gains.get(at) is some(parcel) and parcel.id == id { return parcel }
+  Parcel { id, source: contents.network }
 }
 
 // Returns none if this isn't a step: a call that makes no update, or a delivery that has to wait.
 pub fn Copies.outcome(edit self, before: CopyId, input: Input) -> Outcome? {
   if @outcomes.get((before, input)) is some(known) { return known }
+  @budget.spend(entry_weight)
   outcome = match input {
     :call(index, time) => @perform(before, @calls[index], time)
     :delivery(parcel) => @deliver(before, parcel)
@@ -69,6 +79,8 @@ pub fn Copies.outcome(edit self, before: CopyId, input: Input) -> Outcome? {
 }
 
 fn Copies.perform(edit self, before: CopyId, call: Call, time: Int) -> Outcome? {
+  @budget.spend(@reached[before].replica.store.applied.size)
+
   // Nothing here is printed, so the update needn't say which call made it.
   draft = @reached[before].replica.draft(call.site, time, "")
   operation = @program.operations[call.operation]
@@ -77,6 +89,7 @@ fn Copies.perform(edit self, before: CopyId, call: Call, time: Int) -> Outcome? 
   }
 
   if update.changes.is_empty() { return none }
+  @budget.spend(entry_weight + update.changes.sum(change => change_weight(change)))
   is_timed = update.changes.any(change => {
     change.action is :write(_) and @program.state.at(change.place) is :register(_, :latest)
   })
@@ -87,6 +100,7 @@ fn Copies.perform(edit self, before: CopyId, call: Call, time: Int) -> Outcome? 
 
 fn Copies.deliver(edit self, before: CopyId, parcel: Parcel) -> Outcome? {
   held = @reached[parcel.source].replica.inbox.applied
+  @budget.spend(held.size)
   update = held.last_where(update => update.origin.id == parcel.id)
     else panic("a site keeps the updates that it made")
   if not @version(before).includes(update.origin.seen) { return none }
@@ -108,14 +122,29 @@ fn Copies.receive(
     @add(contents, replica, is_delivery)
   }
 
-  cases = newly_broken(@reached[before].broken, @reached[after].broken)
+  (was, now) = (@reached[before].broken, @reached[after].broken)
+  @budget.spend(now.size + now.count(case => not was.has(case)) * was.size)
+  cases = newly_broken(was, now)
   Outcome { after, breaks: Set.of(cases.map(case => case.condition)).keys() }
 }
 
 fn Copies.add(edit self, take contents: Contents, take replica: Replica, has_news: Bool) -> CopyId {
   id = @reached.size
   broken = broken_cases(@program.conditions, @program.state, replica.store)
-  @ids[contents] = id
-  @reached.push(Reached { contents, replica, broken, has_news })
+  reached = Reached { contents, replica, broken, has_news }
+  @budget.spend(reached.weight())
+  @ids[reached.contents] = id
+  @reached.push(reached)
   id
+}
+
+// Copies share their updates, so only the lists of them count.
+fn Reached.weight(self) -> Int {
+  inbox = @replica.inbox
+  listed = inbox.version.counts.size
+    + inbox.applied.size
+    + inbox.waiting.size
+    + 3 * @replica.store.applied.size
+  cases = @broken.keys().sum(case => entry_weight + weight(case.members))
+  4 * entry_weight + 16 * listed + 64 * @contents.gains.size + cases
 }

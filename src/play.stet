@@ -1,4 +1,5 @@
 // Plays a story at every site, and reports what happens.
+import ./budget { search_work }
 import ./condition { Case, newly_broken, still_broken }
 import ./evaluate { Reader }
 import ./explain { explain }
@@ -29,15 +30,18 @@ type Player {
   authors: Map<UpdateId, Side?>,
   // For each site, the cases that have been broken there ever since the start.
   unmended: List<Set<Case>>,
+  // The budget of each search.
+  work: Int,
   report: Report = Report(),
 }
 
-pub fn play(program: Program, story: Story) -> Report {
+pub fn play(program: Program, story: Story, work: Int = search_work) -> Report {
   var player = Player {
     program,
     fleet: Fleet(program.sites.size, program.state),
     authors: Map(),
     unmended: List.filled(program.sites.size, broken_in(program, Store.new())),
+    work,
   }
 
   for step in story.steps {
@@ -197,17 +201,18 @@ fn Player.search(edit self, lines: [CallLine], max_calls: Int, time: Int) {
     }
   }
 
-  findings = search(@program, @fleet, lines, max_calls, time)
+  findings = search(@program, @fleet, lines, max_calls, time, @work)
   for index, condition in @program.conditions {
     if findings.stories[index] is some(moves) {
       story = @rehearse(moves, index, time)
       @report.add_breakable(condition.name)
       for line in story.lines() { @report.add(2, line) }
-    } else {
+    } else if not findings.has_given_up {
       @report.add(2, "{Value.text(condition.name)} has no new breach")
     }
   }
 
+  if findings.has_given_up { return @report.add_failure("too many stories to try") }
   if findings.stories.any(story => story is none) {
     for call in findings.idle {
       @report.add(2, "never made an update: {call_name(@program, call)}")
@@ -218,7 +223,13 @@ fn Player.search(edit self, lines: [CallLine], max_calls: Int, time: Int) {
 // Plays these steps on a copy of the fleet, and returns them with all that the last one prints. The
 // search has copies of its own, so this also checks that they break the condition in a story.
 fn Player.rehearse(self, moves: [Move], condition: Size, time: Int) -> Text {
-  var stand_in = Player { program: @program, fleet: @fleet, authors: @authors, unmended: @unmended }
+  var stand_in = Player {
+    program: @program,
+    fleet: @fleet,
+    authors: @authors,
+    unmended: @unmended,
+    work: @work,
+  }
 
   last = moves.size - 1
   for at, move in moves[..last] {

@@ -1,4 +1,5 @@
 // Looks for the shortest continuation of a story that breaks each condition.
+import ./budget { Budget, OutOfWork, entry_weight, weight }
 import ./copies { Copies, CopyId, Input }
 import ./fleet { Fleet }
 import ./merge/change { Site, UpdateId }
@@ -7,8 +8,9 @@ import ./program { Call, CallLine, Program }
 pub type Move = call(Call) | deliver(UpdateId, Site)
 
 // `stories` has the steps that break each condition, if any do. `idle` has the calls that never
-// made an update, and is only complete if some condition has no story.
-pub data Findings { stories: List<List<Move>?>, idle: List<Call> }
+// made an update, and only means that if some condition has no story. A search that has given up
+// has the stories that it had settled, and says nothing of the rest.
+pub data Findings { stories: List<List<Move>?>, idle: List<Call> = [], has_given_up: Bool = false }
 
 // Where a continuation stands: each network's copy, and the time that the next call is given. Time
 // only moves on when it matters, so that calls in another order often lead to the same position.
@@ -26,55 +28,59 @@ type Explorer {
   groups: List<List<Site>>,
   networks: List<Size>,
   copies: Copies,
-  stories: List<List<Move>?>,
   used_calls: Set<Size> = Set(),
 }
 
-// `time` is the search's position in the story.
+// `time` is the search's position in the story, and `work` is its budget.
 pub fn search(
   program: Program,
   fleet: Fleet,
   lines: [CallLine],
   max_calls: Int,
   time: Int,
+  work: Int,
 ) -> Findings {
-  calls = listed_calls(lines)
   groups = fleet.links.groups(List.filled_by(program.sites.size, site => site))
   var networks = List<Size>.filled(program.sites.size, 0)
   for network, group in groups {
     for site in group { networks[site] = network }
   }
 
-  var explorer = Explorer {
-    calls,
-    groups,
-    networks,
-    copies: Copies(program, calls, groups.map(group => fleet.replicas[group[0]])),
-    stories: List.filled(program.conditions.size, none),
+  var findings = Findings { stories: List.filled(program.conditions.size, none) }
+  {
+    var budget = Budget(work)
+    calls = listed_calls(lines, edit budget)
+    copies = Copies(program, calls, groups.map(group => fleet.replicas[group[0]]), budget)
+    var explorer = Explorer { calls, groups, networks, copies }
+    for calls_left in 0..=max_calls {
+      start = Position { copies: List.filled_by(groups.size, network => network), calls_left, time }
+      if not explorer.try_round(start, edit findings.stories) { break }
+    }
+
+    for index, call in calls {
+      if not explorer.used_calls.has(index) { findings.idle.push(call) }
+    }
+  } catch OutOfWork(_) {
+    findings.has_given_up = true
   }
 
-  for calls_left in 0..=max_calls {
-    copies = List<CopyId>.filled_by(groups.size, network => network)
-    if not explorer.try_round(Position { copies, calls_left, time }) { break }
-  }
-
-  var idle = List<Call>()
-  for index, call in calls {
-    if not explorer.used_calls.has(index) { idle.push(call) }
-  }
-
-  Findings { stories: explorer.stories, idle }
+  findings
 }
 
 // A line's calls go by site, then by arguments, the leftmost changing slowest. One that's listed
 // twice keeps its first place.
-fn listed_calls(lines: [CallLine]) -> List<Call> {
+fn listed_calls(lines: [CallLine], edit budget: Budget) -> List<Call> {
   var listed = Set<Call>()
   for line in lines {
+    budget.spend(line.sites.size * entry_weight)
     var calls = line.sites.map(site => Call { site, operation: line.operation, arguments: [] })
     for values in line.choices {
       calls = calls.flat_map(call => values.map(value => {
-        Call { ..call, arguments: copy call.arguments + [value] }
+        arguments = copy call.arguments + [value]
+
+        // The report may name the call too.
+        budget.spend(entry_weight + 4 * weight(arguments))
+        Call { ..call, arguments }
       }))
     }
 
@@ -87,7 +93,7 @@ fn listed_calls(lines: [CallLine]) -> List<Call> {
 // Tries the continuations from `start`, shortest first, and then in the order that settles ties.
 // Earlier rounds have tried those with fewer calls, so the first that breaks a condition is the one
 // to report. Returns whether a round with one more call could find more.
-fn Explorer.try_round(edit self, start: Position) -> Bool {
+fn Explorer.try_round(edit self, start: Position, edit stories: List<List<Move>?>) -> Bool {
   var trail = List<Mark>(), has_used_every_call = start.calls_left == 0
 
   // Every way to a position has as many steps, so only those in one level can be the same.
@@ -96,11 +102,13 @@ fn Explorer.try_round(edit self, start: Position) -> Bool {
     var next = Map<Position, Size?>()
     for position, previous in level {
       for turn in @turns(position) {
+        @copies.budget.spend(position.copies.size + 8)
         outcome = @copies.outcome(position.copies[turn.network], turn.input) else continue
         mark = Mark { turn, previous }
         for condition in outcome.breaks {
-          if @stories[condition] is none { @stories[condition] = @story(trail, mark) }
-          if @stories.all(story => story is not none) { return false }
+          if stories[condition] is not none { continue }
+          stories[condition] = @story(trail, mark)
+          if stories.all(story => story is not none) { return false }
         }
 
         var after = copy position
@@ -113,6 +121,7 @@ fn Explorer.try_round(edit self, start: Position) -> Bool {
         }
 
         if next.has(after) { continue }
+        @copies.budget.spend(entry_weight + 8 * after.copies.size)
         next[after] = trail.size
         trail.push(mark)
       }
@@ -126,8 +135,11 @@ fn Explorer.try_round(edit self, start: Position) -> Bool {
 
 // What may be a step from here, in the order that settles ties. Sites in contact share a copy, so
 // the first of them stands for them all as a receiver.
-fn Explorer.turns(self, position: Position) -> List<Turn> {
+fn Explorer.turns(edit self, position: Position) -> List<Turn> {
   open = @open_networks(position)
+  @copies.budget.spend(
+    @networks.size * open.size + if position.calls_left > 0 { @calls.size } else { 0 }
+  )
   var turns = List<Turn>()
   if position.calls_left > 0 {
     for index, call in @calls {

@@ -1,3 +1,4 @@
+import ./budget { search_work }
 import ./merge/value { Value }
 import ./syntax/parser { parse }
 
@@ -21,7 +22,7 @@ fn found(apart: [Site], calls: [Call], max_calls: Int) -> Findings {
     CallLine { sites: [call.site], operation: 0, choices: [call.arguments] }
   })
 
-  search(program, fleet, lines, max_calls, 0)
+  search(program, fleet, lines, max_calls, 0, search_work)
 }
 
 test "the story has the fewest calls, which go in listed order, and deliveries go by author" {
@@ -47,11 +48,44 @@ test "with no calls allowed, none makes an update" {
 
 test "a line's calls go by site and then by arguments, and a repeat keeps its first place" {
   (one, two): (Value, Value) = (:int(1), :int(2))
-  calls = listed_calls([
+  lines = [
     CallLine { sites: [1], operation: 0, choices: [[one], [two]] },
     CallLine { sites: [0, 1], operation: 0, choices: [[two, one], [one, two]] },
-  ])
+  ]
 
+  var budget = Budget(search_work)
+  calls = listed_calls(lines, edit budget)
   expect calls.map(call => "{call.site}:{call.arguments[0]}{call.arguments[1]}").join(" ")
     == "1:12 0:21 0:22 0:11 0:12 1:21 1:22 1:11"
+}
+
+test "wherever the work runs out, a search only reports what it would have if it had finished" {
+  program = parse(`
+    sites shore, ship
+    state { stock: counter }
+    operation change(n: int) { require stock + n >= 0 and n != 0  stock += n }
+    condition "in stock" { stock >= 0 }
+    condition "room for 1" { all(limit in {1}: stock <= limit) }
+    condition "sound" { any(limit in {-9, 9}: stock <= limit) }
+    story "s" {}
+    `)
+  var fleet = Fleet(2, program.state)
+  fleet.disconnect([0])
+  lines = [CallLine { sites: [0, 1], operation: 0, choices: [[:int(1), :int(0), :int(-1)]] }]
+  whole = search(program, fleet, lines, 3, 0, search_work)
+
+  var work = 0, settled = Set<Int>()
+  loop {
+    part = search(program, fleet, lines, 3, 0, work)
+    if not part.has_given_up {
+      expect part == whole
+      break
+    }
+
+    for at, story in part.stories { expect story is none or story == whole.stories[at] }
+    settled.add(part.stories.count(story => story is not none))
+    work += 1 + work / 200
+  }
+
+  expect settled.keys() == [0, 1, 2]
 }
