@@ -1,7 +1,8 @@
 // The work that a search may still do. A unit is about a byte that's kept, or a step of working
 // something out, so that a budget bounds both memory and time without reading a clock.
-import ./merge/change { Change }
-import ./merge/value { Value }
+import ./merge/change { Action }
+import ./merge/store { Store }
+import ./merge/value { Key, Value }
 
 // What a search starts with. It comes to some hundreds of megabytes, or about ten seconds.
 pub const search_work = 500_000_000
@@ -15,8 +16,14 @@ pub data OutOfWork {}
 
 pub fn Budget.new(work: Int) -> Budget { Budget { left: work } }
 
+// For a story's own steps, which never give up.
+pub fn Budget.unlimited() -> Budget { Budget(Int.max_value()) }
+
+// Counts work that has been done. If it was too much, the next `spend` fails.
+pub fn Budget.record(edit self, work: Int) { @left -= work }
+
 pub fn Budget.spend(edit self, work: Int) {
-  @left -= work
+  @record(work)
   if @left < 0 { fail OutOfWork {} }
 }
 
@@ -25,7 +32,10 @@ pub fn weight(values: [Value]) -> Int {
   32 + values.sum(value => 32 + if value is :text(text) { text.size } else { 0 })
 }
 
-pub fn change_weight(change: Change) -> Int {
-  written = if change.action is :write(value) { weight([value]) } else { 0 }
-  entry_weight + written + change.place.sum(key => 32 + key.text.size)
+pub fn edit_weight(place: [Key], action: Action) -> Int {
+  written = if action is :write(value) { weight([value]) } else { 0 }
+  entry_weight + written + place.sum(key => 32 + key.text.size)
 }
+
+// Applying an edit moves others along in the store's sorted lists, many at a step.
+pub fn work_to_apply(kept: Store) -> Int { kept.applied.size / 16 }

@@ -1,4 +1,5 @@
 // Business conditions: where they fail, and whether a merge is to blame.
+import ./budget { entry_weight, weight }
 import ./evaluate { Lookup, Reader }
 import ./expression { Collection, Expression }
 import ./merge/store { Store }
@@ -11,12 +12,9 @@ pub data Condition { name: Text, test: Expression }
 // already overbooked doesn't hide the next. `condition` is its position in the program.
 pub data Case { condition: Size, members: List<Value> }
 
-pub fn broken_cases(conditions: [Condition], state: Shape, data: Store) -> Set<Case> {
+pub fn broken_cases(conditions: [Condition], edit reader: Reader) -> Set<Case> {
   var broken = Set<Case>()
-  for index, condition in conditions {
-    add_broken(edit broken, Case { condition: index, members: [] }, condition.test, state, data)
-  }
-
+  for index, condition in conditions { add_broken(edit broken, index, condition.test, edit reader) }
   broken
 }
 
@@ -28,33 +26,27 @@ fn by_member(test: Expression) -> (read Collection, read Expression)? {
   if collection is :listed(_) and collection.reads_data() { none } else { (collection, body) }
 }
 
-fn add_broken(
-  edit broken: Set<Case>,
-  take case: Case,
-  test: Expression,
-  state: Shape,
-  data: Store,
-) {
-  var reader = Reader { data, state, locals: case.members }
+// The reader's variables are the members of the case that `test` is for.
+fn add_broken(edit broken: Set<Case>, condition: Size, test: Expression, edit reader: Reader) {
   (collection, body) = by_member(test) else {
-    if reader.problem_with(test) is not none { broken.add(case) }
+    if reader.problem_with(test) is not none { add_case(edit broken, condition, edit reader) }
     return
   }
 
   members = reader.members(collection) catch _ {
-    broken.add(case)
-    return
+    return add_case(edit broken, condition, edit reader)
   }
 
-  for member in members {
-    add_broken(
-      edit broken,
-      Case { ..case, members: copy case.members + [member] },
-      body,
-      state,
-      data,
-    )
+  for member in take members {
+    reader.locals.push(member)
+    add_broken(edit broken, condition, body, edit reader)
+    _ = reader.locals.pop()
   }
+}
+
+fn add_case(edit broken: Set<Case>, condition: Size, edit reader: Reader) {
+  reader.budget.record(entry_weight + weight(reader.locals))
+  broken.add(Case { condition, members: reader.locals })
 }
 
 // A case fails if it's broken itself, if an `all` that it's inside has no answer, or if it's an

@@ -1,6 +1,7 @@
 // The copies that a search reaches. Many continuations share each one, so it's worked out once.
-import ./budget { Budget, change_weight, entry_weight, weight }
+import ./budget { Budget, entry_weight, work_to_apply }
 import ./condition { Case, broken_cases, newly_broken }
+import ./evaluate { Reader }
 import ./merge/change { UpdateId, Version }
 import ./merge/inbox { Update }
 import ./merge/replica { Replica }
@@ -68,12 +69,13 @@ pub fn Copies.parcel(self, author: CopyId, id: UpdateId) -> Parcel {
 // Returns none if this isn't a step: a call that makes no update, or a delivery that has to wait.
 pub fn Copies.outcome(edit self, before: CopyId, input: Input) -> Outcome? {
   if @outcomes.get((before, input)) is some(known) { return known }
-  @budget.spend(entry_weight)
   outcome = match input {
     :call(index, time) => @perform(before, @calls[index], time)
     :delivery(parcel) => @deliver(before, parcel)
   }
 
+  // This has to come last, since a call that ran out of work looks like one that was refused.
+  @budget.spend(entry_weight)
   @outcomes[(before, input)] = outcome
   outcome
 }
@@ -84,12 +86,18 @@ fn Copies.perform(edit self, before: CopyId, call: Call, time: Int) -> Outcome? 
   // Nothing here is printed, so the update needn't say which call made it.
   draft = @reached[before].replica.draft(call.site, time, "")
   operation = @program.operations[call.operation]
-  update = operation.run(call.arguments, draft, @program.state, @program.sites[call.site]) catch _ {
+  update = operation.run(
+    call.arguments,
+    draft,
+    @program.state,
+    @program.sites[call.site],
+    edit @budget,
+  ) catch _ {
     return none
   }
 
   if update.changes.is_empty() { return none }
-  @budget.spend(entry_weight + update.changes.sum(change => change_weight(change)))
+  @budget.spend(entry_weight + 8 * update.origin.seen.counts.size)
   is_timed = update.changes.any(change => {
     change.action is :write(_) and @program.state.at(change.place) is :register(_, :latest)
   })
@@ -118,6 +126,7 @@ fn Copies.receive(
   contents.gains.insert(contents.gains.partition_point(other => other < parcel), parcel)
   after = @ids.get(contents) else {
     var replica = copy @reached[before].replica
+    @budget.spend(update.changes.size * work_to_apply(replica.store))
     replica.receive(update)
     @add(contents, replica, is_delivery)
   }
@@ -130,7 +139,9 @@ fn Copies.receive(
 
 fn Copies.add(edit self, take contents: Contents, take replica: Replica, has_news: Bool) -> CopyId {
   id = @reached.size
-  broken = broken_cases(@program.conditions, @program.state, replica.store)
+  var reader = Reader { data: replica.store, state: @program.state, budget: @budget }
+  broken = broken_cases(@program.conditions, edit reader)
+  @budget = reader.budget
   reached = Reached { contents, replica, broken, has_news }
   @budget.spend(reached.weight())
   @ids[reached.contents] = id
@@ -145,6 +156,5 @@ fn Reached.weight(self) -> Int {
     + inbox.applied.size
     + inbox.waiting.size
     + 3 * @replica.store.applied.size
-  cases = @broken.keys().sum(case => entry_weight + weight(case.members))
-  4 * entry_weight + 16 * listed + 64 * @contents.gains.size + cases
+  4 * entry_weight + 16 * listed + 64 * @contents.gains.size
 }

@@ -1,4 +1,5 @@
 // Works out expressions against one copy's data.
+import ./budget { Budget }
 import ./expression { Collection, Expression, Operator, Quantifier }
 import ./merge/store { Store }
 import ./merge/value { Place, Value, as_set, set_text }
@@ -11,16 +12,19 @@ pub data NoAnswer { reason: Text }
 // A place that was read. With a `member`, all that was asked is whether that one is in it.
 pub data Lookup { place: Place, member: Value? = none }
 
-// If `reads` is a Set, every lookup is added to it.
+// If `reads` is a Set, every lookup is added to it. Once the budget has run out, nothing has an
+// answer, so whoever gave it one has to check it before trusting what was read.
 pub data Reader {
   data: read Store,
   state: read Shape,
   locals: List<Value> = [],
   here: Str = "",
   reads: Set<Lookup>? = none,
+  budget: Budget = Budget.unlimited(),
 }
 
 pub fn Reader.value(edit self, expression: Expression) -> Value {
+  @budget.spend(1) catch _ { fail NoAnswer { reason: "it takes too much work" } }
   match expression {
     :literal(value) => value
     :local(index) => @locals[index]
@@ -71,7 +75,9 @@ pub fn Reader.members(edit self, collection: Collection) -> List<Value> {
     :stored(address) => {
       place = @place(address)
       @note_read(place)
-      view.of(@data, @state, place).members()
+      part = view.of(@data, @state, place)
+      @budget.record(part.changes.size)
+      part.members()
     }
   }
 }
@@ -90,6 +96,7 @@ fn Reader.note_read(edit self, place: Place, member: Value? = none) {
 fn Reader.stored_value(edit self, place: Place) -> Value {
   @note_read(place)
   part = view.of(@data, @state, place)
+  @budget.record(part.changes.size)
   if part.shape is :counter {
     total = Int.of(part.total())
       else fail NoAnswer { reason: "{@state.name_of(place)} doesn't fit in 64 bits" }

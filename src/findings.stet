@@ -3,6 +3,7 @@ import ./causes { causes }
 import ./condition {
   Case, Diagnosis, broken_by_merging, broken_cases, is_broken, mended, newly_broken,
 }
+import ./evaluate { Reader }
 import ./meeting { Meeting }
 import ./merge/store { Store }
 import ./program { Program }
@@ -11,7 +12,8 @@ import ./view
 import ./wording { calls, listed, reading, summary }
 
 pub fn broken_in(program: Program, data: Store) -> Set<Case> {
-  broken_cases(program.conditions, program.state, data)
+  var reader = Reader { data, state: program.state }
+  broken_cases(program.conditions, edit reader)
 }
 
 // Every case that's broken in a copy after a step had already failed there before it.

@@ -1,6 +1,7 @@
 // Every site's copy, and which sites are in contact. Updates are made and moved only here.
 part proofs/fleet
 
+import ./budget { Budget }
 import ./links { Links, has_linked, has_unlinked, is_reached, reaches }
 import ./merge/change { Change, Site, UpdateId }
 import ./merge/inbox { Update }
@@ -183,8 +184,10 @@ pub fn Fleet.perform(
   }
 
   call = operation.call_text(arguments)
-  update =
-    Frozen.of(operation.run(arguments, @replicas[site].draft(site, time, call), @state, here))
+  var budget = Budget.unlimited()
+  update = Frozen.of(
+    operation.run(arguments, @replicas[site].draft(site, time, call), @state, here, edit budget)
+  )
   if update.changes.is_empty() { return none }
   proof inbox.ids_follow_counts(@replicas[site].inbox.applied)
   prove every other in 0..@replicas.size { not @replicas[other].inbox.holds_id(update.origin.id) }

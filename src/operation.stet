@@ -1,4 +1,5 @@
 // Runs an operation at one site, and turns what it does into an update.
+import ./budget { Budget, edit_weight, work_to_apply }
 import ./evaluate { NoAnswer, Reader, as_number }
 import ./expression { Address, Collection, Expression }
 import ./merge/change { Action }
@@ -28,43 +29,62 @@ pub fn Operation.call_text(self, arguments: [Value]) -> Text {
 
 pub data Refusal { reason: Text }
 
-type Run { draft: Draft, state: read Shape, here: Str, locals: List<Value> }
+type Run { draft: Draft, state: read Shape, here: Str, locals: List<Value>, budget: Budget }
   claim @state.governs(@draft.update.changes)
 
-// Only the draft is changed, so a refusal can't leave part of an operation behind.
+// Only the draft is changed, so a refusal can't leave part of an operation behind. One that
+// outruns its budget is refused too.
 pub fn Operation.run(
   self,
   arguments: [Value],
   take draft: Draft,
   state: Shape,
   here: Str,
+  edit budget: Budget,
 ) -> Update {
   proved require draft.update.changes.is_empty()
   claim if succeeds { result.origin == (old draft).update.origin }
   claim if succeeds { state.governs(result.changes) }
 
-  var run = Run { draft, state, here, locals: arguments }
-  run.block(@body) catch NoAnswer(e) { fail Refusal { reason: e.reason } }
+  var run = Run { draft, state, here, locals: arguments, budget }
+  run.block(@body) catch e {
+    budget = run.budget
+    fail match e {
+      NoAnswer(unanswered) => Refusal { reason: unanswered.reason }
+      Refusal(refusal) => refusal
+    }
+  }
+
+  budget = run.budget
   run.draft.update
 }
 
-fn Run.reader(self) -> Reader {
-  Reader { data: @draft.store, state: @state, locals: @locals, here: @here }
+fn Run.read<T: Owned>(edit self, question: fn(edit Reader) -> T fails NoAnswer) -> T {
+  var reader = Reader {
+    data: @draft.store,
+    state: @state,
+    locals: copy @locals,
+    here: @here,
+    budget: @budget,
+  }
+
+  answer = question(edit reader) catch e {
+    @budget = reader.budget
+    fail e
+  }
+
+  @budget = reader.budget
+  answer
 }
 
-fn Run.value(self, expression: Expression) -> Value {
-  var reader = @reader()
-  reader.value(expression)
+fn Run.value(edit self, expression: Expression) -> Value {
+  @read((edit reader) => reader.value(expression))
 }
 
-fn Run.place(self, address: Address) -> Place {
-  var reader = @reader()
-  reader.place(address)
-}
+fn Run.place(edit self, address: Address) -> Place { @read((edit reader) => reader.place(address)) }
 
-fn Run.members(self, collection: Collection) -> List<Value> {
-  var reader = @reader()
-  reader.members(collection)
+fn Run.members(edit self, collection: Collection) -> List<Value> {
+  @read((edit reader) => reader.members(collection))
 }
 
 fn Run.block(edit self, statements: [Statement]) {
@@ -88,7 +108,7 @@ fn Run.statement(edit self, statement: Statement) {
     :add(address) => @put(@place(address), :add)
     :remove(address) => {
       place = @place(address)
-      @draft.make(place, :remove(@state.bias_for(place)))
+      @make(place, :remove(@state.bias_for(place)))
     }
     :branch(test, then, otherwise) =>
       @block(if @value(test) is :bool(true) { then } else { otherwise })
@@ -110,9 +130,16 @@ fn Run.put(edit self, place: Place, action: Action) {
     entry = place[..=depth]
     if @state.at(place[..depth]) is :map(_, _, _)
         and view.under(@draft.store.standing, entry).is_empty() {
-      @draft.make(copy entry, :add)
+      @make(copy entry, :add)
     }
   }
 
+  @make(place, action)
+}
+
+fn Run.make(edit self, place: Place, action: Action) {
+  proved require if action is :remove(bias) { @state.declares(place, bias) }
+
+  @budget.record(edit_weight(place, action) + work_to_apply(@draft.store))
   @draft.make(place, action)
 }

@@ -24,7 +24,8 @@ fn outcome(body: Str) -> Text {
 
   state: Shape = :record(scope.state)
   var site = Replica.new()
-  update = operation.run([:int(3)], site.draft(0, 0, ""), state, "shore") catch e {
+  var budget = Budget.unlimited()
+  update = operation.run([:int(3)], site.draft(0, 0, ""), state, "shore", edit budget) catch e {
     return "refused: {e.reason}"
   }
 

@@ -89,3 +89,32 @@ test "wherever the work runs out, a search only reports what it would have if it
 
   expect settled.keys() == [0, 1, 2]
 }
+
+// Searches one call of an operation with this body. `slow` stands for a true test of 10^12 steps.
+fn gives_up(body: Str, condition: Str) -> Bool {
+  ten = "\{0, 1, 2, 3, 4, 5, 6, 7, 8, 9}"
+  slow = "{List.filled_by(12, at => "all(x{at} in {ten}: ").join("")}true{")".repeat(12)}"
+  source = `
+    sites shore
+    state { n: counter  s: set<int, add wins> }
+    operation go() { BODY }
+    condition "c" { CONDITION }
+    story "s" {}
+    `
+    .replace("BODY", body)
+    .replace("CONDITION", condition)
+  program = parse(source.replace("slow", slow).replace("ten", ten))
+  lines = [CallLine { sites: [0], operation: 0, choices: [] }]
+  findings = search(program, Fleet(1, program.state), lines, 1, 0, 100_000)
+  expect findings.stories == [none]
+  findings.has_given_up
+}
+
+// The work can run out in the middle of a step, and that's neither a refusal nor a breach.
+test gives_up {
+  "n += 1", "n >= 0"               => false
+  "require slow  n += 1", "n >= 0" => true
+  "n += 1", "n == 0 or slow"       => true
+  "n += 1", "slow"                 => true
+  "for a in ten \{ for b in ten \{ for c in ten \{ add a to s } } }", "n >= 0" => true
+}
