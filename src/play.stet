@@ -195,6 +195,11 @@ fn Player.check(edit self, site: Site, test: Expression) {
 }
 
 fn Player.search(edit self, lines: [CallLine], max_calls: Int, time: Int) {
+  // A search changes nothing that a later step reads, and what breaks in its continuations doesn't
+  // count as having broken in the story.
+  claim identical(self, Player { ..old self, report: @report })
+  claim @report.has_the_breaches_of(old @report)
+
   for group in @fleet.links.groups(List.filled_by(@program.sites.size, site => site)) {
     if group.size > 1 {
       @report.add(2, "{site_names(@program, group)} stay in contact")

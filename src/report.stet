@@ -22,6 +22,10 @@ pub type Report {
     (@has_problems() or not (old self).has_problems()) and @text.starts_with(old @text)
   }
 
+pub spec fn Report.has_the_breaches_of(self, other: Report) -> Bool {
+  identical(@breaches, other.breaches) and identical(@spread, other.spread)
+}
+
 pub fn Report.new() -> Report { Report {} }
 
 pub fn Report.add(edit self, indent: Size, line: Str) { @text.add("{"  ".repeat(indent)}{line}\n") }
