@@ -70,3 +70,10 @@ story "a class that was called off comes back" {
   aurora: book("Yoga", "Bo")
   connect aurora, shore
 }
+
+story "what else could go wrong" {
+  search 3 {
+    shore: call_off("Yoga")
+    all: book("Yoga", {"Bo", "Cy"})
+  }
+}

@@ -83,3 +83,14 @@ story "two ships choose the same id" {
   expect shore: requests["aurora"]["R7"].item == "limes"
   expect shore: requests["borealis"]["R7"].item == "soap"
 }
+
+story "no three calls break it" {
+  "Aurora can afford only one more request of six, and may reuse an id that was withdrawn."
+  search 3 {
+    shore: grant("aurora", 2)
+    aurora: request({"A1", "A2"}, {"limes", "soap"}, 6)
+    borealis: request("A2", "rum", 5)
+    shore: mark("aurora", {"A1", "A2"}, "shipped")
+    all: withdraw("aurora", {"A1", "A2"})
+  }
+}

@@ -90,15 +90,17 @@ test "the example in README.md" with scenarios {
   })
 }
 
-test "the activity list breaks in three ways, and the supply requests hold" with scenarios {
+test "the activity list breaks in each story, and the supply requests hold" with scenarios {
   with_tool(() => {
     expect verdicts(run_example(activities)) == [
       `"no overbooking" broke by merging`,
       `"one venue each" broke by merging`,
       `"no overbooking" broke by merging; "one venue each" broke by merging`,
+      `"no overbooking" can break; "one venue each" can break`,
     ]
     sound = run_example(supplies)
-    expect sound.exit_code == 0 and verdicts(sound) == ["ok", "ok", "ok"]
+    expect sound.exit_code == 0 and verdicts(sound) == ["ok", "ok", "ok", "ok"]
+    expect not sound.stdout.contains("never made an update")
   })
 }
 
