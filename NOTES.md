@@ -69,9 +69,9 @@
 - A delivery that a search prints names the first of the sites in contact that it reaches. One that
   lets waiting updates through is one step, and is judged on its result.
 - `"NAME" can break` comes last in a story's result, after the count of failed steps.
-- A search stops once every condition can break, however large its number is. It gives up at the
-  same point on every machine, and a breach that it reports then is the one that it would report if
-  it finished. If its calls are too many even to list, it gives up before it tries anything.
+- Each search has its own budget of work, and gives up at the same point on every machine. A breach
+  that it reports then is the one that it would report if it finished. If its calls are too many
+  even to list, it gives up before it tries anything.
 - A search in `setup` runs in every story.
 - A counter's total is printed exactly, even past 64 bits. Division rounds toward zero.
 - Texts are compared byte by byte. They can't hold control characters or direction marks, and

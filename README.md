@@ -4,16 +4,16 @@ A small language for data that's edited in several places at once, such as aboar
 You compose records from mergeable types, and write operations, business conditions and a story of
 who loses contact with whom. `meet` plays the story with a separate copy at every site. It prints
 each copy, explains what the merges decided, and finds conditions that held locally but broke when
-the copies met.
+the copies met. It can also search for the story that breaks a condition.
 
     stet build -o tmp/meet
     tmp/meet examples/last-seat.meet
     tmp/meet examples/activities.meet --story "two people move the class"
 
-It exits with 0 if all went well, with 1 if a condition broke or a step failed, and with 2 if the
-program can't be read or has a mistake. If its output can't be written, it exits with 101. Both
-commands above exit with 1. examples/supplies.meet is a design whose conditions survive its stories,
-and random ones too. That's tested, not proved.
+It exits with 0 if all went well, with 1 if a condition broke or can break or a step failed, and with
+2 if the program can't be read or has a mistake. If its output can't be written, it exits with 101.
+Both commands above exit with 1. examples/supplies.meet is a design whose conditions survive its
+stories, its search, and random stories too. That's tested, not proved.
 
 ## An example
 
@@ -130,6 +130,7 @@ Only `connect` and `disconnect` change links.
 | `aurora -> shore` | Shore gets all that aurora has, one way. |
 | `deliver aurora#2 to shore` | One update gets through: late, early or again. It waits until all that its author had seen has arrived. |
 | `expect shore: test` | Fails unless the test holds at that site. |
+| `search 3 { calls }` | Looks for a continuation that breaks a condition (see Searching). |
 | `show` | Prints every copy. The end of a story does that too. |
 | `"Any text."` | Narrates. |
 
@@ -144,8 +145,66 @@ A breach is `BROKEN BY MERGING` if it held on every side that met, and `BROKEN B
 if one site broke it alone. A condition may be false of empty data, but it's `BROKEN FROM THE START`
 if some site has it false from the start to the end.
 
-`meet` only plays the stories that you write. It doesn't search for others that would break a
-condition.
+### Searching
+
+"ok" covers only the stories that you thought of. A search tries the others:
+
+```
+search 3 {
+  shore: call_off("Yoga")
+  all: book("Yoga", {"Bo", "Cy"})
+}
+```
+
+From where the story stands, it tries every continuation with at most that many of these calls,
+repeats allowed, and any number of deliveries. The number may be 0, and the list empty. The story
+then goes on as if the search weren't there.
+
+- `all:` stands for each site, and `{…}` for each value. A line's calls go by site, then by
+  arguments, the leftmost changing slowest. A call that's listed twice keeps its first place.
+- A call that's refused or makes no update isn't a step.
+- A delivery is a `deliver` of any update, even one from before the search, to a site that lacks it
+  and can apply it at once.
+- Links stay as they are, and the search begins by saying which sites `stay in contact`.
+
+A continuation breaks a condition if a case of it held at some site before the last step, and fails
+there after it, whatever is to blame. For each condition, the search prints `has no new breach`, or
+`can break:` and the steps, ready to paste in its place, with all that the last one would print:
+
+```
+search 3
+  shore and borealis stay in contact
+  "no overbooking" can break:
+    shore: call_off("Yoga")
+    aurora: book("Yoga", "Bo")
+    deliver shore#3 to aurora
+      aurora applies shore#3
+      …
+```
+
+That's the continuation with the fewest calls, and then the fewest deliveries. A tie is settled at
+the first step that differs: calls come before deliveries, calls go in listed order, and deliveries
+by author, number and then receiver. If some condition has no new breach, the search also lists each
+call that `never made an update`, since a mistyped argument could otherwise pass for a sound design.
+
+**"No new breach" doesn't cover** more calls, or other operations, sites or arguments than those
+listed. Nor does it cover a case that's already broken at a site and stays so, or any change of
+links: sites in contact never race, so `disconnect` them first. It tries no `connect`, `exchange` or
+`->`, and no delivery that has to wait.
+
+**What size is practical.** Three or four calls, from a list of about a dozen, at three sites that
+are apart. Each further call costs ten to twenty times as much. Measured at three such sites:
+
+| Search | 3 calls | 4 calls | 5 calls | 6 calls |
+|-|-|-|-|-|
+| Eight listed, of which six can make an update (test/search.sh) | 0.01 s | 0.05 s | 0.5 s, 140 MB | gives up |
+| The 14 in examples/supplies.meet | 0.1 s | 1.2 s, 300 MB | gives up | gives up |
+
+More sites that are apart, updates that are still undelivered, "latest wins" registers and a long
+story before the search all make it larger. After 1,000 operations, the first of these gives up at 4
+calls. A search stops early once every condition can break. Otherwise it gives up after a fixed
+amount of work, which in our trials took at most 5 s and 500 MB. It then reports the breaches that
+it has settled, and `FAILED: too many stories to try`, which is a failed step.
 
 ## What's proved and what's tested
 
@@ -163,21 +222,26 @@ Proved, for any updates in any order, and for calls that return:
 | Steps | `connect`, `exchange`, `->` and `deliver` give the receivers and their contacts just the updates that they should, and change no other copy. No step makes a site lose an update. | Turning a story's words into these steps is only tested. |
 | Blame | Of the copies that meet, one is left out of the sides only if a side has all its updates, and no side is behind another. The merge is blamed for exactly the cases that fail after it and held on every side. | Gathering those copies, including the author's copy for a late update, splitting a condition into cases, and evaluating them, are only tested. |
 | Breaches | If a case held at a site before an operation or a transfer, and fails there after it, the story counts as having gone wrong, whoever is to blame. | Taking each site's cases before the step, finding what's `BROKEN FROM THE START`, and turning that into the exit code are only tested. |
+| Searching | A search changes no copy, no link and nothing else that a later step reads, and adds nothing to the conditions that the story says broke. | What it finds is only tested: that it misses no breach, which story it picks, and when it gives up. So is the way that it moves later steps' positions along, which keeps their order. |
 
 Also only tested: parsing and type checking, expressions, the explanations, "caused by", the exit
 code and all other output. It isn't proved that the command never panics.
 
-The tests compare the command with two plain models that share no code with it:
+The tests compare the command with plain models that share no code with it:
 
 - src/fuzz/ makes up whole programs, with two to five sites, every type and winner, records, nested
   maps, mixed biases, and conditions with nested `all` and `any`. After every step it checks each copy, what
   arrived or waited, each explanation, and each breach with its sides and its causes, and at the
   end, what was broken from the start. A program there has only one of `int`, `text` and `bool`, and
   its operations have no parameters, branches or loops. Those have example tests.
+- src/fuzz/ also puts a search of up to three calls in such stories, and compares all that it prints
+  with a model that tries every continuation. It pastes each story in, and plays the whole again
+  without the search. Smaller programs there try the ties between stories with many deliveries.
 - src/model.tests plays random stories on one fixed program, and also plays damaged programs.
 
 Checked at run time: an update's number and its edits' labels fit together, and only an update that
-has been made is delivered. Only a bug in `meet` could fail these checks.
+has been made is delivered. Each story that a search reports is first played as ordinary steps, and
+has to break its condition at the last one. Only a bug in `meet` could fail these checks.
 
 Time grows with the square of the number of edits. 5,000 operations of one edit each take about
 0.2 s, and 20,000 take 3 s. So do 100,000 edits that are made in loops. Conditions add to that, since
