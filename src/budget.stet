@@ -4,7 +4,7 @@ import ./merge/change { Action }
 import ./merge/store { Store }
 import ./merge/value { Key, Value }
 
-// What a search starts with. It comes to some hundreds of megabytes, or about ten seconds.
+// What a search starts with. It comes to some hundreds of megabytes, or a few seconds.
 pub const search_work = 500_000_000
 
 // About how many bytes a small record takes in a Map, with the room that the Map has to spare.

@@ -4,6 +4,7 @@ import ./copies { Copies, CopyId, Input }
 import ./fleet { Fleet }
 import ./merge/change { Site, UpdateId }
 import ./program { Call, CallLine, Program }
+import ./wording { call_name }
 
 pub type Move = call(Call) | deliver(UpdateId, Site)
 
@@ -49,7 +50,7 @@ pub fn search(
   var findings = Findings { stories: List.filled(program.conditions.size, none) }
   {
     var budget = Budget(work)
-    calls = listed_calls(lines, edit budget)
+    calls = listed_calls(program, lines, edit budget)
     copies = Copies(program, calls, groups.map(group => fleet.replicas[group[0]]), budget)
     var explorer = Explorer { calls, groups, networks, copies }
     for calls_left in 0..=max_calls {
@@ -69,7 +70,7 @@ pub fn search(
 
 // A line's calls go by site, then by arguments, the leftmost changing slowest. One that's listed
 // twice keeps its first place.
-fn listed_calls(lines: [CallLine], edit budget: Budget) -> List<Call> {
+fn listed_calls(program: Program, lines: [CallLine], edit budget: Budget) -> List<Call> {
   var listed = Set<Call>()
   for line in lines {
     budget.spend(line.sites.size * entry_weight)
@@ -77,13 +78,13 @@ fn listed_calls(lines: [CallLine], edit budget: Budget) -> List<Call> {
     for values in line.choices {
       calls = calls.flat_map(call => values.map(value => {
         arguments = copy call.arguments + [value]
-
-        // The report may name the call too.
-        budget.spend(entry_weight + 4 * weight(arguments))
+        budget.spend(entry_weight + 2 * weight(arguments))
         Call { ..call, arguments }
       }))
     }
 
+    // The report may name each of them, and its text is copied as it grows.
+    for call in calls { budget.spend(4 * call_name(program, call).size) }
     listed.extend(calls)
   }
 

@@ -54,7 +54,7 @@ test "a line's calls go by site and then by arguments, and a repeat keeps its fi
   ]
 
   var budget = Budget(search_work)
-  calls = listed_calls(lines, edit budget)
+  calls = listed_calls(parse(tour), lines, edit budget)
   expect calls.map(call => "{call.site}:{call.arguments[0]}{call.arguments[1]}").join(" ")
     == "1:12 0:21 0:22 0:11 0:12 1:21 1:22 1:11"
 }
@@ -117,4 +117,11 @@ test gives_up {
   "n += 1", "n == 0 or slow"       => true
   "n += 1", "slow"                 => true
   "for a in ten \{ for b in ten \{ for c in ten \{ add a to s } } }", "n >= 0" => true
+}
+
+test "calls whose names would be too long to print are too many to try" {
+  program = parse(tour.replace("book(", "{"o".repeat(each(1, 100_000))}("))
+  lines = [CallLine { sites: [0, 1, 2], operation: 0, choices: [[:text("Ann")]] }]
+  findings = search(program, Fleet(3, program.state), lines, 0, 0, 100_000)
+  expect findings.has_given_up == (program.operations[0].name.size > 1)
 }
