@@ -2,12 +2,13 @@
 
 ## Open questions
 
-- **Should `search 0 { … }` say that its calls never made an update?** Here it does, for each of
-  them, since no continuation that it allows has a call. So "no new breach" can't pass for a test of
-  those calls.
-- **Does a call "change nothing" if its edits leave the data reading the same,** as when it adds a
-  guest who's already there? Here it's a step, since it makes an update, which can beat a removal.
-  Only a call that a story says "changes nothing" of isn't one.
+- **Should a `clear` ever beat an edit that it hadn't seen?** Here it never does (rule 3), even if
+  it's the later one in a "latest wins" register, or is shore's in a "shore wins" one. Those types
+  choose among values, and a `clear` writes none.
+- **Should a cleared entry stay listed if its addition was removed?** That's an entry of an "add
+  wins" map that only unseen edits brought back. Here it goes once the last of them is cleared, as
+  it does when its last member is removed. So `stock["tea"] += 5` and `clear stock["tea"]` leave
+  no "tea" in that one case.
 
 ## Rules that must always hold
 
@@ -25,6 +26,9 @@
 8. A search is right both ways. Its steps, pasted in its place, break that condition at the last
    step, and "no new breach" means that no continuation that it allows breaks it.
 9. A search leaves no trace. Every other step prints just what it would without it.
+10. Straight after `clear`, the operation reads that counter as 0, or that register as having no
+    value.
+11. Clearing one counter or register changes no other.
 
 ## Other rules
 
@@ -37,10 +41,11 @@
 - Under "remove wins", removing a member or a key that isn't there still beats unseen additions.
 - A removal inside an entry outlives the entry. So a "remove wins" removal of a guest also takes
   that guest from an entry that was removed and made afresh without seeing it.
-- A map's entry lasts while its addition, or anything written in it, survives. Removing something
-  inside an entry doesn't bring a removed entry back.
+- A map's entry lasts while its addition, or anything written in it, survives. Removing or clearing
+  something inside an entry doesn't bring a removed entry back.
 - Reading inside a missing entry gives 0, an empty collection or no value, and doesn't add it.
-- An operation that makes no edit makes no update, and takes no number.
+- An operation that makes no edit makes no update, and takes no number. A `clear` is always an edit.
+- `clear` starts a statement if a name follows it, even where `clear` is itself a name.
 - A refused operation isn't a failure of the story. Delivering an update that hasn't been made is.
   The story goes on after either.
 - A condition that breaks makes the command exit with 1, even if it's later mended. So does one that
@@ -63,9 +68,13 @@
 - "Caused by" names the updates that some side lacked, and that edited a counter, a register or a
   member that the condition asked about, and that some side had differently. No side had them all.
 - A merge is explained where competing edits come together, and not again as the result spreads.
+  A `clear` gets no explanation of its own, and what it took is left out of a counter's or a
+  register's.
 - Updates that are waiting are passed on along with those that are applied.
 - A search counts as a breach just what a story would report as a new one, including one that
   "arrives already broken". Its continuations go on past breaches, of any condition.
+- A call is a step of a search whenever it makes an update, even if the data then reads the same.
+- `search 0` lists each of its calls as never having made an update.
 - A delivery that a search prints names the first of the sites in contact that it reaches. One that
   lets waiting updates through is one step, and is judged on its result.
 - `"NAME" can break` comes last in a story's result, after the count of failed steps.
