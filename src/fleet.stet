@@ -329,7 +329,7 @@ pub proof fn only_a_declared_winner_takes_the_unseen(
   site: Site,
   lost: Frozen<Change>,
 ) {
-  require site < fleet.replicas.size, lost.action is not :remove(_)
+  require site < fleet.replicas.size, lost.action is not :remove(_) | :clear
   require fleet.replicas[site].store.applied.has(lost),
     not fleet.replicas[site].store.standing.has(lost)
   claim any winner in fleet.replicas[site].store.applied {

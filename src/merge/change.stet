@@ -48,6 +48,7 @@ pub type Action =
   | write(Value)  // set a register
   | add           // put the last key of the place in a set or a map
   | remove(Bias)  // take that key out, with all that's under it
+  | clear         // take what a counter or a register holds
 
 // The `index`th change of an update.
 pub data Change { origin: Frozen<Origin>, index: Size, place: Place, action: Action }
@@ -71,5 +72,7 @@ pub fn Change.cancels(self, other: Change) -> Bool {
     :add => other.action is :add and other.place == @place and @saw(other)
     :remove(:add_wins) => other.place.starts_with(@place) and @saw(other)
     :remove(:remove_wins) => other.place.starts_with(@place) and not other.saw(self)
+    :clear =>
+      other.action is :adjust(_) | :write(_) and other.place.starts_with(@place) and @saw(other)
   }
 }

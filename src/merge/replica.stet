@@ -69,11 +69,11 @@ pub spec fn had_seen(later: Change, earlier: Change) -> Bool {
 }
 
 // An edit replaces only values its author had seen. The one exception is a "remove wins" removal,
-// and that never takes an edit that had seen it. Only a removal reaches under its own place, or
-// takes anything from a counter.
+// and that never takes an edit that had seen it. Only a removal or a clear reaches under its own
+// place, or takes anything from a counter. A clear takes no addition.
 pub proof fn nothing_unseen_is_replaced(replica: Replica, lost: Frozen<Change>) {
   require replica.store.applied.has(lost), not replica.store.standing.has(lost)
-  require lost.action is not :remove(_)
+  require lost.action is not :remove(_) | :clear
   claim any winner in replica.store.applied {
     lost.place.starts_with(winner.place) and match winner.action {
       :remove(:remove_wins) => not had_seen(lost, winner)
@@ -81,12 +81,14 @@ pub proof fn nothing_unseen_is_replaced(replica: Replica, lost: Frozen<Change>) 
       :write(_) =>
         had_seen(winner, lost) and lost.place == winner.place and lost.action is :write(_)
       :add => had_seen(winner, lost) and lost.place == winner.place and lost.action is :add
+      :clear => had_seen(winner, lost) and lost.action is :adjust(_) | :write(_)
       :adjust(_) => false
     }
   }
 }
 
-// Keeping everything would obey that rule too. But what was overwritten or removed never shows.
+// Keeping everything would obey that rule too. But what was overwritten, removed or cleared never
+// shows.
 pub proof fn what_is_replaced_stays_gone(
   replica: Replica,
   kept: Frozen<Change>,
@@ -99,6 +101,10 @@ pub proof fn what_is_replaced_stays_gone(
 
   claim if other.action is :remove(bias) and kept.place.starts_with(other.place) {
     if bias is :remove_wins { had_seen(kept, other) } else { not had_seen(other, kept) }
+  }
+
+  claim if other.action is :clear and kept.action is not :add and kept.place == other.place {
+    not had_seen(other, kept)
   }
 }
 

@@ -16,10 +16,10 @@ pub type Store {
   }
   claim @cancelers.strictly_sorted((a, b) => sorts_before(a, b))
 
-// A removal only cancels other changes, so it's never part of the data.
+// A removal or a clear only cancels other changes, so it's never part of the data.
 pub spec fn stands(change: Frozen<Change>, applied: [Frozen<Change>]) -> Bool {
   applied.has(change)
-    and change.action is not :remove(_)
+    and change.action is not :remove(_) | :clear
     and every other in applied { not other.cancels(change) }
 }
 
@@ -46,7 +46,7 @@ pub fn Store.apply(edit self, change: Frozen<Change>) {
     drop_canceled(edit @standing, change)
   }
 
-  if change.action is :remove(_) or is_canceled(change, @cancelers) { return }
+  if change.action is :remove(_) | :clear or is_canceled(change, @cancelers) { return }
   insert_in_order(edit @standing, change)
 }
 

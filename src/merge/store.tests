@@ -56,3 +56,22 @@ test "a removal takes all that's under its key, and leaves the key next to it" {
   removed = made(0, [2], ["stock", "soap"], :remove(each(:add_wins, :remove_wins)))
   expect survivors([inside, beside, removed]) == [beside]
 }
+
+test "a clear takes what its author saw, and nothing else" {
+  action = each(Action.adjust(5), Action.write(:int(5)))
+  added = made(0, [0, 0], ["stock", "soap"], :add)
+  seen = made(0, [1, 0], ["stock", "soap"], action)
+  beside = made(0, [2, 0], ["stock", "soap bars"], action)
+  unseen = made(1, [1, 0], ["stock", "soap"], action)
+  cleared = made(0, [3, 0], ["stock", "soap"], :clear)
+  expect survivors([added, seen, beside, unseen, cleared]) == [added, unseen, beside]
+}
+
+test "two sites that clear one counter leave nothing, and later changes count" {
+  ordered = made(0, [0, 0], ["towels"], :adjust(5))
+  first = made(0, [1, 0], ["towels"], :clear)
+  second = made(1, [1, 0], ["towels"], :clear)
+  later = made(1, [1, 1], ["towels"], :adjust(2))
+  expect survivors([ordered, first, second]).is_empty()
+  expect survivors([ordered, first, second, later]) == [later]
+}
