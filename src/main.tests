@@ -138,3 +138,33 @@ test "a search exits with 1 if a condition can break, and with 2 for a mistake" 
     expect run_example(mended.replace("search", "disconnect all  search")).exit_code == 1
   })
 }
+
+test "clearing what's no counter or register exits with 2, and gives its place" with scenarios {
+  guests = `
+    sites shore, aurora
+    state { guests: set<text, add wins> }
+    operation empty() {
+      clear guests
+    }
+    story "s" { shore: empty() }
+    `
+  variable = `
+    sites shore, aurora
+    state { towels: counter }
+    operation empty(n: int) {
+      clear n
+    }
+    story "s" { shore: empty(1) }
+    `
+  record = guests
+    .replace("state", "record List \{ size: counter }  state")
+    .replace("set<text, add wins>", "List")
+  with_tool(() => {
+    for (source, noun) in [(guests, "set"), (variable, "variable"), (record[..], "record")] {
+      expect run_example(source) == CommandResult {
+        exit_code: 2,
+        stderr: "example.meet:4:9: expected a counter or a register, but this is a {noun}\n",
+      }
+    }
+  })
+}

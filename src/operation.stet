@@ -19,6 +19,7 @@ pub type Statement =
   | write(Address, Expression)
   | add(Address)
   | remove(Address)
+  | clear(Address)
   | branch(Expression, List<Statement>, List<Statement>)
   | repeat(Collection, List<Statement>)
 
@@ -110,6 +111,7 @@ fn Run.statement(edit self, statement: Statement) {
       place = @place(address)
       @make(place, :remove(@state.bias_for(place)))
     }
+    :clear(address) => @make(@place(address), :clear)
     :branch(test, then, otherwise) =>
       @block(if @value(test) is :bool(true) { then } else { otherwise })
     :repeat(collection, body) => for member in @members(collection) {

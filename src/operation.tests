@@ -57,6 +57,14 @@ test "an entry stays when it's emptied, and starts afresh when it's removed" {
   expect outcome(`remove "Ann" from teams["red"]`) == ""
 }
 
+test "a clear leaves its entry listed, adds none, and is what later changes count from" {
+  expect outcome(`stock["x"] += 2  stock["y"] += 1  clear stock["x"]`) == `"x": 0; "y": 1`
+  expect outcome(`rooms[n] = "Spa"  clear rooms[n]  require size(rooms[n]) == 0`) == "3: no value"
+  expect outcome(`clear stock["x"]  clear rooms[1]`) == ""
+  expect outcome(`stock["x"] += 2  clear stock["x"]  stock["x"] += 5`) == `"x": 5`
+  expect outcome(`let clear = "x"  stock[clear] += 2  clear stock[clear]`) == `"x": 0`
+}
+
 test "a loop goes through the keys that were there when it began" {
   expect outcome(
     `add 1 to rooms  add 2 to rooms  for k in rooms { remove k from rooms  add k + 1 to rooms }`
@@ -73,6 +81,10 @@ expect outcome(`rooms[1] = 1`) == "expected a text, but this is an int"
 expect outcome(`add 1 to stock`) == "expected a text, but this is an int"
 expect outcome(`add 1 to stock["x"]`) == "expected a set or a map, but this is a counter"
 expect outcome(`stock = 1`) == "a map is changed with `add` and `remove`"
+expect outcome(`clear stock`) == "expected a counter or a register, but this is a map"
+expect outcome(`clear teams["red"]`) == "expected a counter or a register, but this is a set"
+expect outcome(`clear n`) == "expected a counter or a register, but this is a variable"
+expect outcome(`clear`) == "expected a field's name, but found `}`"
 expect outcome(`let n = 1`) == "the name `n` is already in use"
 expect outcome(`if true { let a = 1 }  stock["x"] += a`) == "there's no variable or field named `a`"
 expect outcome("if true \{ ".repeat(1000)) fails TooDeep {}

@@ -758,3 +758,73 @@ test "a sound design has no new breach" {
     `
   expect played(source) == (expected, :ok)
 }
+
+test "a clear puts a counter back to 0 at every site" {
+  source = `
+    sites shore, aurora
+    state { towels: counter  soap: counter }
+    operation order(t: int, s: int) {
+      towels += t
+      soap += s
+    }
+    operation ship() { clear towels }
+    story "an order ships" {
+      shore: ship()
+      shore: order(10, 1)
+      aurora: order(20, 2)
+      shore: ship()
+      expect aurora: towels == 0 and soap == 3
+      aurora: order(4, 0)
+    }
+    `
+  expected = `
+    story "an order ships"
+      shore: ship()
+        makes shore#1, which reaches aurora
+      shore: order(10, 1)
+        makes shore#2, which reaches aurora
+      aurora: order(20, 2)
+        makes aurora#1, which reaches shore
+      shore: ship()
+        makes shore#3, which reaches aurora
+      expect aurora: towels == 0 and soap == 3
+      aurora: order(4, 0)
+        makes aurora#2, which reaches shore
+      in the end
+        at shore and aurora (up to date)
+          towels: 4
+          soap: 3
+      result: ok
+    `
+  expect played(source) == (expected, :ok)
+}
+
+test "a field and an operation may be named clear" {
+  source = `
+    sites shore, aurora
+    state { clear: counter }
+    operation clear(n: int) { clear += n }
+    operation again() {
+      clear clear
+      clear += 1
+    }
+    story "the old name" {
+      shore: clear(5)
+      expect aurora: clear == 5
+      aurora: again()
+    }
+    `
+  expected = `
+    story "the old name"
+      shore: clear(5)
+        makes shore#1, which reaches aurora
+      expect aurora: clear == 5
+      aurora: again()
+        makes aurora#1, which reaches shore
+      in the end
+        at shore and aurora (up to date)
+          clear: 1
+      result: ok
+    `
+  expect played(source) == (expected, :ok)
+}

@@ -23,12 +23,16 @@ type Form = value(Expression, Scalar) | part(Address, Shape) | listed(List<Expre
 
 type Term { form: Form, start: Size }
 
+pub fn Scope.has_name(self, name: Str) -> Bool {
+  @locals.any(local => local.0 == name) or @state.any(field => field.name == name)
+}
+
 // Reads the name of a new variable.
 pub fn Scope.parse_new_name(self, edit input: Tokens) -> Text {
   start = input.position
   name = input.word("a name")
   if reserved.has(name) { fail input.error_at(start, "`{name}` is a reserved word") }
-  if @locals.any(local => local.0 == name) or @state.any(field => field.name == name) {
+  if @has_name(name) {
     fail input.error_at(start, "the name `{name}` is already in use")
   }
 

@@ -53,6 +53,8 @@ fn parse_statement(edit input: Tokens, edit scope: Scope) -> Statement {
     :repeat(collection, parse_block(edit input, inner))
   } else if input.peek().source is "add" | "remove" {
     parse_membership(edit input, scope)
+  } else if is_at_clear(input, scope) {
+    parse_clear(edit input, scope)
   } else {
     parse_assignment(edit input, scope)
   }
@@ -79,6 +81,26 @@ fn parse_membership(edit input: Tokens, scope: Scope) -> Statement {
   }
 
   if is_addition { :add(address + [member]) } else { :remove(address + [member]) }
+}
+
+// `clear` isn't reserved, so it may be the name that starts an assignment. No word follows that.
+fn is_at_clear(input: Tokens, scope: Scope) -> Bool {
+  input.peek().source == "clear" and (input.peek(1).kind is :word or not scope.has_name("clear"))
+}
+
+// clear counter, or clear register
+fn parse_clear(edit input: Tokens, scope: Scope) -> Statement {
+  input.consume("clear")
+  start = input.position
+  found = if scope.locals.any(local => local.0 == input.peek().source) {
+    "a variable"
+  } else {
+    (address, shape) = scope.parse_address(edit input)
+    if shape is :counter | :register(_, _) { return :clear(address) }
+    "{shape.noun()}"
+  }
+
+  fail input.error_at(start, "expected a counter or a register, but this is {found}")
 }
 
 fn parse_assignment(edit input: Tokens, scope: Scope) -> Statement {
