@@ -828,3 +828,212 @@ test "a field and an operation may be named clear" {
     `
   expect played(source) == (expected, :ok)
 }
+
+test "a clear leaves every kind of register with no value" {
+  source = `
+    sites shore, aurora
+    state {
+      host: register<text, keep all>
+      room: register<text, latest wins>
+      seats: register<int, lowest wins>
+      open: register<bool, shore wins>
+    }
+    operation plan(who: text, n: int) {
+      host = who
+      room = "Spa"
+      seats = n
+      open = true
+    }
+    operation drop() {
+      clear host
+      clear room
+      clear seats
+      clear open
+    }
+    operation add_a_seat() { seats = seats + 1 }
+    story "every kind of register" {
+      shore: plan("Ann", 2)
+      aurora: drop()
+      show
+      shore: add_a_seat()
+      aurora: plan("Bo", 9)
+    }
+    `
+  expected = `
+    story "every kind of register"
+      shore: plan("Ann", 2)
+        makes shore#1, which reaches aurora
+      aurora: drop()
+        makes aurora#1, which reaches shore
+      show
+        at shore and aurora (up to date)
+          host: no value
+          room: no value
+          seats: no value
+          open: no value
+      shore: add_a_seat()
+        refused: seats has no value
+      aurora: plan("Bo", 9)
+        makes aurora#2, which reaches shore
+      in the end
+        at shore and aurora (up to date)
+          host: "Bo"
+          room: "Spa"
+          seats: 9
+          open: true
+      result: ok
+    `
+  expect played(source) == (expected, :ok)
+}
+
+test "a clear in a map keeps its entry, and adds none" {
+  source = `
+    sites shore, aurora
+    record Request { crates: counter  note: register<text, keep all> }
+    state {
+      stock: map<text, counter, add wins>
+      requests: map<int, Request, remove wins>
+    }
+    operation give(item: text, n: int) { stock[item] += n }
+    operation empty(item: text) { clear stock[item] }
+    operation ask(id: int, n: int) {
+      requests[id].crates += n
+      requests[id].note = "urgent"
+    }
+    operation calm(id: int) { clear requests[id].note }
+    story "inside a map" {
+      shore: give("tea", 5)
+      shore: give("rum", 2)
+      aurora: empty("tea")
+      aurora: empty("soap")
+      aurora: ask(1, 3)
+      shore: calm(1)
+      shore: calm(2)
+    }
+    `
+  expected = `
+    story "inside a map"
+      shore: give("tea", 5)
+        makes shore#1, which reaches aurora
+      shore: give("rum", 2)
+        makes shore#2, which reaches aurora
+      aurora: empty("tea")
+        makes aurora#1, which reaches shore
+      aurora: empty("soap")
+        makes aurora#2, which reaches shore
+      aurora: ask(1, 3)
+        makes aurora#3, which reaches shore
+      shore: calm(1)
+        makes shore#3, which reaches aurora
+      shore: calm(2)
+        makes shore#4, which reaches aurora
+      in the end
+        at shore and aurora (up to date)
+          stock:
+            "rum": 2
+            "tea": 0
+          requests:
+            1:
+              crates: 3
+              note: no value
+      result: ok
+    `
+  expect played(source) == (expected, :ok)
+}
+
+test "an operation reads its own clear, which waits like any other edit" {
+  source = `
+    sites shore, aurora
+    state { towels: counter }
+    operation order(n: int) { towels += n }
+    operation start_over(n: int) {
+      towels += 100
+      clear towels
+      require towels == 0
+      towels += n
+      require towels > 0 else "order something"
+    }
+    story "within one operation, and delivered early" {
+      disconnect all
+      aurora: order(7)
+      aurora: start_over(0)
+      expect aurora: towels == 7
+      aurora: start_over(2)
+      deliver aurora#2 to shore
+      deliver aurora#1 to shore
+    }
+    `
+  expected = `
+    story "within one operation, and delivered early"
+      disconnect all
+      aurora: order(7)
+        makes aurora#1, which stays at aurora
+      aurora: start_over(0)
+        refused: order something
+      expect aurora: towels == 7
+      aurora: start_over(2)
+        makes aurora#2, which stays at aurora
+      deliver aurora#2 to shore
+        shore holds aurora#2 back, waiting for aurora#1
+      deliver aurora#1 to shore
+        shore applies aurora#1-2
+      in the end
+        at shore and aurora (up to date)
+          towels: 2
+      result: ok
+    `
+  expect played(source) == (expected, :ok)
+}
+
+test "a clear can be one of a breach's causes" {
+  source = `
+    sites shore, aurora
+    state { limes: counter  rum: counter }
+    operation dump_limes() {
+      require rum == 0
+      clear limes
+    }
+    operation load_rum() {
+      require rum < limes
+      rum += 1
+    }
+    operation load_limes() { limes += 1 }
+    condition "limes for the rum" { rum <= limes }
+    story "a clear is one of the causes" {
+      shore: load_limes()
+      disconnect all
+      shore: dump_limes()
+      aurora: load_rum()
+      connect all
+    }
+    `
+  expected = `
+    story "a clear is one of the causes"
+      shore: load_limes()
+        makes shore#1, which reaches aurora
+      disconnect all
+      shore: dump_limes()
+        makes shore#2, which stays at shore
+      aurora: load_rum()
+        makes aurora#1, which stays at aurora
+      connect all
+        shore applies aurora#1
+        aurora applies shore#2
+        BROKEN BY MERGING: "limes for the rum"
+          it held at shore and at aurora, but now it's false
+          rum: 1
+            was 0 at shore
+            was 1 at aurora
+          limes: 0
+            was 0 at shore
+            was 1 at aurora
+          caused by shore#2 dump_limes() and aurora#1 load_rum()
+      in the end
+        at shore and aurora (up to date)
+          limes: 0
+          rum: 1
+          ! breaks "limes for the rum"
+      result: "limes for the rum" broke by merging
+    `
+  expect played(source) == (expected, :went_wrong)
+}
