@@ -1,7 +1,7 @@
 // What a copy holds, worked out afresh from all its edits by README.md's table of types.
 import ./schema { Kind, Route, Rule, Schema }
 
-pub type Deed = adjust(Int) | write(Int) | add | remove
+pub type Deed = adjust(Int) | write(Int) | add | remove | clear
 
 // Edits and updates are both numbered in the order of the story. `seen` has edits' numbers.
 pub data Edit { number: Int, update: Int, site: Int, route: Route, deed: Deed, seen: Set<Int> }
@@ -19,12 +19,14 @@ pub fn Data.new(schema: Schema, edits: [Edit]) -> Data {
 }
 
 fn survives(schema: Schema, item: Edit, edits: [Edit]) -> Bool {
-  if item.deed is :remove { return false }
+  if item.deed is :remove | :clear { return false }
   removals = edits.filter(other => other.deed is :remove and item.route.starts_with(other.route))
   is_replaced = edits.any(other => {
     other.route == item.route
       and other.saw(item)
-      and (item.deed, other.deed) is (:write(_), :write(_)) | (:add, :add)
+      and (item.deed, other.deed) is (:write(_), :write(_) | :clear)
+        | (:adjust(_), :clear)
+        | (:add, :add)
   })
 
   not is_replaced and removals.all(removal => {

@@ -25,8 +25,8 @@ fn backlogs(world: World) -> List<Int> {
 }
 
 // Plays a few steps, but none that would leave the model too much to try.
-fn random_start(edit rng: random.Rng) -> World {
-  var world = World(edit rng)
+fn random_start(edit rng: random.Rng, has_clears: Bool) -> World {
+  var world = World(edit rng, has_clears)
   for _ in 0..rng.below(4) { world.perform(edit rng) }
   for _ in 0..2 + rng.below(16) {
     var next = copy world
@@ -38,8 +38,8 @@ fn random_start(edit rng: random.Rng) -> World {
 }
 
 // Returns the lines that the search prints.
-fn check_search(seed: u64) -> List<Text> {
-  var rng = random.new(seed), world = random_start(edit rng), calls = List<Call>()
+fn check_search(seed: u64, has_clears: Bool = false) -> List<Text> {
+  var rng = random.new(seed), world = random_start(edit rng, has_clears), calls = List<Call>()
   operations = List.filled_by(3, _ => world.invent(edit rng, 0.4))
   for _ in 0..2 + rng.below(3) {
     site = rng.below(world.sites().size)
@@ -100,6 +100,11 @@ fn check_search(seed: u64) -> List<Text> {
 test "a search in a random story finds what the model does, and leaves no trace" (seed: u64) {
   set_time_limit(120s)
   _ = check_search(seed)
+}
+
+test "so does one whose operations clear counters and registers" (seed: u64) {
+  set_time_limit(120s)
+  _ = check_search(seed, has_clears: true)
 }
 
 test "fixed searches agree too, and reach every kind of finding" {

@@ -41,8 +41,8 @@ fn lines_of(step: Step) -> List<Text> {
     )
 }
 
-fn check_program(seed: u64) -> World {
-  world = random_world(seed)
+fn check_program(seed: u64, has_clears: Bool = false) -> World {
+  world = random_world(seed, has_clears)
   program = parse(world.source())
   report = play(program, program.stories[0])
   steps = steps_in(report.text)
@@ -60,6 +60,11 @@ fn check_program(seed: u64) -> World {
 test "a random program's report is what the model says" (seed: u64) {
   set_time_limit(120s)
   _ = check_program(seed)
+}
+
+test "so is that of one that clears counters and registers" (seed: u64) {
+  set_time_limit(120s)
+  _ = check_program(seed, has_clears: true)
 }
 
 test "a thousand fixed programs agree too, and reach every kind of finding" {
@@ -102,4 +107,23 @@ test "a thousand fixed programs agree too, and reach every kind of finding" {
 
   for at, phrase in phrases { expect (phrase, min(counts[at], 20)) == (phrase, 20) }
   expect broken_chains >= 20
+}
+
+// Some site has applied a clear, and still has a value there that was written without seeing it.
+fn has_raced_a_clear(world: World) -> Bool {
+  world.sites().any(site => {
+    data = world.history.data(world.applied(site))
+    data.edits.any(clear => {
+      clear.deed is :clear
+        and data.under(clear.route).any(item => item.deed is not :add and not item.saw(clear))
+    })
+  })
+}
+
+test "fixed programs that clear agree too, and their clears meet unseen edits" {
+  set_time_limit(120s)
+  expect List
+      .filled_by(300, seed => u64(seed))
+      .count(seed => { has_raced_a_clear(check_program(seed, has_clears: true)) })
+    >= 20
 }

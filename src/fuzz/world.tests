@@ -20,26 +20,29 @@ pub type World {
   // For each site, the cases that were broken there at the start, and then after each step.
   failures: List<List<List<Trial>>> = [],
   operations: List<Operation> = [],
+  // Only some programs clear, since that leaves fewer competing edits to explain.
+  has_clears: Bool,
   pub readonly steps: List<Step> = [],
   // Whether a `disconnect` has parted two sites that it didn't name.
   pub readonly has_broken_a_chain: Bool = false,
 }
 
 // A program whose story has no steps yet.
-pub fn World.new(edit rng: random.Rng) -> World {
+pub fn World.new(edit rng: random.Rng, has_clears: Bool) -> World {
   schema = random_schema(edit rng)
   var world = World {
     history: History { schema },
     conditions: List.filled_by(4, _ => random_test(edit rng, schema, schema.state, [], 0)),
     received: List.filled(schema.sites, Set<Int>()),
+    has_clears,
   }
 
   world.link(world.sites())
   world
 }
 
-pub fn random_world(seed: u64) -> World {
-  var rng = random.new(seed), world = World(edit rng)
+pub fn random_world(seed: u64, has_clears: Bool) -> World {
+  var rng = random.new(seed), world = World(edit rng, has_clears)
   world.note_failures()
   for _ in 0..rng.below(5) {
     world.perform(edit rng)
@@ -164,6 +167,7 @@ fn statement(schema: Schema, route: Route, deed: Deed) -> Text {
     :write(value) => "{schema.name(route)} = {schema.literals[value]}"
     :add => "add {schema.literals[key]} to {schema.name(parent)}"
     :remove => "remove {schema.literals[key]} from {schema.name(parent)}"
+    :clear => "clear {schema.name(route)}"
   }
 }
 
@@ -171,7 +175,7 @@ fn statement(schema: Schema, route: Route, deed: Deed) -> Text {
 fn World.make_edit(self, edit known: List<Edit>, site: Int, route: Route, deed: Deed) {
   schema = @history.schema
   parent = route[..route.size - 1]
-  if deed is not :remove {
+  if deed is not :remove | :clear {
     for depth in 1..if deed is :add { parent.size } else { route.size } {
       if schema.state.at(route[..depth]) is some(:map(_, _))
           and Data(schema, known).under(route[..=depth]).is_empty() {
@@ -194,7 +198,11 @@ fn World.record_edit(self, edit known: List<Edit>, site: Int, route: Route, deed
 // Makes up an operation, and returns its number. It requires each condition with this chance.
 pub fn World.invent(edit self, edit rng: random.Rng, caution: F64) -> Size {
   size = if rng.chance(0.6) { 1 } else { 2 + rng.below(2) }
-  edits = List.filled_by(size, _ => random_edit(edit rng, @history.schema, []))
+  var edits = List.filled_by(size, _ => random_edit(edit rng, @history.schema, []))
+  for edit item in edits {
+    if @has_clears and item.1 is :adjust(_) | :write(_) and rng.chance(0.3) { item.1 = :clear }
+  }
+
   @operations.push(Operation { edits, demands: @conditions.filter(_ => rng.chance(caution)) })
   @operations.size - 1
 }
