@@ -7,7 +7,7 @@ import ./merge/inbox { Update }
 import ./merge/replica { Draft }
 import ./merge/value { Place, Scalar, Value }
 import ./shape { Shape }
-import ./view
+import ./view { View }
 
 pub data Operation { name: Text, parameters: List<(Text, Scalar)>, body: List<Statement> }
 
@@ -111,7 +111,7 @@ fn Run.statement(edit self, statement: Statement) {
       place = @place(address)
       @make(place, :remove(@state.bias_for(place)))
     }
-    :clear(address) => @make(@place(address), :clear)
+    :clear(address) => @clear(@place(address))
     :branch(test, then, otherwise) =>
       @block(if @value(test) is :bool(true) { then } else { otherwise })
     :repeat(collection, body) => for member in @members(collection) {
@@ -137,6 +137,31 @@ fn Run.put(edit self, place: Place, action: Action) {
   }
 
   @make(place, action)
+}
+
+// Unlike `put`, this adds no missing entry.
+fn Run.clear(edit self, place: Place) {
+  // The operation now reads a counter here as 0, and a register as having no value.
+  claim every shape: Shape {
+    part = View { shape, changes: view.under(@draft.store.standing, place), depth: place.size }
+    if shape is :register(_, _) { part.members().is_empty() } else { part.total() == 0 }
+  }
+
+  // Every part of the data that isn't inside this one, or around it, is just as it was.
+  claim every other: Place {
+    if not other.starts_with(place) and not place.starts_with(other) {
+      view.under(@draft.store.standing, other) == view.under(old @draft.store.standing, other)
+    }
+  } by {
+    if not other.starts_with(place) and not place.starts_with(other) {
+      view.same_changes_same_part(@draft.store, old @draft.store, other)
+    }
+  }
+
+  @make(place, :clear)
+  prove every change in @draft.store.standing {
+    not change.place.starts_with(place) or change.action is not :adjust(_) | :write(_)
+  }
 }
 
 fn Run.make(edit self, place: Place, action: Action) {

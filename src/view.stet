@@ -49,6 +49,8 @@ pub fn under(changes: [Frozen<Change>], place: [Key]) -> [Frozen<Change>] {
 
 // A counter's value. Sites that each stay within 64 bits can pass that together.
 pub fn View.total(self) -> i128 {
+  claim result == 0 or any change in @changes { change.action is :adjust(_) }
+
   @changes.sum(change => if change.action is :adjust(amount) { i128(amount) } else { i128(0) })
 }
 

@@ -111,8 +111,13 @@ pub proof fn what_is_replaced_stays_gone(
 // An update in the making. Its changes go to a store of its own, so that an operation reads what it
 // has written, and one that's refused leaves no trace.
 pub type Draft { pub readonly update: Update, pub readonly store: Store }
+  // The next change will have seen every change in the store.
   claim every change in @store.applied {
-    change.origin.id != @update.origin.id or change.index < @update.changes.size
+    if change.origin.id == @update.origin.id {
+      change.index < @update.changes.size
+    } else {
+      @update.origin.seen.covers(change.origin.id)
+    }
   }
 
 pub fn Replica.draft(self, site: Site, time: Int, call: Str) -> Draft {
@@ -136,6 +141,15 @@ pub fn Draft.make(edit self, place: Place, action: Action) {
     and made.action == action
     and @update.changes == old @update.changes + [made]
     and @store.applied == old @store.applied + [made]
+
+  // A clear takes all the adjustments and writes in its part of the data, and nothing else.
+  claim if action is :clear {
+    every change: Frozen<Change> {
+      @store.standing.has(change)
+        == ((old @store.standing).has(change)
+          and not (change.place.starts_with(place) and change.action is :adjust(_) | :write(_)))
+    }
+  }
 
   change = Frozen.of(Change { origin: @update.origin, index: @update.changes.size, place, action })
   @store.apply(change)

@@ -25,7 +25,7 @@ pub spec fn stands(change: Frozen<Change>, applied: [Frozen<Change>]) -> Bool {
 
 pub fn Store.new() -> Store { Store {} }
 
-fn sorts_before(a: Change, b: Change) -> Bool {
+pub fn sorts_before(a: Change, b: Change) -> Bool {
   if a.place != b.place {
     a.place < b.place
   } else {

@@ -16,3 +16,18 @@ proof fn every_key_has_a_run(changes: [Frozen<Change>], depth: Size) {
     prove every change in changes[..runs[0].size] { change.place[depth] == runs[0][0].place[depth] }
   }
 }
+
+// The changes that stand under a place settle their order too.
+pub proof fn same_changes_same_part(a: Store, b: Store, place: [Key]) {
+  require every change: Frozen<Change> {
+    if change.place.starts_with(place) { a.standing.has(change) == b.standing.has(change) }
+  }
+
+  claim under(a.standing, place) == under(b.standing, place)
+
+  same_members_sorted(
+    under(a.standing, place),
+    under(b.standing, place),
+    (x, y) => store.sorts_before(x, y),
+  )
+}
