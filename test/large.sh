@@ -76,6 +76,20 @@ daily 'if n / 2 * 2 == n { add guest to lenient } else { remove guest from lenie
   'lenient == guests'
 daily 'if n / 2 * 2 == n { add guest to strict } else { remove guest from strict }' \
   'strict == guests'
+daily 'if n == 20 { clear credit[guest] } else { credit[guest] += 10 }' \
+  'credit == guests and all(guest in guests: credit[guest] == 80)'
+daily 'if n / 2 * 2 == n { clear deck[guest] } else { deck[guest] = n }' \
+  'deck == guests and all(guest in guests: size(deck[guest]) == 0)'
+
+# One counter that's cleared 3,000 times, by a site that never hears of the ship's 3,000 orders.
+{
+  echo "sites shore, ship state { crates: counter }
+    operation order(n: int) { crates += n }
+    operation send() { clear crates }
+    story \"tally\" { disconnect ship"
+  each 'shore: order(&)  ship: order(1)  shore: send()' 3000
+  echo 'connect all  expect shore: crates == 3000 }'
+} | play
 
 # Types, blocks and expressions that are each as deep as they may be.
 {
