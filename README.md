@@ -94,8 +94,17 @@ An operation runs at one site, and makes one update. If it's refused, it changes
 | `towels += n`, `towels -= n` | Changes a counter. |
 | `activities[name].venue = "Spa"` | Writes a register. Writing in a missing entry adds the entry. |
 | `add x to guests`, `remove x from guests` | Changes a set's members or a map's keys. |
+| `clear towels`, `clear activities[name].host` | Puts a counter back to 0, or leaves a register with no value. |
 | `require test`, `require test else "why"` | Refuses the operation unless the test holds at this site. |
 | `let x = value`, `if test { … } else { … }`, `for x in guests { … }` | As usual. |
+
+`clear` takes just the changes and values that its site has seen. So one that was made meanwhile
+elsewhere survives, whatever the register's winner, and two sites that clear the same counter leave
+it at 0, where `towels -= towels` would subtract it twice. It's always an edit, even if there's
+nothing to clear. In a map, it's like removing something inside an entry: it adds no entry, brings
+none back, and doesn't undo the entry's addition. So after `stock["tea"] += 5` and
+`clear stock["tea"]`, "tea" is still listed, with 0. Clearing a set, a map, a record or a variable
+is a mistake. A field, a variable or an operation may still be named `clear`.
 
 ### Expressions
 
@@ -203,8 +212,8 @@ are apart. Each further call costs ten to twenty times as much. Measured at thre
 More sites that are apart, updates that are still undelivered, "latest wins" registers and a long
 story before the search all make it larger. After 1,000 operations, the first of these gives up at 4
 calls. A search stops early once every condition can break. Otherwise it gives up after a fixed
-amount of work, which in our trials took at most 5 s and 500 MB. It then reports the breaches that
-it has settled, and `FAILED: too many stories to try`, which is a failed step.
+amount of work, which in most of our trials took at most 5 s and 500 MB. It then reports the breaches
+that it has settled, and `FAILED: too many stories to try`, which is a failed step.
 
 ## What's proved and what's tested
 
@@ -214,8 +223,9 @@ Proved, for any updates in any order, and for calls that return:
 |-|-|-|
 | Agreement | Two copies that have received the same updates hold identical data. Sites in contact always hold the same updates. | "Data" is the edits that stand. Printing them is only tested. |
 | Repeats | Receiving an update a second time changes nothing. Two different updates never share an id, so a new one is never taken for a repeat. | |
-| Replacing | An edit replaces only what its author had seen. The one exception is a removal from a set or a map that's declared `remove wins`, and it never takes an edit that had seen it. What was overwritten or removed stays gone. An update records just what its author had applied. | Reading the declarations, and which edits a statement makes, are only tested. |
+| Replacing | An edit replaces only what its author had seen. The one exception is a removal from a set or a map that's declared `remove wins`, and it never takes an edit that had seen it. What was overwritten, removed or cleared stays gone. An update records just what its author had applied. | Reading the declarations, and which edits a statement makes, are only tested. |
 | Registers | `keep all` shows every competing value. `latest`, `highest` and `lowest` show one that no other beats. A site that wins shows its own, or else all are kept. | Finding a place's type, and giving each update its position in the story, are only tested. |
+| Clearing | Straight after a `clear`, the operation's data has 0 for that counter, or no value for that register. Every other counter, register and set holds just the edits that it did, and no entry loses its addition. | Finding the place that a `clear` or an expression names, and checking that it's a counter or a register, are only tested. |
 | Sets and maps | Their members are just the keys that some edit stands at or under. | Their order, the `in` test and a counter's total are only tested. |
 | Operations | One that's refused changes nothing at any site. Otherwise its whole update is applied at once, by just the sites in contact. | Whether it should be refused, and which edits go into its update, are only tested. |
 | Contact | Sites are in contact just if a chain of links joins them. All are linked at the start. `connect` adds just the links between the sites that it names, and `disconnect` removes just those sites' links. Operations, `exchange`, `->` and `deliver` change no link. | Which sites a step's words name, and how the report groups them, are only tested. |
@@ -230,10 +240,10 @@ code and all other output. It isn't proved that the command never panics.
 The tests compare the command with plain models that share no code with it:
 
 - src/fuzz/ makes up whole programs, with two to five sites, every type and winner, records, nested
-  maps, mixed biases, and conditions with nested `all` and `any`. After every step it checks each copy, what
-  arrived or waited, each explanation, and each breach with its sides and its causes, and at the
-  end, what was broken from the start. A program there has only one of `int`, `text` and `bool`, and
-  its operations have no parameters, branches or loops. Those have example tests.
+  maps, mixed biases, clears, and conditions with nested `all` and `any`. After every step it checks
+  each copy, what arrived or waited, each explanation, and each breach with its sides and its causes,
+  and at the end, what was broken from the start. A program there has only one of `int`, `text` and
+  `bool`, and its operations have no parameters, branches or loops. Those have example tests.
 - src/fuzz/ also puts a search of up to three calls in such stories, and compares all that it prints
   with a model that tries every continuation. It pastes each story in, and plays the whole again
   without the search. Smaller programs there try the ties between stories with many deliveries.
@@ -245,10 +255,13 @@ has to break its condition at the last one. Only a bug in `meet` could fail thes
 
 Time grows with the square of the number of edits. 5,000 operations of one edit each take about
 0.2 s, and 20,000 take 3 s. So do 100,000 edits that are made in loops. Conditions add to that, since
-each is worked out afresh after every step. Three kinds of story cost more:
+each is worked out afresh after every step. Four kinds of story cost more:
 
 - Each update that a story `deliver`s keeps a copy of its author's data, so 10,000 of them take 800 MB.
 - Passing on waiting updates again and again grows with the cube. Doing that after each of 4,000 that
   have to wait takes 16 s.
+- Each edit is compared with every earlier write or `clear` at its place. Adding to one counter and
+  clearing it 10,000 times takes 4 s, and 56,000 times takes 70 s. A search's budget undercounts this,
+  so one whose calls each do that, or write one register, a thousand times can take 10 to 40 s.
 - Each `disconnect` goes through all the links that are left. 10,000 of them among 200 sites, with a
   `connect all` after each, take about 1 s.
