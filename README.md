@@ -103,8 +103,10 @@ elsewhere survives, whatever the register's winner, and two sites that clear the
 it at 0, where `towels -= towels` would subtract it twice. It's always an edit, even if there's
 nothing to clear. In a map, it's like removing something inside an entry: it adds no entry, brings
 none back, and doesn't undo the entry's addition. So after `stock["tea"] += 5` and
-`clear stock["tea"]`, "tea" is still listed, with 0. Clearing a set, a map, a record or a variable
-is a mistake. A field, a variable or an operation may still be named `clear`.
+`clear stock["tea"]`, "tea" is still listed, with 0. The exception is an entry that was removed, and
+that only unseen edits brought back. It has no addition, so it goes once all that's in it is cleared.
+Clearing a set, a map, a record or a variable is a mistake. A field, a variable or an operation may
+still be named `clear`.
 
 ### Expressions
 
@@ -217,25 +219,33 @@ that it has settled, and `FAILED: too many stories to try`, which is a failed st
 
 ## What's proved and what's tested
 
-Proved, for any updates in any order, and for calls that return:
+The proofs cover how copies merge, who gets which updates, and what's blamed. They hold for any
+updates in any order, but don't show that the command always finishes, or never crashes.
 
-| About | What's proved | Where the proof stops |
+**The way in and the way out are only tested,** for every rule below. That's reading and checking
+your program, turning its statements into edits and its steps into transfers, working out its
+expressions and conditions, and all that's printed, including the explanations, "caused by" and the
+exit code.
+
+Below, an edit *survives* until it's overwritten, removed or cleared, and a copy's *data* is the edits
+that survive in it. A *case* is a condition, or one member's part of a condition that's checked for
+each member.
+
+| About | Proved | Also only tested |
 |-|-|-|
-| Agreement | Two copies that have received the same updates hold identical data. Sites in contact always hold the same updates. | "Data" is the edits that stand. Printing them is only tested. |
-| Repeats | Receiving an update a second time changes nothing. Two different updates never share an id, so a new one is never taken for a repeat. | |
-| Replacing | An edit replaces only what its author had seen. The one exception is a removal from a set or a map that's declared `remove wins`, and it never takes an edit that had seen it. What was overwritten, removed or cleared stays gone. An update records just what its author had applied. | Reading the declarations, and which edits a statement makes, are only tested. |
-| Registers | `keep all` shows every competing value. `latest`, `highest` and `lowest` show one that no other beats. A site that wins shows its own, or else all are kept. | Finding a place's type, and giving each update its position in the story, are only tested. |
-| Clearing | Straight after a `clear`, the operation's data has 0 for that counter, or no value for that register. Every other counter, register and set holds just the edits that it did, and no entry loses its addition. | Finding the place that a `clear` or an expression names, and checking that it's a counter or a register, are only tested. |
-| Sets and maps | Their members are just the keys that some edit stands at or under. | Their order, the `in` test and a counter's total are only tested. |
-| Operations | One that's refused changes nothing at any site. Otherwise its whole update is applied at once, by just the sites in contact. | Whether it should be refused, and which edits go into its update, are only tested. |
-| Contact | Sites are in contact just if a chain of links joins them. All are linked at the start. `connect` adds just the links between the sites that it names, and `disconnect` removes just those sites' links. Operations, `exchange`, `->` and `deliver` change no link. | Which sites a step's words name, and how the report groups them, are only tested. |
-| Steps | `connect`, `exchange`, `->` and `deliver` give the receivers and their contacts just the updates that they should, and change no other copy. No step makes a site lose an update. | Turning a story's words into these steps is only tested. |
-| Blame | Of the copies that meet, one is left out of the sides only if a side has all its updates, and no side is behind another. The merge is blamed for exactly the cases that fail after it and held on every side. | Gathering those copies, including the author's copy for a late update, splitting a condition into cases, and evaluating them, are only tested. |
-| Breaches | If a case held at a site before an operation or a transfer, and fails there after it, the story counts as having gone wrong, whoever is to blame. | Taking each site's cases before the step, finding what's `BROKEN FROM THE START`, and turning that into the exit code are only tested. |
-| Searching | A search changes no copy, no link and nothing else that a later step reads, and adds nothing to the conditions that the story says broke. | What it finds is only tested: that it misses no breach, which story it picks, and when it gives up. So is the way that it moves later steps' positions along, which keeps their order. |
-
-Also only tested: parsing and type checking, expressions, the explanations, "caused by", the exit
-code and all other output. It isn't proved that the command never panics.
+| Agreement | Two copies that have received the same updates hold identical data. Sites in contact always hold the same updates. | |
+| Repeats | Receiving an update a second time changes nothing. A new update is never taken for a repeat. | |
+| Replacing | An edit replaces only what its author had seen, which is just what its site had applied. The one exception is a removal from a `remove wins` set or map, and that spares every edit that had seen it. What was overwritten, removed or cleared stays gone. | |
+| Registers | `keep all` shows every competing value. `latest`, `highest` and `lowest` show one that no other beats. `shore wins` shows shore's, or all of them if none is shore's. | That "latest" follows the order of the story. |
+| Counters | | That a counter's total is the sum of its surviving changes. |
+| Sets and maps | A member or a key is listed just if its addition survives, or something that was written under it does. | Their order, and the `in` test. |
+| Clearing | Straight after a `clear`, the operation's copy has 0 for that counter, or no value for that register. No other counter, register or set changes. It never undoes the addition of a map's entry, but an entry whose addition was removed can still go (see `clear` above). | |
+| Operations | One that's refused changes nothing at any site. Otherwise its whole update is applied at once, by just the sites in contact. | Whether it should be refused. |
+| Contact | Sites are in contact just if a chain of links joins them. All are linked at the start. `connect` adds just the links between the sites that it names, and `disconnect` removes just those sites' links. No other step changes a link. | |
+| Transfers | `connect`, `exchange` and `->` give the receivers and their contacts just what the senders held, and `deliver` gives them just that update. No other copy changes, and no site ever loses an update. | |
+| Blame | A merge is blamed for exactly the cases that fail after it and held on every side. The sides are the copies that meet, leaving out any whose updates another side has too. | Gathering the copies that meet, including the author's for a late update. |
+| Breaches | When a step is checked, a case that held at a site before it and fails there after it counts as a problem in the story, whoever is to blame. | That every step is checked, on the right copies, that a sound story ends with "ok", and `BROKEN FROM THE START`. |
+| Searching | A search changes no copy and no link, and what breaks in its continuations doesn't count as having broken in the story. | All that it finds, including "no new breach", which story it picks, and when it gives up. That later steps print just what they would without it. |
 
 The tests compare the command with plain models that share no code with it:
 
