@@ -1037,3 +1037,103 @@ test "a clear can be one of a breach's causes" {
     `
   expect played(source) == (expected, :went_wrong)
 }
+
+test "six adults and six children overbook ten seats" {
+  source = `
+    sites shore, aurora
+    state { adults: counter  children: counter }
+    operation book_adults(n: int) { adults += n }
+    operation book_children(n: int) { children += n }
+    condition "ten seats" { sum(n in {adults, children}: n) <= 10 }
+    story "six and six" {
+      disconnect aurora
+      shore: book_adults(6)
+      search 1 { aurora: book_children(6) }
+      aurora: book_children(6)
+      connect all
+    }
+    `
+  expected = `
+    story "six and six"
+      disconnect aurora
+      shore: book_adults(6)
+        makes shore#1, which stays at shore
+      search 1
+        "ten seats" can break:
+          aurora: book_children(6)
+          deliver shore#1 to aurora
+            aurora applies shore#1
+            BROKEN BY MERGING: "ten seats"
+              it held at aurora and at shore as of shore#1, but now it's false
+              adults: 6
+                was 0 at aurora
+                was 6 at shore as of shore#1
+              children: 6
+                was 6 at aurora
+                was 0 at shore as of shore#1
+              caused by shore#1 book_adults(6) and aurora#1 book_children(6)
+      aurora: book_children(6)
+        makes aurora#1, which stays at aurora
+      connect all
+        shore applies aurora#1
+        aurora applies shore#1
+        BROKEN BY MERGING: "ten seats"
+          it held at shore and at aurora, but now it's false
+          adults: 6
+            was 6 at shore
+            was 0 at aurora
+          children: 6
+            was 0 at shore
+            was 6 at aurora
+          caused by shore#1 book_adults(6) and aurora#1 book_children(6)
+      in the end
+        at shore and aurora (up to date)
+          adults: 6
+          children: 6
+          ! breaks "ten seats"
+      result: "ten seats" broke by merging; "ten seats" can break
+    `
+  expect played(source) == (expected, :went_wrong)
+}
+
+test "a written list has every item, but is compared and reported by its values" {
+  source = `
+    sites shore
+    state { total: counter  digits: counter  decks: set<int, add wins> }
+    operation tally(a: int, b: int, c: int) {
+      for n in {a, b, c} {
+        total += n
+        digits += digits * 9 + n
+        add n to decks
+      }
+    }
+    condition "not on deck 5" { all(d in {5, 5}: d not in decks) }
+    story "equal items" {
+      shore: tally(5, 2, 5)
+      expect shore: size({5, 2, 5}) == 3 and size(decks) == 2
+      expect shore: count(n in {5, 2, 5}: n > 2) == 2
+      expect shore: decks == {5, 2, 5} and {1, 1, 2} == {2, 1, 2}
+      expect shore: {1, 1} != {1, 2}
+    }
+    `
+  expected = `
+    story "equal items"
+      shore: tally(5, 2, 5)
+        makes shore#1, which stays at shore
+        BROKEN BY THIS OPERATION: "not on deck 5" for d = 5
+          now it's false
+          decks: {2, 5}
+      expect shore: size({5, 2, 5}) == 3 and size(decks) == 2
+      expect shore: count(n in {5, 2, 5}: n > 2) == 2
+      expect shore: decks == {5, 2, 5} and {1, 1, 2} == {2, 1, 2}
+      expect shore: {1, 1} != {1, 2}
+      in the end
+        at shore (up to date)
+          total: 12
+          digits: 255
+          decks: {2, 5}
+          ! breaks "not on deck 5" for d = 5
+      result: "not on deck 5" broke without any merge
+    `
+  expect played(source) == (expected, :went_wrong)
+}
