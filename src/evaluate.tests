@@ -78,6 +78,34 @@ expect answer("9223372036854775807 + 1") == "9223372036854775807 + 1 doesn't fit
 expect answer("sum(n in \{9223372036854775807, 1}: n)")
   == "the sum 9223372036854775808 doesn't fit in 64 bits"
 
+// Each number is written in several ways, so that equal items needn't look alike.
+table Item  | source: Str     | number: Int {
+  two       | "2"             | 2
+  one_one   | "1 + 1"         | 2
+  rooms     | "size(room)"    | 2
+  nine      | "9"             | 9
+  deck      | "deck"          | 9
+  minus_two | "-2"            | -2
+  soap      | `stock["soap"]` | -2
+}
+
+type Items = List<Item> where 1 <= it.size <= 6
+
+fn written(items: [Item]) -> Text { "\{{items.map(item => "{item.source}").join(", ")}}" }
+
+test "`sum`, `count` and `size` take every item of a written list" (items: Items) {
+  (list, numbers) = (written(items), items.map(item => item.number))
+  expect answer("sum(n in {list}: n)") == "{numbers.sum()}"
+  expect answer("count(n in {list}: n > 0)") == "{numbers.count(n => n > 0)}"
+  expect answer("size({list})") == "{items.size}"
+}
+
+test "`==` and `!=` ignore the order and the repeats of a written list" (a: Items, b: Items) {
+  are_same = Set.of(a.map(item => item.number)) == Set.of(b.map(item => item.number))
+  expect answer("{written(a)} == {written(b)}") == "{are_same}"
+  expect answer("{written(a)} != {written(b)}") == "{not are_same}"
+}
+
 type Verdict = passes | flunks | unanswered
 type Row = List<Verdict> where 1 <= it.size <= 4
 type Rows = List<Row> where 1 <= it.size <= 4
