@@ -29,6 +29,7 @@
 10. Straight after `clear`, the operation reads that counter as 0, or that register as having no
     value.
 11. Clearing one counter or register changes no other.
+12. A sum over a written list adds every item, whether or not some are equal.
 
 ## Other rules
 

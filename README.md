@@ -118,6 +118,11 @@ still be named `clear`.
   work with `in`, `==`, `size(c)`, `all(x in c: test)`, `any(x in c: test)`, `count(x in c: test)`
   and `sum(x in c: number)`.
 
+A written list has every item that's written, equal or not. `sum`, `count`, `size` and `for` take
+each one, in order of value, so `sum(n in {adults, children}: n)` is 12 when both are 6. `==` and `!=`
+ignore order and repeats, and an `all` reports a broken value once. A stored collection has each
+member once, and a search tries each of its `{…}` choices once.
+
 Using a register as one value has *no answer* if it's empty or has competing values. Nor does
 dividing by zero, or passing 64 bits. That refuses an operation, breaks a condition and fails an
 `expect`. To allow for it, use the register as a collection, as in `size(venue) == 1`.

@@ -33,10 +33,13 @@ pub fn Reader.value(edit self, expression: Expression) -> Value {
     :inverse(test) => :bool(not @holds(test))
     :chain(first, rest) => @chain(first, rest)
     :has(collection, member) => :bool(@has(collection, @value(member)))
-    :size(collection) => :int(@members(collection).size)
+    :size(collection) => :int(@items(collection).size)
     :same(left, right) => :bool(@members(left) == @members(right))
-    :quantified(quantifier, _, collection, body) =>
-      @quantify(quantifier, @members(collection), body)
+    :quantified(quantifier, _, collection, body) => {
+      // A repeat can't change what `all` or `any` gives, so they needn't try it.
+      members = if quantifier is :all | :any { @members(collection) } else { @items(collection) }
+      @quantify(quantifier, members, body)
+    }
   }
 }
 
@@ -70,8 +73,14 @@ pub fn Reader.place(edit self, address: [Expression]) -> Place {
 
 // In order, and without repeats.
 pub fn Reader.members(edit self, collection: Collection) -> List<Value> {
+  items = @items(collection)
+  if collection is :listed(_) { as_set(items) } else { items }
+}
+
+// In order. A written list has every item that's written, equal or not.
+pub fn Reader.items(edit self, collection: Collection) -> List<Value> {
   match collection {
-    :listed(members) => as_set(members.map(member => @value(member)))
+    :listed(items) => items.map(item => @value(item)).sorted_by(value => value.key())
     :stored(address) => {
       place = @place(address)
       @note_read(place)

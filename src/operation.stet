@@ -84,8 +84,8 @@ fn Run.value(edit self, expression: Expression) -> Value {
 
 fn Run.place(edit self, address: Address) -> Place { @read((edit reader) => reader.place(address)) }
 
-fn Run.members(edit self, collection: Collection) -> List<Value> {
-  @read((edit reader) => reader.members(collection))
+fn Run.items(edit self, collection: Collection) -> List<Value> {
+  @read((edit reader) => reader.items(collection))
 }
 
 fn Run.block(edit self, statements: [Statement]) {
@@ -114,8 +114,8 @@ fn Run.statement(edit self, statement: Statement) {
     :clear(address) => @clear(@place(address))
     :branch(test, then, otherwise) =>
       @block(if @value(test) is :bool(true) { then } else { otherwise })
-    :repeat(collection, body) => for member in @members(collection) {
-      @locals.push(member)
+    :repeat(collection, body) => for item in @items(collection) {
+      @locals.push(item)
       @block(body)
       _ = @locals.pop()
     }
