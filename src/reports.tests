@@ -1137,3 +1137,227 @@ test "a written list has every item, but is compared and reported by its values"
     `
   expect played(source) == (expected, :went_wrong)
 }
+
+test "a race with a clear is explained once" {
+  source = `
+    sites shore, aurora, borealis
+    state { towels: counter }
+    operation order(n: int) { towels += n }
+    operation ship() { clear towels }
+    story "explained once" {
+      shore: order(10)
+      disconnect all
+      shore: ship()
+      aurora: order(-10)
+      connect shore, aurora
+      connect all
+    }
+    `
+  expected = `
+    story "explained once"
+      shore: order(10)
+        makes shore#1, which reaches aurora and borealis
+      disconnect all
+      shore: ship()
+        makes shore#2, which stays at shore
+      aurora: order(-10)
+        makes aurora#1, which stays at aurora
+      connect shore, aurora
+        shore applies aurora#1
+        aurora applies shore#2
+        merge: towels is -10, since a clear takes only what it had seen
+          cleared by shore#2 ship()
+          changed meanwhile by aurora#1 order(-10)
+      connect all
+        shore and aurora get nothing new
+        borealis applies shore#2 and aurora#1
+      in the end
+        at shore, aurora and borealis (up to date)
+          towels: -10
+      result: ok
+    `
+  expect played(source) == (expected, :ok)
+}
+
+test "clears are only explained when they meet a change, and before the counter is" {
+  source = `
+    sites shore, aurora, borealis
+    state { towels: counter }
+    operation order(n: int) { towels += n }
+    operation ship() { clear towels }
+    story "two clears, and then two orders" {
+      shore: order(10)
+      disconnect all
+      aurora: ship()
+      shore: ship()
+      connect shore, aurora
+      shore: order(3)
+      borealis: order(4)
+      connect all
+    }
+    `
+  expected = `
+    story "two clears, and then two orders"
+      shore: order(10)
+        makes shore#1, which reaches aurora and borealis
+      disconnect all
+      aurora: ship()
+        makes aurora#1, which stays at aurora
+      shore: ship()
+        makes shore#2, which stays at shore
+      connect shore, aurora
+        shore applies aurora#1
+        aurora applies shore#2
+      shore: order(3)
+        makes shore#3, which reaches aurora
+      borealis: order(4)
+        makes borealis#1, which stays at borealis
+      connect all
+        shore and aurora apply borealis#1
+        borealis applies shore#2-3 and aurora#1
+        merge: towels is 7, since a clear takes only what it had seen
+          cleared by aurora#1 ship() and shore#2 ship()
+          changed meanwhile by borealis#1 order(4)
+        merge: towels is 7, since a counter adds up every site's changes
+          +3 from shore#3
+          +4 from borealis#1
+      in the end
+        at shore, aurora and borealis (up to date)
+          towels: 7
+      result: ok
+    `
+  expect played(source) == (expected, :ok)
+}
+
+test "a clear that brings back a value that had lost is explained" {
+  source = `
+    sites shore, aurora, borealis
+    state { host: register<text, shore wins> }
+    operation pick(who: text) { host = who }
+    operation quit() { clear host }
+    story "a value that had lost comes back" {
+      disconnect all
+      shore: pick("Ann")
+      aurora: pick("Bo")
+      shore -> borealis
+      aurora -> borealis
+      shore: quit()
+      shore -> borealis
+    }
+    `
+  expected = `
+    story "a value that had lost comes back"
+      disconnect all
+      shore: pick("Ann")
+        makes shore#1, which stays at shore
+      aurora: pick("Bo")
+        makes aurora#1, which stays at aurora
+      shore -> borealis
+        borealis applies shore#1
+      aurora -> borealis
+        borealis applies aurora#1
+        merge: host is "Ann", since shore wins
+          kept "Ann" from shore#1 pick("Ann")
+          lost "Bo" from aurora#1 pick("Bo")
+      shore: quit()
+        makes shore#2, which stays at shore
+      shore -> borealis
+        borealis applies shore#2
+        merge: host is "Bo", since a clear takes only what it had seen
+          cleared by shore#2 quit()
+          changed meanwhile by aurora#1 pick("Bo")
+      in the end
+        at shore (without aurora#1)
+          host: no value
+        at aurora (without shore#1-2)
+          host: "Bo"
+        at borealis (up to date)
+          host: "Bo"
+      result: ok
+    `
+  expect played(source) == (expected, :ok)
+}
+
+test "a write whose value doesn't show is no rival of a clear" {
+  source = `
+    sites shore, aurora, borealis
+    state { host: register<text, shore wins> }
+    operation pick(who: text) { host = who }
+    operation quit() { clear host }
+    story "a value that doesn't show is no rival" {
+      disconnect aurora
+      shore: quit()
+      shore: pick("Cy")
+      aurora: pick("Bo")
+      connect all
+    }
+    `
+  expected = `
+    story "a value that doesn't show is no rival"
+      disconnect aurora
+      shore: quit()
+        makes shore#1, which reaches borealis
+      shore: pick("Cy")
+        makes shore#2, which reaches borealis
+      aurora: pick("Bo")
+        makes aurora#1, which stays at aurora
+      connect all
+        shore and borealis apply aurora#1
+        aurora applies shore#1-2
+        merge: host is "Cy", since shore wins
+          kept "Cy" from shore#2 pick("Cy")
+          lost "Bo" from aurora#1 pick("Bo")
+      in the end
+        at shore, aurora and borealis (up to date)
+          host: "Cy"
+      result: ok
+    `
+  expect played(source) == (expected, :ok)
+}
+
+test "a clear is explained after its entry's removal" {
+  source = `
+    sites shore, aurora, borealis
+    state { stock: map<text, counter, add wins> }
+    operation give(n: int) { stock["tea"] += n }
+    operation empty() { clear stock["tea"] }
+    operation delist() { remove "tea" from stock }
+    story "a removal, a clear and a change" {
+      shore: give(5)
+      disconnect all
+      shore: delist()
+      aurora: empty()
+      borealis: give(2)
+      connect all
+    }
+    `
+  expected = `
+    story "a removal, a clear and a change"
+      shore: give(5)
+        makes shore#1, which reaches aurora and borealis
+      disconnect all
+      shore: delist()
+        makes shore#2, which stays at shore
+      aurora: empty()
+        makes aurora#1, which stays at aurora
+      borealis: give(2)
+        makes borealis#1, which stays at borealis
+      connect all
+        shore applies aurora#1 and borealis#1
+        aurora applies shore#2 and borealis#1
+        borealis applies shore#2 and aurora#1
+        merge: stock["tea"] survives its removal, since additions win
+          removed by shore#2 delist()
+          changed meanwhile by borealis#1 give(2)
+          the removal still took what it had seen of its value
+        merge: stock["tea"] is 2, since a clear takes only what it had seen
+          cleared by aurora#1 empty()
+          changed meanwhile by borealis#1 give(2)
+      in the end
+        at shore, aurora and borealis (up to date)
+          stock:
+            "tea": 2
+      result: ok
+    `
+  expect played(source) == (expected, :ok)
+}
