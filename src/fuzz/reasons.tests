@@ -16,7 +16,7 @@ pub fn explanations(history: History, sides: [Side], merged: Data) -> List<Block
       else => none
     }
 
-    for explanation in [contents, merge.removal(route)] {
+    for explanation in [contents, merge.clear(route), merge.removal(route)] {
       if explanation is some(block) {
         blocks.push(Block {
           ..block,
@@ -80,6 +80,36 @@ fn Merge.record(self, route: Route) -> Block? {
 // Neither author had seen the other's edit, and no side had both.
 fn Merge.clash(self, a: Edit, b: Edit) -> Bool {
   not a.saw(b) and not b.saw(a) and @first_meet([a, b])
+}
+
+fn Merge.clear(self, route: Route) -> Block? {
+  clears = @merged.edits.filter(item => item.route == route and item.deed is :clear)
+  survivors = @merged.live.filter(item => {
+    item.route == route and match item.deed {
+      :adjust(_) => true
+      :write(value) => @merged.members(route).has(value)
+      :add | :remove | :clear => false
+    }
+  })
+
+  var clearers = List<Edit>(), rivals = List<Edit>()
+  for clear in clears {
+    for rival in survivors.filter(item => @first_meet([clear, item])) {
+      // Whatever the rule for rivals is, "meanwhile" has to be true.
+      expect not clear.saw(rival) and not rival.saw(clear)
+      clearers.push(clear)
+      rivals.push(rival)
+    }
+  }
+
+  if rivals.is_empty() { return none }
+  Block {
+    heading: "is {@merged.summary(route)}, since a clear takes only what it had seen",
+    details: [
+      "cleared by {@history.calls(clearers)}",
+      "changed meanwhile by {@history.calls(rivals)}",
+    ],
+  }
 }
 
 fn Merge.removal(self, route: Route) -> Block? {

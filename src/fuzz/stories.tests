@@ -120,10 +120,13 @@ fn has_raced_a_clear(world: World) -> Bool {
   })
 }
 
+fn has_explained_a_clear(world: World) -> Bool {
+  world.steps.any(step => step.blocks.any(block => block.heading.contains("since a clear")))
+}
+
 test "fixed programs that clear agree too, and their clears meet unseen edits" {
   set_time_limit(120s)
-  expect List
-      .filled_by(300, seed => u64(seed))
-      .count(seed => { has_raced_a_clear(check_program(seed, has_clears: true)) })
-    >= 20
+  worlds = List.filled_by(300, seed => check_program(u64(seed), has_clears: true))
+  expect worlds.count(world => has_raced_a_clear(world)) >= 20
+  expect worlds.count(world => has_explained_a_clear(world)) >= 20
 }
