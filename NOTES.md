@@ -30,6 +30,7 @@
     value.
 11. Clearing one counter or register changes no other.
 12. A sum over a written list adds every item, whether or not some are equal.
+13. A clear's rival is explained where the two come together, and not again as the result spreads.
 
 ## Other rules
 
@@ -69,8 +70,7 @@
 - "Caused by" names the updates that some side lacked, and that edited a counter, a register or a
   member that the condition asked about, and that some side had differently. No side had them all.
 - A merge is explained where competing edits come together, and not again as the result spreads.
-  A `clear` gets no explanation of its own, and what it took is left out of a counter's or a
-  register's.
+  What a `clear` took is left out of a counter's or a register's explanation.
 - Updates that are waiting are passed on along with those that are applied.
 - A search counts as a breach just what a story would report as a new one, including one that
   "arrives already broken". Its continuations go on past breaches, of any condition.

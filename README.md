@@ -108,6 +108,19 @@ that only unseen edits brought back. It has no addition, so it goes once all tha
 Clearing a set, a map, a record or a variable is a mistake. A field, a variable or an operation may
 still be named `clear`.
 
+A merge that brings together a `clear` and a *rival*, when no side had both, says so once for that
+place. A rival is a surviving change to the counter, or a surviving write to the register whose value
+shows after the merge. Clears that meet only each other aren't explained.
+
+```
+merge: towels is -10, since a clear takes only what it had seen
+  cleared by shore#2 ship()
+  changed meanwhile by aurora#1 order(-10)
+```
+
+It names just the updates in such pairs. It follows any explanation of the entry's removal, and comes
+before the counter's or the register's own.
+
 ### Expressions
 
 - Values: `12`, `"text"`, `true`, a variable, a counter or a register. In an operation, `here` is

@@ -22,7 +22,8 @@ test "two sites that clear a counter don't take it below 0, or lose an order tha
     exchange a, b  expect a: towels == 0
     connect all  expect a: towels == 4
     `
-  expect not played(towels, steps).contains("merge:")
+  expect played(towels, steps).lines().filter(line => line.contains("merge:"))
+    == ["    merge: towels is 4, since a clear takes only what it had seen"]
 }
 
 test "a clear that's delivered again takes nothing more" {

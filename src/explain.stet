@@ -15,6 +15,7 @@ pub fn explain(program: Program, meeting: Meeting) -> List<Explanation> {
   for changes in news.chunks_by(change => change.place[..]) {
     spot = Spot { program, meeting, place: changes[0].place, news: under(news, changes[0].place) }
     if spot.explain_removal() is some(explanation) { explanations.push(explanation) }
+    if spot.explain_clear() is some(explanation) { explanations.push(explanation) }
     if spot.explain_contents() is some(explanation) { explanations.push(explanation) }
   }
 
@@ -89,18 +90,39 @@ fn Spot.explain_record(self, part: View) -> Explanation? {
   }
 }
 
+fn Spot.explain_clear(self) -> Explanation? {
+  clears = @news.filter(change => change.place.size == @place.size and change.action is :clear)
+  if clears.is_empty() { return none }
+  part = view.of(@meeting.merged, @program.state, @place)
+  rivals = @meeting.paired(showing(part), clears)
+  if rivals.is_empty() { return none }
+  Explanation {
+    headline: "{@name()} is {part.summary()}, since a clear takes only what it had seen",
+    details: [
+      "cleared by {calls(@program, @meeting.paired(clears, rivals))}",
+      "changed meanwhile by {calls(@program, rivals)}",
+    ],
+  }
+}
+
+// A counter's surviving changes, or a register's surviving writes whose values show.
+fn showing(part: View) -> List<Frozen<Change>> {
+  if part.shape is :counter {
+    return part.changes.filter(change => change.action is :adjust(_))
+  }
+
+  shown = part.members()
+  part.writes().filter(write => shown.has(written(write)))
+}
+
 fn Spot.explain_removal(self) -> Explanation? {
   removals =
     @news.filter(change => change.place.size == @place.size and change.action is :remove(_))
   :remove(bias) = (try removals.first()).action else panic("these are all removals")
-  rivals = @contenders(bias)
-    .filter(change => removals.any(removal => @meeting.brings_together([removal, change])))
+  rivals = @meeting.paired(@contenders(bias), removals)
   if rivals.is_empty() { return none }
 
-  removers = calls(
-    @program,
-    removals.filter(removal => rivals.any(rival => @meeting.brings_together([removal, rival]))),
-  )
+  removers = calls(@program, @meeting.paired(removals, rivals))
   verb = if @is_member() { "added" } else { "changed" }
   if bias is :remove_wins {
     return Explanation {

@@ -65,3 +65,16 @@ pub fn Meeting.news(self) -> List<Frozen<Change>> {
 pub fn Meeting.brings_together(self, changes: [Frozen<Change>]) -> Bool {
   not @sides.any(side => changes.all(change => side.has(change)))
 }
+
+// Those of `changes` that this brings together with at least one of `others`.
+pub fn Meeting.paired(
+  self,
+  changes: [Frozen<Change>],
+  others: [Frozen<Change>],
+) -> List<Frozen<Change>> {
+  // A side that lacks one of a site's updates lacks its later ones too, so the last stands for all.
+  lasts = others
+    .group_by(other => other.origin.id.site)
+    .filter_map((_, made) => made.max_by(other => other.origin.id.number))
+  changes.filter(change => lasts.any(other => @brings_together([change, other])))
+}
