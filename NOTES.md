@@ -2,13 +2,7 @@
 
 ## Open questions
 
-- **Should a `clear` ever beat an edit that it hadn't seen?** Here it never does (rule 3), even if
-  it's the later one in a "latest wins" register, or is shore's in a "shore wins" one. Those types
-  choose among values, and a `clear` writes none.
-- **Should a cleared entry stay listed if its addition was removed?** That's an entry of an "add
-  wins" map that only unseen edits brought back. Here it goes once the last of them is cleared, as
-  it does when its last member is removed. So `stock["tea"] += 5` and `clear stock["tea"]` leave
-  no "tea" in that one case.
+None.
 
 ## Rules that must always hold
 

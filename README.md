@@ -98,15 +98,16 @@ An operation runs at one site, and makes one update. If it's refused, it changes
 | `require test`, `require test else "why"` | Refuses the operation unless the test holds at this site. |
 | `let x = value`, `if test { … } else { … }`, `for x in guests { … }` | As usual. |
 
-`clear` takes just the changes and values that its site has seen. So one that was made meanwhile
-elsewhere survives, whatever the register's winner, and two sites that clear the same counter leave
-it at 0, where `towels -= towels` would subtract it twice. It's always an edit, even if there's
-nothing to clear. In a map, it's like removing something inside an entry: it adds no entry, brings
-none back, and doesn't undo the entry's addition. So after `stock["tea"] += 5` and
-`clear stock["tea"]`, "tea" is still listed, with 0. The exception is an entry that was removed, and
-that only unseen edits brought back. It has no addition, so it goes once all that's in it is cleared.
-Clearing a set, a map, a record or a variable is a mistake. A field, a variable or an operation may
-still be named `clear`.
+`clear` takes just the changes and values that its site has seen. It never beats an edit that it
+hadn't seen, whatever the register's winner, and two sites that clear the same counter leave it at 0,
+where `towels -= towels` would subtract it twice. It's always an edit, even if there's nothing to
+clear. Clearing a set, a map, a record or a variable is a mistake. A field, a variable or an operation
+may still be named `clear`.
+
+In a map, `clear` is like removing something inside an entry: it adds no entry, brings none back, and
+doesn't undo the entry's addition. So after `stock["tea"] += 5` and `clear stock["tea"]`, "tea" is
+still listed, with 0. The exception is an entry that was removed, and that only unseen edits brought
+back. It has no addition, so it goes with the last thing in it, whether that's cleared or removed.
 
 A merge that brings together a `clear` and a *rival*, when no side had both, says so once for that
 place. A rival is a surviving change to the counter, or a surviving write to the register whose value

@@ -80,6 +80,21 @@ test "an entry that only an unseen edit brought back goes when that's cleared" {
   _ = played(stock("add wins"), steps)
 }
 
+test "so does one whose last member is removed" {
+  tours = `
+    state { tours: map<text, set<text, add wins>, add wins> }
+    operation book(guest: text) { add guest to tours["Wine"] }
+    operation cancel(guest: text) { remove guest from tours["Wine"] }
+    operation delist() { remove "Wine" from tours }
+    `
+  steps = `
+    a: book("Ann")  disconnect all  a: delist()  b: book("Bo")  connect all  a: book("Cy")
+    a: cancel("Bo")  expect a: tours == {"Wine"}
+    a: cancel("Cy")  expect a: tours == {}
+    `
+  _ = played(tours, steps)
+}
+
 test "a search finds that subtracting a tally twice overdraws it, and that clearing it doesn't" {
   rules = `condition "never negative" { towels >= 0 }`
   steps = "a: order(10)  disconnect all  search 3 \{ all: ship()  a: order(1) }"
