@@ -19,6 +19,9 @@ Options is cli.Cli { file as "FILE", story as "--story NAME" }
 fn refuse(message: Str) -> u8 { io.report(2, "{system.unquoted_line(message)}") }
 
 fn main() -> u8 {
+  // An exit code of 0 or 1 means that all that was printed has been written.
+  claim after Console.print(_) returned _ { result > 1 or Stdout.flush returned :done }
+
   options = cli.read<Options>("meet") catch e { return cli.report(e) }
   source = io.read_text(options.file.path()) catch e { return refuse("meet: {e.unquoted()}") }
   program = parse(source) catch ParseError(e) {
