@@ -2,7 +2,9 @@
 
 ## Open questions
 
-None.
+- **Should a pipe whose reader has gone count as output that can't be written?** Here it doesn't.
+  `meet … | head` ends quietly with 141, as other commands do, whether or not the stories go well.
+  Any other lost output gets a message and 101.
 
 ## Rules that must always hold
 
@@ -25,6 +27,7 @@ None.
 11. Clearing one counter or register changes no other.
 12. A sum over a written list adds every item, whether or not some are equal.
 13. A clear's rival is explained where the two come together, and not again as the result spreads.
+14. An exit code of 0 or 1 means that the whole report was written.
 
 ## Other rules
 

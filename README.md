@@ -11,7 +11,10 @@ the copies met. It can also search for the story that breaks a condition.
     tmp/meet examples/activities.meet --story "two people move the class"
 
 It exits with 0 if all went well, with 1 if a condition broke or can break or a step failed, and with
-2 if the program can't be read or has a mistake. If its output can't be written, it exits with 101.
+2 if the program can't be read or has a mistake. If its output can't be written, it says so on
+standard error and exits with 101, however the stories went. A pipe whose reader has gone, as with
+`| head`, ends it quietly with 141. So 0 or 1 means that the whole report was written.
+
 Both commands above exit with 1. examples/supplies.meet is a design whose conditions survive its
 stories, its search, and random stories too. That's tested, not proved.
 
@@ -243,8 +246,8 @@ updates in any order, but don't show that the command always finishes, or never 
 
 **The way in and the way out are only tested,** for every rule below. That's reading and checking
 your program, turning its statements into edits and its steps into transfers, working out its
-expressions and conditions, and all that's printed, including the explanations, "caused by" and the
-exit code.
+expressions and conditions, and all that's printed, including the explanations, "caused by" and
+which exit code a story gets.
 
 Below, an edit *survives* until it's overwritten, removed or cleared, and a copy's *data* is the edits
 that survive in it. A *case* is a condition, or one member's part of a condition that's checked for
@@ -265,6 +268,7 @@ each member.
 | Blame | A merge is blamed for exactly the cases that fail after it and held on every side. The sides are the copies that meet, leaving out any whose updates another side has too. | Gathering the copies that meet, including the author's for a late update. |
 | Breaches | When a step is checked, a case that held at a site before it and fails there after it counts as a problem in the story, whoever is to blame. | That every step is checked, on the right copies, that a sound story ends with "ok", and `BROKEN FROM THE START`. |
 | Searching | A search changes no copy and no link, and what breaks in its continuations doesn't count as having broken in the story. | All that it finds, including "no new breach", which story it picks, and when it gives up. That later steps print just what they would without it. |
+| Output | It only exits with 0 or 1 if all that it printed was written out. | That it prints every story's report, and the code and the message when it can't. |
 
 The tests compare the command with plain models that share no code with it:
 

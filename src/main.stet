@@ -22,6 +22,17 @@ fn main() -> u8 {
   // An exit code of 0 or 1 means that all that was printed has been written.
   claim after Console.print(_) returned _ { result > 1 or Stdout.flush returned :done }
 
+  code = run()
+
+  // Stet would only report lost output itself if the code were 0.
+  match Stdout.flush() {
+    :done => code
+    :failed(:closed) => 141  // The reader has had enough, as with `| head`.
+    :failed(_) => io.report(101, "The program couldn't write its standard output.")
+  }
+}
+
+fn run() -> u8 {
   options = cli.read<Options>("meet") catch e { return cli.report(e) }
   source = io.read_text(options.file.path()) catch e { return refuse("meet: {e.unquoted()}") }
   program = parse(source) catch ParseError(e) {

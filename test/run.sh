@@ -32,3 +32,7 @@ for story in towels.meet wrong.meet long.meet; do
   loses_output $story >&-
   if [ -w /dev/full ]; then loses_output $story > /dev/full; fi
 done
+
+# A reader that's slow to start still gets all of a long report.
+"$PROGRAM" long.meet | { sleep 3; tail -n 1; } > out
+test "$(cat out)" = '  result: 1 step failed'
