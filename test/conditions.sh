@@ -1,0 +1,24 @@
+#!/bin/sh
+# Gives the built program, $PROGRAM, conditions that go through a whole ship's guests.
+set -eu
+
+# Plays standard input in good time, and expects the result $1. No story takes over a few seconds.
+play() {
+  cat > story.meet
+  status=0
+  timeout 40 "$PROGRAM" story.meet > out || status=$?
+  test "$(tail -n 1 out)" = "  result: $1"
+  if [ "$1" = ok ]; then test $status = 0; else test $status = 1; fi
+}
+
+# Boards 4,000 guests, one in each operation, under the condition $1.
+boarding() {
+  echo "sites shore
+    state { guests: set<int, add wins>  owed: map<int, counter, add wins>  takings: counter }
+    operation board(g: int) { add g to guests  owed[g] += 5  takings += 5 }
+    condition \"c\" { $1 }
+    story \"s\" { $(seq 4000 | sed 's/.*/shore: board(&)/') }"
+}
+
+boarding 'all(g in guests: g <= size(guests))' | play ok
+boarding 'all(g in guests: owed[g] <= takings)' | play ok
