@@ -27,6 +27,8 @@ pub fn Budget.spend(edit self, work: Int) {
   if @left < 0 { fail OutOfWork {} }
 }
 
+pub fn Budget.spent_since(self, earlier: Budget) -> Int { earlier.left - @left }
+
 // About how many bytes a list of these takes.
 pub fn weight(values: [Value]) -> Int {
   32 + values.sum(value => 32 + if value is :text(text) { text.size } else { 0 })

@@ -33,11 +33,11 @@ fn add_broken(edit broken: Set<Case>, condition: Size, test: Expression, edit re
     return
   }
 
-  members = reader.members(collection) catch _ {
+  members = reader.listing(collection).members() catch _ {
     return add_case(edit broken, condition, edit reader)
   }
 
-  for member in take members {
+  for member in members.value {
     reader.locals.push(member)
     add_broken(edit broken, condition, body, edit reader)
     _ = reader.locals.pop()
@@ -118,8 +118,8 @@ fn Case.parts(self, conditions: [Condition]) -> (List<(Text, Collection)>, read 
 
   var loops = List<(Text, Collection)>(), test: read Expression = conditions[@condition].test
   for _ in @members {
-    :quantified(_, name, collection, body) = test else panic("each member comes from an `all`")
-    loops.push((name, collection))
+    :quantified(_, around, collection, body) = test else panic("each member comes from an `all`")
+    loops.push((around.variable, collection))
     test = body
   }
 

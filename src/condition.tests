@@ -74,3 +74,9 @@ test "what's the same for many members isn't worked out for each, and is right f
   test = "{a.source} + {b.source} == {first} + (deck[g] - 1) * {second - first}"
   expect holds_cheaply(sweep.source.replace("_", test))
 }
+
+test "what has no answer isn't worked out for each member either, and has none for them all" {
+  no_answer = "any(g in guests: sum(h in guests: 1 / (h - 200)) == g)"
+  expect not holds_cheaply(no_answer) and not holds_cheaply("not {no_answer}")
+  expect holds_cheaply("any(g in guests: g == 300 or sum(h in guests: 1 / (h - 200)) == g)")
+}

@@ -12,6 +12,30 @@ pub data NoAnswer { reason: Text }
 // A place that was read. With a `member`, all that was asked is whether that one is in it.
 pub data Lookup { place: Place, member: Value? = none }
 
+// All that the answer to part of an expression depends on, apart from the data.
+type Question =
+  | stored(Place)
+  | same(Place, Place)
+  | quantified(id: Size, Place, variables: List<Value>)
+
+type Answer = given(Value) | lacking(NoAnswer)
+
+fn Answer.value(self) -> Value {
+  match self {
+    :given(value) => value
+    :lacking(why) => fail why
+  }
+}
+
+// What a Reader has worked out, so that it needn't do so again for each member of a collection.
+pub type Memo {
+  members: Map<Place, Frozen<List<Value>>> = Map(),
+  answers: Map<Question, Answer> = Map(),
+}
+
+// What takes no more work than this is quicker to do again than to remember.
+const little_work = 8
+
 // If `reads` is a Set, every lookup is added to it. Once the budget has run out, nothing has an
 // answer, so whoever gave it one has to check it before trusting what was read.
 pub data Reader {
@@ -21,6 +45,7 @@ pub data Reader {
   here: Str = "",
   reads: Set<Lookup>? = none,
   budget: Budget = Budget.unlimited(),
+  memo: Memo = Memo {},
 }
 
 pub fn Reader.value(edit self, expression: Expression) -> Value {
@@ -29,16 +54,21 @@ pub fn Reader.value(edit self, expression: Expression) -> Value {
     :literal(value) => value
     :local(index) => @locals[index]
     :here => :text(@here)
-    :stored(address) => @stored_value(@place(address))
+    :stored(address) => {
+      place = @place(address)
+      @note_read(place)
+      @recall(:stored(place), (edit reader) => reader.stored_value(place))
+    }
     :inverse(test) => :bool(not @holds(test))
     :chain(first, rest) => @chain(first, rest)
     :has(collection, member) => :bool(@has(collection, @value(member)))
-    :size(collection) => :int(@items(collection).size)
-    :same(left, right) => :bool(@members(left) == @members(right))
-    :quantified(quantifier, _, collection, body) => {
-      // A repeat can't change what `all` or `any` gives, so they needn't try it.
-      members = if quantifier is :all | :any { @members(collection) } else { @items(collection) }
-      @quantify(quantifier, members, body)
+    :size(collection) => :int(@listing(collection).items.size)
+    :same(left, right) => @are_same(@listing(left), @listing(right))
+    :quantified(quantifier, around, collection, body) => {
+      listing = @listing(collection)
+      place = listing.place else return @quantify(quantifier, listing, body)
+      question: Question = :quantified(around.id, place, around.uses.map(index => @locals[index]))
+      @recall(question, (edit reader) => reader.quantify(quantifier, listing, body))
     }
   }
 }
@@ -71,28 +101,69 @@ pub fn Reader.place(edit self, address: [Expression]) -> Place {
   address.map(key => @value(key).key())
 }
 
+// A collection's items, in order. `place` is none for a written list, which has every item that's
+// written, equal or not.
+pub data Listing { place: Place?, items: Frozen<List<Value>> }
+
 // In order, and without repeats.
-pub fn Reader.members(edit self, collection: Collection) -> List<Value> {
-  items = @items(collection)
-  if collection is :listed(_) { as_set(items) } else { items }
+pub fn Listing.members(self) -> Frozen<List<Value>> {
+  if @place is none { Frozen.of(as_set(@items.value)) } else { @items }
 }
 
-// In order. A written list has every item that's written, equal or not.
-pub fn Reader.items(edit self, collection: Collection) -> List<Value> {
+pub fn Reader.listing(edit self, collection: Collection) -> Listing {
   match collection {
-    :listed(items) => items.map(item => @value(item)).sorted_by(value => value.key())
+    :listed(items) => Listing {
+      place: none,
+      items: Frozen.of(items.map(item => @value(item)).sorted_by(value => value.key())),
+    }
     :stored(address) => {
       place = @place(address)
-      @note_read(place)
-      part = view.of(@data, @state, place)
-      @budget.record(part.changes.size)
-      part.members()
+      items = @stored_members(place)
+      Listing { place, items }
     }
   }
 }
 
+fn Reader.stored_members(edit self, place: Place) -> Frozen<List<Value>> {
+  @note_read(place)
+  if @memo.members.get(place) is some(members) { return members }
+  part = view.of(@data, @state, place)
+  @budget.record(part.changes.size)
+  members = Frozen.of(part.members())
+  if part.changes.size > little_work { @memo.members[place] = members }
+  members
+}
+
+fn Reader.are_same(edit self, left: Listing, right: Listing) -> Value {
+  (some(a), some(b)) =
+    (left.place, right.place) else return :bool(left.members() == right.members())
+
+  @recall(:same(a, b), (edit reader) => {
+    reader.budget.record(min(left.items.size, right.items.size))
+    :bool(left.items == right.items)
+  })
+}
+
+// Works out the answer to `question`, unless it's already known.
+fn Reader.recall(
+  edit self,
+  question: Question,
+  work_out: fn(edit Reader) -> Value fails NoAnswer,
+) -> Value {
+  if @memo.answers.get(question) is some(known) { return known.value() }
+  before = @budget
+  answer = Answer.given(work_out(edit self)) catch e { Answer.lacking(e) }
+  if @budget.spent_since(before) > little_work {
+    // Nested loops can ask far more questions than there is data, so this bounds their memory.
+    if @memo.answers.size > @data.standing.size { @memo.answers = Map() }
+    @memo.answers[question] = answer
+  }
+
+  answer.value()
+}
+
 fn Reader.has(edit self, collection: Collection, member: Value) -> Bool {
-  :stored(address) = collection else return @members(collection).has(member)
+  :stored(address) = collection else return @listing(collection).items.has(member)
   place = @place(address)
   @note_read(place, member)
   view.of(@data, @state, place).has(member)
@@ -103,7 +174,6 @@ fn Reader.note_read(edit self, place: Place, member: Value? = none) {
 }
 
 fn Reader.stored_value(edit self, place: Place) -> Value {
-  @note_read(place)
   part = view.of(@data, @state, place)
   @budget.record(part.changes.size)
   if part.shape is :counter {
@@ -152,7 +222,9 @@ fn operate(left: Value, operator: Operator, right: Value) -> Value {
   fail NoAnswer { reason: "{left} {operator.symbol} {right} {problem}" }
 }
 
-fn Reader.quantify(edit self, quantifier: Quantifier, members: [Value], body: Expression) -> Value {
+fn Reader.quantify(edit self, quantifier: Quantifier, listing: Listing, body: Expression) -> Value {
+  // A repeat can't change what `all` or `any` gives, so they needn't try it.
+  members = (if quantifier is :all | :any { listing.members() } else { listing.items }).value
   match quantifier {
     :all => :bool(not @some_member_gives(false, members, body))
     :any => :bool(@some_member_gives(true, members, body))

@@ -11,7 +11,11 @@ pub type Expression =
   | has(Collection, Expression)
   | size(Collection)
   | same(Collection, Collection)
-  | quantified(Quantifier, variable: Text, Collection, Expression)
+  | quantified(Quantifier, Loop, Collection, Expression)
+
+// A quantifier's variable. `id` tells the quantifier from all others in the program, and `uses` has
+// the positions of the variables around it that its body names.
+pub data Loop { variable: Text, id: Size, uses: List<Size> }
 
 // The keys of a place. A field's key is its position, as a literal.
 pub type Address = List<Expression>
@@ -55,5 +59,26 @@ pub fn Collection.reads_data(self) -> Bool {
   match self {
     :stored(_) => true
     :listed(members) => members.any(member => member.reads_data())
+  }
+}
+
+// The position of each variable from around this that's named in it, perhaps more than once.
+pub fn Expression.variables(self) -> List<Size> {
+  match self {
+    :literal(_) | :here => []
+    :local(index) => [index]
+    :stored(address) => address.flat_map(key => key.variables())
+    :inverse(test) => test.variables()
+    :chain(first, rest) => first.variables() + rest.flat_map(((_, operand)) => operand.variables())
+    :has(collection, member) => collection.variables() + member.variables()
+    :size(collection) => collection.variables()
+    :same(left, right) => left.variables() + right.variables()
+    :quantified(_, inner, collection, _) => collection.variables() + inner.uses
+  }
+}
+
+fn Collection.variables(self) -> List<Size> {
+  match self {
+    :stored(parts) | :listed(parts) => parts.flat_map(part => part.variables())
   }
 }

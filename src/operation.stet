@@ -84,8 +84,8 @@ fn Run.value(edit self, expression: Expression) -> Value {
 
 fn Run.place(edit self, address: Address) -> Place { @read((edit reader) => reader.place(address)) }
 
-fn Run.items(edit self, collection: Collection) -> List<Value> {
-  @read((edit reader) => reader.items(collection))
+fn Run.items(edit self, collection: Collection) -> Frozen<List<Value>> {
+  @read((edit reader) => reader.listing(collection).items)
 }
 
 fn Run.block(edit self, statements: [Statement]) {
@@ -114,7 +114,7 @@ fn Run.statement(edit self, statement: Statement) {
     :clear(address) => @clear(@place(address))
     :branch(test, then, otherwise) =>
       @block(if @value(test) is :bool(true) { then } else { otherwise })
-    :repeat(collection, body) => for item in @items(collection) {
+    :repeat(collection, body) => for item in @items(collection).value {
       @locals.push(item)
       @block(body)
       _ = @locals.pop()

@@ -22,3 +22,21 @@ boarding() {
 
 boarding 'all(g in guests: g <= size(guests))' | play ok
 boarding 'all(g in guests: owed[g] <= takings)' | play ok
+boarding 'all(g in guests: owed[g] <= sum(h in guests: owed[h]))' | play ok
+
+digits='{0, 1, 2, 3, 4, 5, 6, 7, 8, 9}'
+thousand="for a in $digits { for b in $digits { for c in $digits { let s = k*1000 + a*100 + b*10 + c"
+
+# 10,000 guests board in ten operations, twenty more board one at a time, and then they all leave.
+echo "sites shore
+  state { guests: set<int, add wins> }
+  operation board(g: int) { add g to guests }
+  operation board_1000(k: int) { $thousand  add s + 1 to guests } } } }
+  operation go_ashore() { for g in guests { remove g from guests } }
+  condition \"no gaps\" { all(g in guests: g <= size(guests)) }
+  story \"a full ship\" {
+    $(seq 0 9 | sed 's/.*/shore: board_1000(&)/')
+    $(seq 10001 10020 | sed 's/.*/shore: board(&)/')
+    shore: go_ashore()
+  }" | play ok
+grep -qx '      guests: {}' out

@@ -1,5 +1,5 @@
 // Parses expressions, and checks their types as it goes.
-import ../expression { Address, Collection, Expression, Level, Operator, Quantifier }
+import ../expression { Address, Collection, Expression, Level, Loop, Operator, Quantifier }
 import ../merge/value { Scalar }
 import ../shape { Field, Shape }
 import ./tokens { Tokens }
@@ -207,14 +207,16 @@ fn Scope.parse_call(self, edit input: Tokens) -> Form {
 
   quantifier = Quantifier.from_name(input.peek().source)
     else fail input.unexpected("size, all, any, count or sum")
+  id = input.position
   input.skip()
   input.consume("(")
-  (name, collection, inner) = @parse_loop(edit input)
+  (variable, collection, inner) = @parse_loop(edit input)
   input.consume(":")
   body = inner.parse_value(edit input, if quantifier is :sum { :int } else { :bool })
   input.consume(")")
+  uses = Set.of(body.variables()).keys().filter(index => index < @locals.size)
   :value(
-    :quantified(quantifier, name, collection, body),
+    :quantified(quantifier, Loop { variable, id, uses }, collection, body),
     if quantifier is :all | :any { :bool } else { :int },
   )
 }
