@@ -21,9 +21,16 @@ spec fn nothing_broke(before: Set<Case>, after: Set<Case>) -> Bool {
   every case in after { is_broken(case, before) }
 }
 
-// No merge is needed for these. They usually mean that the operation lacks a `require`.
-pub fn report_operation(edit report: Report, program: Program, before: Set<Case>, data: Store) {
+// No merge is needed for these. They usually mean that the operation lacks a `require`. Returns
+// what's broken now.
+pub fn report_operation(
+  edit report: Report,
+  program: Program,
+  before: Set<Case>,
+  data: Store,
+) -> Set<Case> {
   claim report.has_problems() or nothing_broke(before, broken_in(program, data))
+  claim result == broken_in(program, data)
 
   after = broken_in(program, data)
   for case in newly_broken(before, after) {
@@ -38,6 +45,7 @@ pub fn report_operation(edit report: Report, program: Program, before: Set<Case>
   }
 
   for case in mended(before, after) { report.add(2, "mended: {case.name(program.conditions)}") }
+  after
 }
 
 spec fn is_to_blame(program: Program, meeting: Meeting, case: Case) -> Bool {

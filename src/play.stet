@@ -30,6 +30,8 @@ type Player {
   authors: Map<UpdateId, Side?>,
   // For each site, the cases that have been broken there ever since the start.
   unmended: List<Set<Case>>,
+  // What was broken after the last operation, and so is in any copy with just the same updates.
+  last_checked: (Version, Set<Case>)? = none,
   // The budget of each search.
   work: Int,
   report: Report = Report(),
@@ -96,7 +98,8 @@ fn Player.perform(edit self, site: Site, operation: Operation, arguments: [Value
   }
 
   @report.add(2, "makes {update_name(@program, update.origin.id)}, {audience}")
-  report_operation(edit @report, @program, before, @fleet.replicas[site].store)
+  after = report_operation(edit @report, @program, before, @fleet.replicas[site].store)
+  @last_checked = (@fleet.replicas[site].inbox.version, after)
   @forget_mended(network)
   if edit @authors.get(update.origin.id) is some(author) {
     author = author_side(@program, update.origin.id, @fleet.replicas[site])
@@ -291,7 +294,9 @@ fn step_for(program: Program, move: Move) -> Step {
 }
 
 fn Player.broken_at(self, site: Site) -> Set<Case> {
-  broken_in(@program, @fleet.replicas[site].store)
+  replica = @fleet.replicas[site]
+  if @last_checked is some((version, broken)) and version == replica.inbox.version { return broken }
+  broken_in(@program, replica.store)
 }
 
 // Sites are shown together if they have applied the same updates and their data reads the same.
