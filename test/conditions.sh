@@ -40,3 +40,23 @@ echo "sites shore
     shore: go_ashore()
   }" | play ok
 grep -qx '      guests: {}' out
+
+# Two sites that are apart, with the condition $1 and then the steps $2. Each call is for 1,000 seats.
+selling() {
+  echo "sites shore, aurora
+    state { sold: map<int, counter, add wins> }
+    operation sell(k: int) { $thousand  sold[s] += 1 } } } }
+    condition \"c\" { $1 }
+    story \"s\" { disconnect aurora $2 }"
+}
+
+# Prints $1 for each number from $2 to $3, in place of &.
+each() { seq "$2" "$3" | sed "s/.*/$1/"; }
+
+# The report has to have $1 lines that match $2.
+has() { test "$(grep -c "$2" out)" = "$1"; }
+
+both_sell=$(each 'shore: sell(&)  aurora: sell(&)' 0 27)
+selling 'all(s in sold: sold[s] <= 1)' "$both_sell  connect all" | play '"c" broke by merging'
+has 28000 'BROKEN BY MERGING'
+has 1000 'caused by shore#28 sell(27) and aurora#28 sell(27)$'
