@@ -44,8 +44,10 @@ grep -qx '      guests: {}' out
 # Two sites that are apart, with the condition $1 and then the steps $2. Each call is for 1,000 seats.
 selling() {
   echo "sites shore, aurora
-    state { sold: map<int, counter, add wins> }
-    operation sell(k: int) { $thousand  sold[s] += 1 } } } }
+    state { sold: map<int, counter, add wins>  tills: map<text, counter, add wins>  limit: counter }
+    operation sell(k: int) { $thousand  sold[s] += 1  tills[here] += 1 } } } }
+    operation list(k: int) { $thousand  add s to sold } } } }
+    operation allow(n: int) { limit += n }
     condition \"c\" { $1 }
     story \"s\" { disconnect aurora $2 }"
 }
@@ -60,3 +62,21 @@ both_sell=$(each 'shore: sell(&)  aurora: sell(&)' 0 27)
 selling 'all(s in sold: sold[s] <= 1)' "$both_sell  connect all" | play '"c" broke by merging'
 has 28000 'BROKEN BY MERGING'
 has 1000 'caused by shore#28 sell(27) and aurora#28 sell(27)$'
+
+# Each breach costs what it prints, even if they all read something that many changes went into.
+for takings in 'tills["shore"]' 'sum(site in tills: tills[site])'; do
+  limited="all(s in sold: sold[s] <= 1 + limit or $takings < 0)"
+  selling "$limited" "$both_sell  connect all" | play '"c" broke by merging'
+  has 28000 'BROKEN BY MERGING'
+  selling "$limited" "$both_sell  shore: allow(-1)" | play '"c" broke without any merge'
+  has 28000 'BROKEN BY THIS OPERATION'
+done
+
+# Nor does it cost more if as many other cases were already broken, or are mended by the same step.
+selling 'all(s in sold: s / 60000 + 1 != limit)' \
+  "$(each 'shore: list(&)' 0 119)  shore: allow(1)  connect all
+   disconnect aurora  shore: allow(1)  connect all" | play '"c" broke without any merge'
+has 120000 'BROKEN BY THIS OPERATION'
+has 120000 'arrives already broken at aurora'
+has 60000 'mended: '
+has 60000 'mended at aurora'
