@@ -4,11 +4,36 @@ import ./meeting { Meeting }
 import ./merge/change { Change }
 import ./merge/value { Place, Value }
 import ./shape { Shape }
-import ./view
+import ./view { under }
 
-// `lookups` are those that the test made in the merged data.
-pub fn causes(state: Shape, meeting: Meeting, lookups: [Lookup]) -> List<Frozen<Change>> {
-  disputed = Set.of(lookups.flat_map(lookup => disputed_places(state, meeting, lookup)))
+// Many cases may ask the same thing of the data, so each lookup is only traced once.
+pub type Causes {
+  state: read Shape,
+  meeting: read Meeting,
+  // The changes that some side didn't have, sorted by place.
+  news: List<Frozen<Change>>,
+  traced: Map<Lookup, List<Frozen<Change>>> = Map(),
+}
+
+pub fn Causes.new(state: Shape, meeting: Meeting) -> Causes {
+  Causes { state, meeting, news: meeting.news().sorted_by(change => change.place[..]) }
+}
+
+// `lookups` are those that the test made in the merged data. Returns at least one change from each
+// update that's behind them.
+pub fn Causes.behind(edit self, lookups: [Lookup]) -> List<Frozen<Change>> {
+  var causes = List<Frozen<Change>>()
+  for lookup in lookups {
+    if not @traced.has(lookup) { @traced[lookup] = @trace(lookup) }
+    causes.extend(@traced[lookup])
+  }
+
+  causes
+}
+
+fn Causes.trace(self, lookup: Lookup) -> List<Frozen<Change>> {
+  disputed = disputed_places(@state, @meeting, lookup)
+  var causes = disputed.flat_map(place => copy under(@news, place))
 
   // Adding or removing an entry counts as changing all that's in it.
   var enclosing = Set<Place>()
@@ -16,13 +41,14 @@ pub fn causes(state: Shape, meeting: Meeting, lookups: [Lookup]) -> List<Frozen<
     for depth in 1..place.size { enclosing.add(copy place[..depth]) }
   }
 
-  meeting.news().filter(change => {
-    for depth in 1..=change.place.size {
-      if disputed.has(change.place[..depth]) { return true }
-    }
+  for place in enclosing {
+    inside = under(@news, place)
+    causes.extend(inside[..inside.partition_point(change => change.place.size == place.size)])
+  }
 
-    enclosing.has(change.place)
-  })
+  causes.sort_by(change => change.origin.time)
+  causes.dedup_by(change => change.origin.id)
+  causes
 }
 
 // The counter, the register or the members for which some side gives this lookup another answer.

@@ -2,9 +2,7 @@
 import ./budget { entry_weight, weight }
 import ./evaluate { Lookup, Reader }
 import ./expression { Collection, Expression }
-import ./merge/store { Store }
 import ./merge/value { Place, Value }
-import ./shape { Shape }
 
 pub data Condition { name: Text, test: Expression }
 
@@ -113,10 +111,10 @@ pub fn broken_by_merging(sides: [Set<Case>], merged: Set<Case>) -> List<Case> {
 }
 
 // Returns the variable and the collection that each member comes from, and the test inside them.
-fn Case.parts(self, conditions: [Condition]) -> (List<(Text, Collection)>, read Expression) {
+fn Case.parts(self, conditions: [Condition]) -> (List<(Str, read Collection)>, read Expression) {
   from conditions
 
-  var loops = List<(Text, Collection)>(), test: read Expression = conditions[@condition].test
+  var loops = List<(Str, read Collection)>(), test: read Expression = conditions[@condition].test
   for _ in @members {
     :quantified(_, around, collection, body) = test else panic("each member comes from an `all`")
     loops.push((around.variable, collection))
@@ -143,10 +141,11 @@ pub data Diagnosis {
   lookups: List<Lookup>,
 }
 
-// The case has to be broken in this data.
-pub fn Case.diagnose(self, conditions: [Condition], state: Shape, data: Store) -> Diagnosis {
+// The case has to be broken in the reader's data. One reader can serve for many cases.
+pub fn Case.diagnose(self, conditions: [Condition], edit reader: Reader) -> Diagnosis {
   (loops, test) = @parts(conditions)
-  var reader = Reader { data, state, reads: Set() }, sources = List<(Place, Value)>()
+  var sources = List<(Place, Value)>()
+  reader.start_over()
   for at, (_, collection) in loops {
     if collection is :stored(address) {
       place = reader.place(address) catch _ { panic("the member was found here") }

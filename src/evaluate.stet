@@ -13,10 +13,7 @@ pub data NoAnswer { reason: Text }
 pub data Lookup { place: Place, member: Value? = none }
 
 // All that the answer to part of an expression depends on, apart from the data.
-type Question =
-  | stored(Place)
-  | same(Place, Place)
-  | quantified(id: Size, Place, variables: List<Value>)
+type Question = same(Place, Place) | quantified(id: Size, Place, variables: List<Value>)
 
 type Answer = given(Value) | lacking(NoAnswer)
 
@@ -30,6 +27,7 @@ fn Answer.value(self) -> Value {
 // What a Reader has worked out, so that it needn't do so again for each member of a collection.
 pub type Memo {
   members: Map<Place, Frozen<List<Value>>> = Map(),
+  totals: Map<Place, i128> = Map(),
   answers: Map<Question, Answer> = Map(),
 }
 
@@ -54,11 +52,7 @@ pub fn Reader.value(edit self, expression: Expression) -> Value {
     :literal(value) => value
     :local(index) => @locals[index]
     :here => :text(@here)
-    :stored(address) => {
-      place = @place(address)
-      @note_read(place)
-      @recall(:stored(place), (edit reader) => reader.stored_value(place))
-    }
+    :stored(address) => @stored_value(@place(address))
     :inverse(test) => :bool(not @holds(test))
     :chain(first, rest) => @chain(first, rest)
     :has(collection, member) => :bool(@has(collection, @value(member)))
@@ -82,6 +76,14 @@ fn Reader.holds(edit self, test: Expression) -> Bool {
 pub fn Reader.problem_with(edit self, test: Expression) -> Text? {
   holds = @holds(test) catch e { return e.reason }
   if holds { none } else { "it's false" }
+}
+
+// Drops the variables, and keeps the reads from here on. The answers have to go too, since the
+// lookups behind one aren't made again when it's recalled.
+pub fn Reader.start_over(edit self) {
+  @locals = []
+  @reads = Set()
+  @memo.answers = Map()
 }
 
 pub fn Reader.lookups(self) -> List<Lookup> {
@@ -134,6 +136,16 @@ fn Reader.stored_members(edit self, place: Place) -> Frozen<List<Value>> {
   members
 }
 
+fn Reader.stored_total(edit self, place: Place) -> i128 {
+  @note_read(place)
+  if @memo.totals.get(place) is some(total) { return total }
+  part = view.of(@data, @state, place)
+  @budget.record(part.changes.size)
+  total = part.total()
+  if part.changes.size > little_work { @memo.totals[place] = total }
+  total
+}
+
 fn Reader.are_same(edit self, left: Listing, right: Listing) -> Value {
   (some(a), some(b)) =
     (left.place, right.place) else return :bool(left.members() == right.members())
@@ -174,15 +186,13 @@ fn Reader.note_read(edit self, place: Place, member: Value? = none) {
 }
 
 fn Reader.stored_value(edit self, place: Place) -> Value {
-  part = view.of(@data, @state, place)
-  @budget.record(part.changes.size)
-  if part.shape is :counter {
-    total = Int.of(part.total())
+  if @state.at(place) is :counter {
+    total = Int.of(@stored_total(place))
       else fail NoAnswer { reason: "{@state.name_of(place)} doesn't fit in 64 bits" }
     return :int(total)
   }
 
-  match part.members() {
+  match @stored_members(place).value {
     [value] => value
     [] => fail NoAnswer { reason: "{@state.name_of(place)} has no value" }
     values => fail NoAnswer {

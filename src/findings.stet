@@ -1,11 +1,12 @@
 // Reports the conditions that an operation or a merge broke or mended.
-import ./causes { causes }
+import ./causes { Causes }
 import ./condition {
   Case, Diagnosis, broken_by_merging, broken_cases, is_broken, mended, newly_broken,
 }
 import ./evaluate { Reader }
 import ./meeting { Meeting }
 import ./merge/store { Store }
+import ./merge/value { Place }
 import ./program { Program }
 import ./report { Report }
 import ./view
@@ -33,15 +34,18 @@ pub fn report_operation(
   claim result == broken_in(program, data)
 
   after = broken_in(program, data)
+  var reader = Reader { data, state: program.state }, readings = Map<Place, Text>()
   for case in newly_broken(before, after) {
-    Diagnosis { problem, places, .. } = case.diagnose(program.conditions, program.state, data)
+    Diagnosis { problem, places, .. } = case.diagnose(program.conditions, edit reader)
     report.add_breach(
       :operation,
       program.conditions[case.condition].name,
       case.name(program.conditions),
     )
     report.add(3, "now {problem}")
-    for place in places { report.add(3, reading(program, data, place)) }
+    for place in places {
+      report.add(3, readings.get_or_insert_by(place, () => reading(program, data, place)))
+    }
   }
 
   for case in mended(before, after) { report.add(2, "mended: {case.name(program.conditions)}") }
@@ -61,7 +65,7 @@ pub fn report_meeting(
   receivers: [(Text, Set<Case>)],
 ) {
   // The merge is blamed for just the cases that fail after it, and held on each of its sides.
-  claim before report_culprit(_, _, _, case) { is_to_blame(program, meeting, case) }
+  claim before report_culprit(_, _, _, case, _) { is_to_blame(program, meeting, case) }
   claim every case in broken_in(program, meeting.merged) {
     if is_to_blame(program, meeting, case) { report_culprit(case: case) called }
   }
@@ -73,7 +77,16 @@ pub fn report_meeting(
 
   after = broken_in(program, meeting.merged)
   culprits = broken_by_merging(meeting.sides.map(side => broken_in(program, side.data)), after)
-  for case in culprits { report_culprit(edit report, program, meeting, case) }
+  if not culprits.is_empty() {
+    var evidence = Evidence {
+      reader: Reader { data: meeting.merged, state: program.state },
+      causes: Causes(program.state, meeting),
+    }
+
+    for case in culprits {
+      report_culprit(edit report, program, meeting, case, edit evidence)
+    }
+  }
 
   inherited = after.difference(Set.of(culprits))
   for (name, before) in receivers {
@@ -116,11 +129,20 @@ pub fn report_leftovers(edit report: Report, program: Program, unmended: [Set<Ca
   }
 }
 
-fn report_culprit(edit report: Report, program: Program, meeting: Meeting, case: Case) {
+// What the cases that one merge broke may have in common, so that it's only worked out once.
+type Evidence { reader: Reader, causes: Causes, comparisons: Map<Place, List<Text>> = Map() }
+
+fn report_culprit(
+  edit report: Report,
+  program: Program,
+  meeting: Meeting,
+  case: Case,
+  edit evidence: Evidence,
+) {
   claim report.has_problems()
 
   Diagnosis { problem, places, sources, lookups } =
-    case.diagnose(program.conditions, program.state, meeting.merged)
+    case.diagnose(program.conditions, edit evidence.reader)
   report.add_breach(
     :merging,
     program.conditions[case.condition].name,
@@ -128,12 +150,8 @@ fn report_culprit(edit report: Report, program: Program, meeting: Meeting, case:
   )
   report.add(3, "it held {listed(meeting.sides.map(side => "at {side.name}"))}, but now {problem}")
   for place in places {
-    report.add(3, reading(program, meeting.merged, place))
-    merged = summary(program, meeting.merged, place)
-    if meeting.sides.all(side => summary(program, side.data, place) == merged) { continue }
-    for side in meeting.sides {
-      report.add(4, "was {summary(program, side.data, place)} at {side.name}")
-    }
+    lines = evidence.comparisons.get_or_insert_by(place, () => comparison(program, meeting, place))
+    for line in lines { report.add(3, line) }
   }
 
   for (place, member) in sources {
@@ -143,5 +161,17 @@ fn report_culprit(edit report: Report, program: Program, meeting: Meeting, case:
     }
   }
 
-  report.add(3, "caused by {calls(program, causes(program.state, meeting, lookups))}")
+  report.add(3, "caused by {calls(program, evidence.causes.behind(lookups))}")
+}
+
+// What a place holds after a merge, and under that, what it held on each side if any differed.
+fn comparison(program: Program, meeting: Meeting, place: Place) -> List<Text> {
+  var lines: List<Text> = [reading(program, meeting.merged, place)]
+  merged = summary(program, meeting.merged, place)
+  if meeting.sides.all(side => summary(program, side.data, place) == merged) { return lines }
+  for side in meeting.sides {
+    lines.push("  was {summary(program, side.data, place)} at {side.name}")
+  }
+
+  lines
 }
