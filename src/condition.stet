@@ -58,14 +58,38 @@ pub spec fn is_broken(case: Case, broken: Set<Case>) -> Bool {
   }
 }
 
-fn Case.is_inside(self, outer: Case) -> Bool {
-  @condition == outer.condition and @members.starts_with(outer.members)
+spec fn Case.is_inside(self, outer: Case) -> Bool {
+  @condition == outer.condition
+    and outer.members.size < @members.size
+    and @members.starts_with(outer.members)
 }
 
-pub fn Case.fails_among(self, broken: Set<Case>) -> Bool {
-  claim result == is_broken(self, broken)
+// The cases of the `all`s that this one is inside.
+fn Case.outer_cases(self) -> List<Case> {
+  claim every outer: Case { result.has(outer) == @is_inside(outer) }
 
-  broken.has(self) or broken.any(other => @is_inside(other) or other.is_inside(self))
+  List.filled_by(@members.size, depth => Case { ..self, members: copy @members[..depth] })
+}
+
+// Broken cases, and those that they're inside, so that asking about one doesn't go through them
+// all.
+type Failures { broken: read Set<Case>, around: Set<Case> }
+  claim every outer: Case {
+    @around.has(outer) == any case in @broken { case.is_inside(outer) }
+  }
+
+fn Failures.new(broken: Set<Case>) -> Failures {
+  claim identical(result.broken, broken)
+
+  var around = Set<Case>()
+  for case in broken { around.extend(case.outer_cases()) }
+  Failures { broken, around }
+}
+
+fn Failures.has(self, case: Case) -> Bool {
+  claim result == is_broken(case, @broken)
+
+  @broken.has(case) or @around.has(case) or case.outer_cases().any(outer => @broken.has(outer))
 }
 
 pub fn newly_broken(before: Set<Case>, after: Set<Case>) -> List<Case> {
@@ -73,7 +97,10 @@ pub fn newly_broken(before: Set<Case>, after: Set<Case>) -> List<Case> {
     result.has(case) == (after.has(case) and not is_broken(case, before))
   }
 
-  after.keys().filter(case => not case.fails_among(before))
+  // Most steps break nothing, and a search asks this of every one.
+  if before.has_all(after) { return [] }
+  failures = Failures(before)
+  after.keys().filter(case => not failures.has(case))
 }
 
 pub fn mended(before: Set<Case>, after: Set<Case>) -> List<Case> {
@@ -89,7 +116,8 @@ pub fn still_broken(before: Set<Case>, after: Set<Case>) -> Set<Case> {
     result.has(case) == (after.has(case) and is_broken(case, before))
   }
 
-  Set.of(after.keys().filter(case => case.fails_among(before)))
+  failures = Failures(before)
+  Set.of(after.keys().filter(case => failures.has(case)))
 }
 
 // The cases that held on every side of a merge, and don't hold after it.
@@ -107,7 +135,8 @@ pub fn broken_by_merging(sides: [Set<Case>], merged: Set<Case>) -> List<Case> {
     }
   }
 
-  merged.keys().filter(case => not sides.any(side => case.fails_among(side)))
+  failures = sides.map(side => Failures(side))
+  merged.keys().filter(case => not failures.any(side => side.has(case)))
 }
 
 // Returns the variable and the collection that each member comes from, and the test inside them.

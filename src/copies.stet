@@ -132,7 +132,7 @@ fn Copies.receive(
   }
 
   (was, now) = (@reached[before].broken, @reached[after].broken)
-  @budget.spend(now.size + now.count(case => not was.has(case)) * was.size)
+  @budget.spend(now.size + if was.has_all(now) { 0 } else { was.size })
   cases = newly_broken(was, now)
   Outcome { after, breaks: Set.of(cases.map(case => case.condition)).keys() }
 }
