@@ -11,11 +11,11 @@ play() {
   if [ "$1" = ok ]; then test $status = 0; else test $status = 1; fi
 }
 
-# Boards 4,000 guests, one in each operation, under the condition $1.
+# Boards 4,000 guests, one in each operation, under the condition $1. Each ends with any $2.
 boarding() {
   echo "sites shore
     state { guests: set<int, add wins>  owed: map<int, counter, add wins>  takings: counter }
-    operation board(g: int) { add g to guests  owed[g] += 5  takings += 5 }
+    operation board(g: int) { add g to guests  owed[g] += 5  takings += 5  ${2:-} }
     condition \"c\" { $1 }
     story \"s\" { $(seq 4000 | sed 's/.*/shore: board(&)/') }"
 }
@@ -23,6 +23,7 @@ boarding() {
 boarding 'all(g in guests: g <= size(guests))' | play ok
 boarding 'all(g in guests: owed[g] <= takings)' | play ok
 boarding 'all(g in guests: owed[g] <= sum(h in guests: owed[h]))' | play ok
+boarding true 'for h in guests { require h <= size(guests) and h <= takings }' | play ok
 
 digits='{0, 1, 2, 3, 4, 5, 6, 7, 8, 9}'
 thousand="for a in $digits { for b in $digits { for c in $digits { let s = k*1000 + a*100 + b*10 + c"
