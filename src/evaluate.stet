@@ -1,6 +1,7 @@
 // Works out expressions against one copy's data.
 import ./budget { Budget }
 import ./expression { Collection, Expression, Operator, Quantifier }
+import ./merge/change { Action }
 import ./merge/store { Store }
 import ./merge/value { Place, Value, as_set, set_text }
 import ./shape { Shape }
@@ -31,6 +32,21 @@ pub type Memo {
   answers: Map<Question, Answer> = Map(),
 }
 
+pub fn Memo.new() -> Memo { Memo {} }
+
+// Drops whatever an edit at `place` may have changed.
+pub fn Memo.forget(edit self, place: Place, action: Action) {
+  // Only a removal changes the parts inside its place.
+  if action is :remove(_) {
+    self = Memo()
+    return
+  }
+
+  for depth in 1..=place.size { _ = @members.swap_remove(place[..depth]) }
+  _ = @totals.swap_remove(place)
+  @answers = Map()
+}
+
 // What takes no more work than this is quicker to do again than to remember.
 const little_work = 8
 
@@ -43,7 +59,7 @@ pub data Reader {
   here: Str = "",
   reads: Set<Lookup>? = none,
   budget: Budget = Budget.unlimited(),
-  memo: Memo = Memo {},
+  memo: Memo = Memo(),
 }
 
 pub fn Reader.value(edit self, expression: Expression) -> Value {

@@ -1,6 +1,6 @@
 // Runs an operation at one site, and turns what it does into an update.
 import ./budget { Budget, edit_weight, work_to_apply }
-import ./evaluate { NoAnswer, Reader, as_number }
+import ./evaluate { Memo, NoAnswer, Reader, as_number }
 import ./expression { Address, Collection, Expression }
 import ./merge/change { Action }
 import ./merge/inbox { Update }
@@ -30,7 +30,15 @@ pub fn Operation.call_text(self, arguments: [Value]) -> Text {
 
 pub data Refusal { reason: Text }
 
-type Run { draft: Draft, state: read Shape, here: Str, locals: List<Value>, budget: Budget }
+type Run {
+  draft: Draft,
+  state: read Shape,
+  here: Str,
+  locals: List<Value>,
+  budget: Budget,
+  // What's been worked out from the draft's data as it now stands.
+  memo: Memo = Memo(),
+}
   claim @state.governs(@draft.update.changes)
 
 // Only the draft is changed, so a refusal can't leave part of an operation behind. One that
@@ -67,6 +75,7 @@ fn Run.read<T: Owned>(edit self, question: fn(edit Reader) -> T fails NoAnswer) 
     locals: copy @locals,
     here: @here,
     budget: @budget,
+    memo: replace(edit @memo, Memo()),
   }
 
   answer = question(edit reader) catch e {
@@ -75,6 +84,7 @@ fn Run.read<T: Owned>(edit self, question: fn(edit Reader) -> T fails NoAnswer) 
   }
 
   @budget = reader.budget
+  @memo = take reader.memo
   answer
 }
 
@@ -168,5 +178,6 @@ fn Run.make(edit self, place: Place, action: Action) {
   proved require if action is :remove(bias) { @state.declares(place, bias) }
 
   @budget.record(edit_weight(place, action) + work_to_apply(@draft.store))
+  @memo.forget(place, action)
   @draft.make(place, action)
 }
