@@ -266,7 +266,7 @@ each member.
 | Contact | Sites are in contact just if a chain of links joins them. All are linked at the start. `connect` adds just the links between the sites that it names, and `disconnect` removes just those sites' links. No other step changes a link. | |
 | Transfers | `connect`, `exchange` and `->` give the receivers and their contacts just what the senders held, and `deliver` gives them just that update. No other copy changes, and no site ever loses an update. | |
 | Blame | A merge is blamed for exactly the cases that fail after it and held on every side. The sides are the copies that meet, leaving out any whose updates another side has too. | Gathering the copies that meet, including the author's for a late update. |
-| Breaches | When a step is checked, a case that held at a site before it and fails there after it counts as a problem in the story, whoever is to blame. | That every step is checked, on the right copies, that a sound story ends with "ok", and `BROKEN FROM THE START`. |
+| Breaches | When a step is checked, a case that held at a site before it and fails there after it counts as a problem in the story, whoever is to blame. | That every step is checked, on the right copies, and against what was really broken there before it. That a sound story ends with "ok", and `BROKEN FROM THE START`. |
 | Searching | A search changes no copy and no link, and what breaks in its continuations doesn't count as having broken in the story. | All that it finds, including "no new breach", which story it picks, and when it gives up. That later steps print just what they would without it. |
 | Output | It only exits with 0 or 1 if all that it printed was written out. | That it prints every story's report, and the code and the message when it can't. |
 
@@ -280,6 +280,8 @@ The tests compare the command with plain models that share no code with it:
 - src/fuzz/ also puts a search of up to three calls in such stories, and compares all that it prints
   with a model that tries every continuation. It pastes each story in, and plays the whole again
   without the search. Smaller programs there try the ties between stories with many deliveries.
+- Written lists with equal items, and sizes and totals that many members share, are compared with
+  plain arithmetic on generated expressions.
 - src/model.tests plays random stories on one fixed program, and also plays damaged programs.
 
 Checked at run time: an update's number and its edits' labels fit together, and only an update that
@@ -288,8 +290,15 @@ has to break its condition at the last one. Only a bug in `meet` could fail thes
 
 Time grows with the square of the number of edits. 5,000 operations of one edit each take about
 0.2 s, and 20,000 take 3 s. So do 100,000 edits that are made in loops. Conditions add to that, since
-each is worked out afresh after every step. Four kinds of story cost more:
+each is worked out afresh after every step. A size, a total or a sum that many members use is worked
+out once for them all. Boarding 4,000 guests one at a time takes under 1 s with
+`all(g in guests: g <= size(guests))`, and under 3 s with `all(g in guests: owed[g] <= takings)`. A
+merge that breaks 28,000 cases takes about 2 s. Five kinds of story cost more:
 
+- A loop inside another that uses the outer one's variable goes through every pair, so a story with
+  one grows with the cube. With `all(g in guests: count(h in guests: h == g) == 1)`, 1,000 guests take
+  7 s. An operation's `for` also has to work out a `sum` or a `count` again after each edit that it
+  makes, and a size or a total after each removal or edit to that part.
 - Each update that a story `deliver`s keeps a copy of its author's data, so 10,000 of them take 800 MB.
 - Passing on waiting updates again and again grows with the cube. Doing that after each of 4,000 that
   have to wait takes 16 s.
@@ -297,4 +306,4 @@ each is worked out afresh after every step. Four kinds of story cost more:
   clearing it 10,000 times takes 4 s, and 56,000 times takes 70 s. A search's budget undercounts this,
   so one whose calls each do that, or write one register, a thousand times can take 10 to 40 s.
 - Each `disconnect` goes through all the links that are left. 10,000 of them among 200 sites, with a
-  `connect all` after each, take about 1 s.
+  `connect all` after each, take about 1 s if there are no updates. With 100, they take two minutes.
