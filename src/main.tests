@@ -34,6 +34,54 @@ test "it plays every story, or just the one that's named" with scenarios {
   })
 }
 
+test "a named story begins with the setup, and an unknown name is refused" with scenarios {
+  source = `
+    sites shore, aurora
+    state { towels: counter }
+    operation stock(n: int) { towels += n }
+    setup { shore: stock(10)  disconnect aurora }
+    story "quiet" { expect aurora: towels == 10 }
+    story "two slips" {
+      "The ship counts again."
+      aurora: stock(-3)
+      expect shore: towels == 7
+      deliver aurora#2 to shore
+      aurora -> shore
+      expect shore: towels == 7
+    }
+    `
+  expected = `
+    story "two slips"
+      shore: stock(10)
+        makes shore#1, which reaches aurora
+      disconnect aurora
+      -- The ship counts again.
+      aurora: stock(-3)
+        makes aurora#1, which stays at aurora
+      expect shore: towels == 7
+        FAILED: it's false
+          towels: 10
+      deliver aurora#2 to shore
+        FAILED: aurora#2 hasn't been made
+      aurora -> shore
+        shore applies aurora#1
+      expect shore: towels == 7
+      in the end
+        at shore and aurora (up to date)
+          towels: 7
+      result: 2 steps failed
+    `
+  with_tool(() => {
+    write_file("p.meet", source)
+    expect run_command(`p.meet --story "two slips"`)
+      == CommandResult { exit_code: 1, stdout: "{expected}\n" }
+    expect run_command("p.meet --story loud") == CommandResult {
+      exit_code: 2,
+      stderr: "meet: there's no story with that name, only \"quiet\", \"two slips\"\n",
+    }
+  })
+}
+
 test "a program that can't be read is refused before any story is played" with scenarios {
   with_tool(() => {
     expect run_command("x")

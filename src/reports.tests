@@ -1361,3 +1361,181 @@ test "a clear is explained after its entry's removal" {
     `
   expect played(source) == (expected, :ok)
 }
+
+test "one merge explains both biases, and a key that was added twice" {
+  source = `
+    sites shore, aurora
+    record Request { crates: counter }
+    state {
+      guests: set<text, add wins>
+      tours: map<text, counter, remove wins>
+      requests: map<int, Request, add wins>
+    }
+    operation join() { add "Ann" to guests  tours["Wine"] += 1 }
+    operation drop() { remove "Ann" from guests  remove "Wine" from tours }
+    operation ask(n: int) { requests[7].crates += n }
+    story "both biases, and one key twice" {
+      shore: join()
+      disconnect aurora
+      shore: drop()
+      aurora: join()
+      shore: ask(2)
+      aurora: ask(3)
+      connect all
+    }
+    `
+  expected = `
+    story "both biases, and one key twice"
+      shore: join()
+        makes shore#1, which reaches aurora
+      disconnect aurora
+      shore: drop()
+        makes shore#2, which stays at shore
+      aurora: join()
+        makes aurora#1, which stays at aurora
+      shore: ask(2)
+        makes shore#3, which stays at shore
+      aurora: ask(3)
+        makes aurora#2, which stays at aurora
+      connect all
+        shore applies aurora#1-2
+        aurora applies shore#2-3
+        merge: guests["Ann"] survives its removal, since additions win
+          removed by shore#2 drop()
+          added meanwhile by aurora#1 join()
+        merge: tours["Wine"] loses what was changed without seeing its removal, since removals win
+          removed by shore#2 drop()
+          discarded from aurora#1 join()
+        merge: requests[7] combines entries that were added separately under the same key
+          added by shore#3 ask(2) and aurora#2 ask(3)
+        merge: requests[7].crates is 5, since a counter adds up every site's changes
+          +2 from shore#3
+          +3 from aurora#2
+      in the end
+        at shore and aurora (up to date)
+          guests: {"Ann"}
+          tours: {}
+          requests:
+            7:
+              crates: 5
+      result: ok
+    `
+  expect played(source) == (expected, :ok)
+}
+
+test "the highest and the lowest win by number, and a silent winner leaves every value" {
+  source = `
+    sites shore, aurora, borealis
+    state {
+      most: register<int, highest wins>
+      least: register<int, lowest wins>
+      agreed: register<int, shore wins>
+    }
+    operation offer(n: int) { most = n  least = n  agreed = n }
+    story "shore is silent" {
+      disconnect all
+      borealis: offer(10)
+      aurora: offer(9)
+      exchange aurora, borealis
+    }
+    `
+  expected = `
+    story "shore is silent"
+      disconnect all
+      borealis: offer(10)
+        makes borealis#1, which stays at borealis
+      aurora: offer(9)
+        makes aurora#1, which stays at aurora
+      exchange aurora, borealis
+        aurora applies borealis#1
+        borealis applies aurora#1
+        merge: most is 10, since the highest value wins
+          lost 9 from aurora#1 offer(9)
+          kept 10 from borealis#1 offer(10)
+        merge: least is 9, since the lowest value wins
+          kept 9 from aurora#1 offer(9)
+          lost 10 from borealis#1 offer(10)
+        merge: agreed is {9, 10} (competing), since only shore wins, and none of the values is its own
+          kept 9 from aurora#1 offer(9)
+          kept 10 from borealis#1 offer(10)
+      in the end
+        at shore (without aurora#1 and borealis#1)
+          most: no value
+          least: no value
+          agreed: no value
+        at aurora and borealis (up to date)
+          most: 10
+          least: 9
+          agreed: {9, 10} (competing)
+      result: ok
+    `
+  expect played(source) == (expected, :ok)
+}
+
+test "a member that's never mended is broken from the start, though another is mended" {
+  source = `
+    sites shore, aurora
+    state { posts: set<text, add wins> }
+    operation man(post: text) { add post to posts }
+    condition "manned" { all(post in {"bridge", "galley"}: post in posts) }
+    story "one post stays empty" {
+      disconnect aurora
+      shore: man("bridge")
+      shore -> aurora
+    }
+    `
+  expected = `
+    story "one post stays empty"
+      disconnect aurora
+      shore: man("bridge")
+        makes shore#1, which stays at shore
+        mended: "manned" for post = "bridge"
+      shore -> aurora
+        aurora applies shore#1
+        mended at aurora: "manned" for post = "bridge"
+      in the end
+        at shore and aurora (up to date)
+          posts: {"bridge"}
+          ! breaks "manned" for post = "galley"
+        BROKEN FROM THE START: "manned" for post = "galley"
+      result: "manned" was broken from the start, and still is
+    `
+  expect played(source) == (expected, :went_wrong)
+}
+
+test "an operation that's refused partway leaves nothing behind" {
+  source = `
+    sites shore
+    state { crates: counter  load: register<text, keep all> }
+    operation share(total: int, ships: int) {
+      crates += 1
+      let each = total * 2 / ships
+      if each > 5 { load = "heavy" } else if each > 0 { load = "light" } else { clear load }
+      require each >= 0
+      crates += each
+    }
+    story "a refusal leaves nothing behind" {
+      shore: share(7, 0)
+      shore: share(9223372036854775807, 1)
+      shore: share(-7, 4)
+      shore: share(7, 4)
+    }
+    `
+  expected = `
+    story "a refusal leaves nothing behind"
+      shore: share(7, 0)
+        refused: 14 / 0 divides by zero
+      shore: share(9223372036854775807, 1)
+        refused: 9223372036854775807 * 2 doesn't fit in 64 bits
+      shore: share(-7, 4)
+        refused: it requires each >= 0
+      shore: share(7, 4)
+        makes shore#1, which stays at shore
+      in the end
+        at shore (up to date)
+          crates: 4
+          load: "light"
+      result: ok
+    `
+  expect played(source) == (expected, :ok)
+}

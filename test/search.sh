@@ -53,3 +53,27 @@ echo "sites a, b $declarations story \"s\" {
 echo "sites a $(seq 4999 | sed 's/^/, s/') $declarations story \"s\" {
   disconnect all  search 2 { all: bump() } }" | gives_up
 echo "sites a $declarations story \"s\" { a: put(0)  a: put(1)  search 9 { a: square() } }" | gives_up
+
+# With 2 * 10^8 calls, it gives up while it's listing them, and the story goes on.
+ten='{0, 1, 2, 3, 4, 5, 6, 7, 8, 9}'
+gives_up <<END
+sites shore, aurora
+state { n: counter }
+operation wide(a: int, b: int, c: int, d: int, e: int, f: int, g: int, h: int) { n += 1 }
+condition "never negative" { n >= 0 }
+story "too many calls" {
+  search 1 { all: wide($ten, $ten, $ten, $ten, $ten, $ten, $ten, $ten) }
+  expect aurora: n == 0
+}
+END
+cmp out - <<'END'
+story "too many calls"
+  search 1
+    shore and aurora stay in contact
+    FAILED: too many stories to try
+  expect aurora: n == 0
+  in the end
+    at shore and aurora (up to date)
+      n: 0
+  result: 1 step failed
+END
