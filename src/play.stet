@@ -8,14 +8,13 @@ import ./findings { broken_in, report_leftovers, report_meeting, report_operatio
 import ./fleet { Fleet }
 import ./meeting { Meeting, Side }
 import ./merge/change { Site, UpdateId, Version }
-import ./merge/inbox { Inbox }
+import ./merge/inbox { Inbox, Update }
 import ./merge/replica { Replica }
 import ./merge/store { Store }
 import ./merge/value { Value }
-import ./operation { Operation }
-import ./program { CallLine, Program, Step, Story }
+import ./program { Call, CallLine, Event, Program, Step, Story }
 import ./report { Report }
-import ./search { Move, search }
+import ./search { Breach, search }
 import ./view
 import ./wording {
   call_name, network_name, reading, site_names, sites_that, update_name, update_names,
@@ -60,11 +59,10 @@ pub fn play(program: Program, story: Story, work: Int = search_work) -> Report {
 }
 
 fn Player.play_step(edit self, step: Step, time: Int) {
-  if step.event is :narrate(text) { return @report.add(1, "-- {text}") }
-  @report.add(1, step.source)
+  @report.add(1, step.heading)
   match step.event {
-    :narrate(_) => {}
-    :perform(site, index, arguments) => @perform(site, @program.operations[index], arguments, time)
+    :narrate => {}
+    :perform(call) => @perform(call, time)
     :disconnect(sites) => @fleet.disconnect(sites)
     :connect(sites) => @meet(sites, [], (edit fleet) => fleet.connect(sites))
     :exchange(sites) => @meet(sites, [], (edit fleet) => fleet.exchange(sites))
@@ -82,9 +80,10 @@ fn Player.play_step(edit self, step: Step, time: Int) {
   }
 }
 
-fn Player.perform(edit self, site: Site, operation: Operation, arguments: [Value], time: Int) {
+fn Player.perform(edit self, call: Call, time: Int) {
+  site = call.site
   before = @broken_at(site)
-  made = @fleet.perform(site, @program.sites[site], operation, arguments, time) catch e {
+  made = run_call(edit @fleet, @program, call, time) catch e {
     return @report.add(2, "refused: {e.reason}")
   }
 
@@ -104,6 +103,12 @@ fn Player.perform(edit self, site: Site, operation: Operation, arguments: [Value
   if edit @authors.get(update.origin.id) is some(author) {
     author = author_side(@program, update.origin.id, @fleet.replicas[site])
   }
+}
+
+// Returns the call's update, or none if it made no edit.
+fn run_call(edit fleet: Fleet, program: Program, call: Call, time: Int) -> Frozen<Update>? {
+  operation = program.operations[call.operation]
+  fleet.perform(call.site, program.sites[call.site], operation, call.arguments, time)
 }
 
 fn author_side(program: Program, id: UpdateId, author: Replica) -> Side {
@@ -209,20 +214,20 @@ fn Player.search(edit self, lines: [CallLine], max_calls: Int, time: Int) {
     }
   }
 
-  findings = search(@program, @fleet, lines, max_calls, time, @work)
+  found = search(@program, @fleet, lines, max_calls, time, @work)
   for index, condition in @program.conditions {
-    if findings.stories[index] is some(moves) {
-      story = @rehearse(moves, index, time)
+    if found.breaches[index] is some(breach) {
+      story = @rehearse(breach, index, time)
       @report.add_breakable(condition.name)
       for line in story.lines() { @report.add(2, line) }
-    } else if not findings.has_given_up {
+    } else if not found.has_given_up {
       @report.add(2, "{Value.text(condition.name)} has no new breach")
     }
   }
 
-  if findings.has_given_up { return @report.add_failure("too many stories to try") }
-  if findings.stories.any(story => story is none) {
-    for call in findings.idle {
+  if found.has_given_up { return @report.add_failure("too many stories to try") }
+  if found.breaches.any(breach => breach is none) {
+    for call in found.idle {
       @report.add(2, "never made an update: {call_name(@program, call)}")
     }
   }
@@ -230,7 +235,7 @@ fn Player.search(edit self, lines: [CallLine], max_calls: Int, time: Int) {
 
 // Plays these steps on a copy of the fleet, and returns them with all that the last one prints. The
 // search has copies of its own, so this also checks that they break the condition in a story.
-fn Player.rehearse(self, moves: [Move], condition: Size, time: Int) -> Text {
+fn Player.rehearse(self, breach: Breach, condition: Size, time: Int) -> Text {
   var stand_in = Player {
     program: @program,
     fleet: @fleet,
@@ -239,57 +244,34 @@ fn Player.rehearse(self, moves: [Move], condition: Size, time: Int) -> Text {
     work: @work,
   }
 
-  last = moves.size - 1
-  for at, move in moves[..last] {
-    stand_in.report.add(1, step_for(@program, move).source)
-    stand_in.play_quietly(move, time + at)
+  last = breach.steps.size - 1
+  for at, step in breach.steps[..last] {
+    stand_in.report.add(1, step.heading)
+    fast_forward(edit stand_in.fleet, @program, step.event, time + at)
   }
 
-  site = match moves[last] {
-    :call(call) => call.site
-    :deliver(id, to) => {
-      stand_in.authors[id] = author_side(@program, id, stand_in.fleet.author_as_of(id))
-      to
-    }
+  if breach.steps[last].event is :deliver(id, _) {
+    stand_in.authors[id] = author_side(@program, id, stand_in.fleet.author_as_of(id))
   }
 
-  before = stand_in.broken_at(site)
-  stand_in.play_step(step_for(@program, moves[last]), time + last)
-  if not newly_broken(before, stand_in.broken_at(site)).any(case => case.condition == condition) {
+  before = stand_in.broken_at(breach.site)
+  stand_in.play_step(breach.steps[last], time + last)
+  cases = newly_broken(before, stand_in.broken_at(breach.site))
+  if not cases.any(case => case.condition == condition) {
     panic("the search found that these steps break the condition")
   }
 
   stand_in.report.text
 }
 
-fn Player.play_quietly(edit self, move: Move, time: Int) {
-  match move {
-    :call(call) => {
-      operation = @program.operations[call.operation]
-      _ = @fleet.perform(
-        call.site,
-        @program.sites[call.site],
-        operation,
-        call.arguments,
-        time,
-      ) catch _ {
-        panic("the search found that this call makes an update")
-      }
+// Moves the fleet past a step without working out its report, which would cost far more.
+fn fast_forward(edit fleet: Fleet, program: Program, event: Event, time: Int) {
+  match event {
+    :perform(call) => _ = run_call(edit fleet, program, call, time) catch _ {
+      panic("the search found that this call makes an update")
     }
-    :deliver(id, to) => @fleet.deliver(id, to)
-  }
-}
-
-fn step_for(program: Program, move: Move) -> Step {
-  match move {
-    :call(call) => Step {
-      event: :perform(call.site, call.operation, call.arguments),
-      source: call_name(program, call),
-    }
-    :deliver(id, to) => Step {
-      event: :deliver(id, to),
-      source: "deliver {update_name(program, id)} to {program.sites[to]}",
-    }
+    :deliver(id, to) => fleet.deliver(id, to)
+    else => panic("a search only makes calls and deliveries")
   }
 }
 

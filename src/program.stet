@@ -16,12 +16,13 @@ pub data Program {
 
 pub data Story { name: Text, steps: List<Step> }
 
-// `source` is the step as it was written, without a search's calls.
-pub data Step { event: Event, source: Text }
+// `heading` is the step's own line in a report. That's the step as it was written, without a
+// search's calls, or the text that it narrates.
+pub data Step { event: Event, heading: Text }
 
 pub type Event =
-  | narrate(Text)
-  | perform(Site, operation: Size, arguments: List<Value>)
+  | narrate
+  | perform(Call)
   | disconnect(List<Site>)
   | connect(List<Site>)
   | exchange(List<Site>)
@@ -31,7 +32,7 @@ pub type Event =
   | check(Site, Expression)
   | search(max_calls: Int, List<CallLine>)
 
-// An operation, by its position in the program, that a search may run at a site.
+// An operation, by its position in the program, to be run at a site.
 pub data Call { site: Site, operation: Size, arguments: List<Value> }
 
 // A line of a search, which stands for a call at each of its sites with each choice of arguments.

@@ -3,15 +3,16 @@ import ./budget { Budget, OutOfWork, entry_weight, weight }
 import ./copies { Copies, CopyId, Input }
 import ./fleet { Fleet }
 import ./merge/change { Site, UpdateId }
-import ./program { Call, CallLine, Program }
-import ./wording { call_name }
+import ./program { Call, CallLine, Program, Step }
+import ./wording { call_name, update_name }
 
-pub type Move = call(Call) | deliver(UpdateId, Site)
+// A continuation whose last step breaks a condition at `site`. Each step is a call or a delivery.
+pub data Breach { steps: List<Step>, site: Site }
 
-// `stories` has the steps that break each condition, if any do. `idle` has the calls that never
-// made an update, and only means that if some condition has no story. A search that has given up
-// has the stories that it had settled, and says nothing of the rest.
-pub data Findings { stories: List<List<Move>?>, idle: List<Call> = [], has_given_up: Bool = false }
+// `breaches` has one for each condition that can break. `idle` has the calls that never made an
+// update, and only means that if some condition has no breach. A search that has given up has the
+// breaches that it had settled, and says nothing of the rest.
+pub data SearchResult { breaches: List<Breach?>, idle: List<Call> = [], has_given_up: Bool = false }
 
 // Where a continuation stands: each network's copy, and the time that the next call is given. Time
 // only moves on when it matters, so that calls in another order often lead to the same position.
@@ -24,6 +25,7 @@ data Turn { network: Size, input: Input }
 data Mark { turn: Turn, previous: Size? }
 
 type Explorer {
+  program: read Program,
   calls: [Call],
   // Each network's sites, ordered by the first of them, and then each site's network.
   groups: List<List<Site>>,
@@ -40,32 +42,32 @@ pub fn search(
   max_calls: Int,
   time: Int,
   work: Int,
-) -> Findings {
+) -> SearchResult {
   groups = fleet.links.groups(List.filled_by(program.sites.size, site => site))
   var networks = List<Size>.filled(program.sites.size, 0)
   for network, group in groups {
     for site in group { networks[site] = network }
   }
 
-  var findings = Findings { stories: List.filled(program.conditions.size, none) }
+  var found = SearchResult { breaches: List.filled(program.conditions.size, none) }
   {
     var budget = Budget(work)
     calls = listed_calls(program, lines, edit budget)
     copies = Copies(program, calls, groups.map(group => fleet.replicas[group[0]]), budget)
-    var explorer = Explorer { calls, groups, networks, copies }
+    var explorer = Explorer { program, calls, groups, networks, copies }
     for calls_left in 0..=max_calls {
       start = Position { copies: List.filled_by(groups.size, network => network), calls_left, time }
-      if not explorer.try_round(start, edit findings.stories) { break }
+      if not explorer.try_round(start, edit found.breaches) { break }
     }
 
     for index, call in calls {
-      if not explorer.used_calls.has(index) { findings.idle.push(call) }
+      if not explorer.used_calls.has(index) { found.idle.push(call) }
     }
   } catch OutOfWork(_) {
-    findings.has_given_up = true
+    found.has_given_up = true
   }
 
-  findings
+  found
 }
 
 // A line's calls go by site, then by arguments, the leftmost changing slowest. One that's listed
@@ -94,7 +96,7 @@ fn listed_calls(program: Program, lines: [CallLine], edit budget: Budget) -> Lis
 // Tries the continuations from `start`, shortest first, and then in the order that settles ties.
 // Earlier rounds have tried those with fewer calls, so the first that breaks a condition is the one
 // to report. Returns whether a round with one more call could find more.
-fn Explorer.try_round(edit self, start: Position, edit stories: List<List<Move>?>) -> Bool {
+fn Explorer.try_round(edit self, start: Position, edit breaches: List<Breach?>) -> Bool {
   var trail = List<Mark>(), has_used_every_call = start.calls_left == 0
 
   // Every way to a position has as many steps, so only those in one level can be the same.
@@ -107,9 +109,9 @@ fn Explorer.try_round(edit self, start: Position, edit stories: List<List<Move>?
         outcome = @copies.outcome(position.copies[turn.network], turn.input) else continue
         mark = Mark { turn, previous }
         for condition in outcome.breaks {
-          if stories[condition] is not none { continue }
-          stories[condition] = @story(trail, mark)
-          if stories.all(story => story is not none) { return false }
+          if breaches[condition] is not none { continue }
+          breaches[condition] = @breach(trail, mark)
+          if breaches.all(breach => breach is not none) { return false }
         }
 
         var after = copy position
@@ -177,11 +179,26 @@ fn Explorer.open_networks(self, position: Position) -> List<Size> {
   if with_news.size > position.calls_left { with_news } else { all }
 }
 
-fn Explorer.story(self, trail: [Mark], last: Mark) -> List<Move> {
+fn Explorer.breach(self, trail: [Mark], last: Mark) -> Breach {
   var marks: List<Mark> = [last]
   while marks[marks.size - 1].previous is some(at) { marks.push(trail[at]) }
-  marks.reversed().map(mark => match mark.turn.input {
-    :call(index, _) => Move.call(@calls[index])
-    :delivery(parcel) => Move.deliver(parcel.id, @groups[mark.turn.network][0])
-  })
+  Breach {
+    steps: marks.reversed().map(mark => @step(mark.turn)),
+    site: @groups[last.turn.network][0],
+  }
+}
+
+// The step as a story would have it.
+fn Explorer.step(self, turn: Turn) -> Step {
+  match turn.input {
+    :call(index, _) => Step {
+      event: :perform(@calls[index]),
+      heading: call_name(@program, @calls[index]),
+    }
+    :delivery(parcel) => {
+      to = @groups[turn.network][0]
+      heading = "deliver {update_name(@program, parcel.id)} to {@program.sites[to]}"
+      Step { event: :deliver(parcel.id, to), heading }
+    }
+  }
 }

@@ -12,9 +12,12 @@ const tour = `
 
 fn book(site: Site, guest: Str) -> Call { Call { site, operation: 0, arguments: [:text(guest)] } }
 
-fn first_of(site: Site, to: Site) -> Move { :deliver(UpdateId { site, number: 1 }, to) }
+// The breach whose steps are just what these parse to.
+fn breach_at(site: Site, steps: Str) -> Breach {
+  Breach { steps: parse(tour.replace("\{}", "\{ {steps} }")).stories[0].steps, site }
+}
 
-fn found(apart: [Site], calls: [Call], max_calls: Int) -> Findings {
+fn found(apart: [Site], calls: [Call], max_calls: Int) -> SearchResult {
   program = parse(tour)
   var fleet = Fleet(program.sites.size, program.state)
   fleet.disconnect(apart)
@@ -27,19 +30,21 @@ fn found(apart: [Site], calls: [Call], max_calls: Int) -> Findings {
 
 test "the story has the fewest calls, which go in listed order, and deliveries go by author" {
   (ann, bo) = (book(2, "Ann"), book(1, "Bo"))
-  expect found([0, 1, 2], [ann, bo], 1).stories == [none]
-  expect found([0, 1, 2], [ann, bo], each(2, 3)).stories
-    == [[:call(ann), :call(bo), first_of(1, 2)]]
+  expect found([0, 1, 2], [ann, bo], 1).breaches == [none]
+  expect found([0, 1, 2], [ann, bo], each(2, 3)).breaches
+    == [breach_at(2, `borealis: book("Ann")  aurora: book("Bo")  deliver aurora#1 to borealis`)]
 }
 
 test "sites in contact can't race, and the first of them receives for them all" {
   (ann, bo, cy) = (book(0, "Ann"), book(1, "Bo"), book(2, "Cy"))
-  expect found([0], [bo, cy], 2).stories == [none]
-  expect found([0], [cy, ann], 2).stories == [[:call(cy), :call(ann), first_of(0, 1)]]
+  expect found([0], [bo, cy], 2).breaches == [none]
+  expect found([0], [cy, ann], 2).breaches
+    == [breach_at(1, `borealis: book("Cy")  shore: book("Ann")  deliver shore#1 to aurora`)]
 }
 
 test "a search ends when its calls are all refused, however many it may make" {
-  expect found([0], [book(0, "Ann")], Int.max_value()) == Findings { stories: [none], idle: [] }
+  expect found([0], [book(0, "Ann")], Int.max_value())
+    == SearchResult { breaches: [none], idle: [] }
 }
 
 test "with no calls allowed, none makes an update" {
@@ -82,8 +87,8 @@ test "wherever the work runs out, a search only reports what it would have if it
       break
     }
 
-    for at, story in part.stories { expect story is none or story == whole.stories[at] }
-    settled.add(part.stories.count(story => story is not none))
+    for at, breach in part.breaches { expect breach is none or breach == whole.breaches[at] }
+    settled.add(part.breaches.count(breach => breach is not none))
     work += 1 + work / 200
   }
 
@@ -105,9 +110,9 @@ fn gives_up(body: Str, condition: Str) -> Bool {
     .replace("CONDITION", condition)
   program = parse(source.replace("slow", slow).replace("ten", ten))
   lines = [CallLine { sites: [0], operation: 0, choices: [] }]
-  findings = search(program, Fleet(1, program.state), lines, 1, 0, 100_000)
-  expect findings.stories == [none]
-  findings.has_given_up
+  searched = search(program, Fleet(1, program.state), lines, 1, 0, 100_000)
+  expect searched.breaches == [none]
+  searched.has_given_up
 }
 
 // The work can run out in the middle of a step, and that's neither a refusal nor a breach.
@@ -122,6 +127,6 @@ test gives_up {
 test "calls whose names would be too long to print are too many to try" {
   program = parse(tour.replace("book(", "{"o".repeat(each(1, 100_000))}("))
   lines = [CallLine { sites: [0, 1, 2], operation: 0, choices: [[:text("Ann")]] }]
-  findings = search(program, Fleet(3, program.state), lines, 0, 0, 100_000)
-  expect findings.has_given_up == (program.operations[0].name.size > 1)
+  searched = search(program, Fleet(3, program.state), lines, 0, 0, 100_000)
+  expect searched.has_given_up == (program.operations[0].name.size > 1)
 }

@@ -1,7 +1,7 @@
 import random
 import scan { ParseError }
 import ../merge/change { UpdateId }
-import ../program { CallLine, Event }
+import ../program { Call, CallLine, Event }
 
 const header = `
   sites shore, ship
@@ -9,9 +9,11 @@ const header = `
   operation order(item: text, amount: int, is_urgent: bool) { towels += amount }
   `
 
-fn events(rest: Str) -> List<Event> {
-  parse("{header}\n{rest}").stories.flat_map(story => story.steps.map(step => step.event))
+fn steps_in(rest: Str) -> List<Step> {
+  parse("{header}\n{rest}").stories.flat_map(story => story.steps)
 }
+
+fn events(rest: Str) -> List<Event> { steps_in(rest).map(step => step.event) }
 
 fn mistake(rest: Str) -> Text {
   _ = events(rest) catch e { return "{e.line}:{e.column}: {e.message}" }
@@ -26,9 +28,9 @@ test "each kind of step" {
     }
     `
   expect events(steps) == [
-    :narrate("At sea."),
+    :narrate,
     :disconnect([0, 1]),
-    :perform(1, 0, [:text("soap"), :int(-2), :bool(true)]),
+    :perform(Call { site: 1, operation: 0, arguments: [:text("soap"), :int(-2), :bool(true)] }),
     :send(1, 0),
     :deliver(UpdateId { site: 1, number: 1 }, 0),
     :exchange([1, 0]),
@@ -36,10 +38,13 @@ test "each kind of step" {
     :show,
     :check(1, :literal(:bool(true))),
   ]
+  expect steps_in(steps)[0].heading == "-- At sea."
 }
 
 test "the setup begins every story" {
-  expect events(`setup { show } story "a" { "x" } story "b" {}`) == [:show, :narrate("x"), :show]
+  rest = `setup { show } story "a" { "x" } story "b" {}`
+  expect events(rest) == [:show, :narrate, :show]
+  expect steps_in(rest).map(step => step.heading) == ["show", "-- x", "show"]
 }
 
 expect mistake("")
@@ -155,9 +160,9 @@ test "a site may be named search" {
     }
     `
   steps = parse(source).stories[0].steps
-  expect steps[3].source == "search 2"
+  expect steps[3].heading == "search 2"
   expect steps.map(step => step.event) == [
-    :perform(1, 0, [:int(1)]),
+    :perform(Call { site: 1, operation: 0, arguments: [:int(1)] }),
     :send(1, 0),
     :disconnect([1]),
     :search(2, [CallLine { sites: [1], operation: 0, choices: [[:int(2), :int(-1)]] }]),

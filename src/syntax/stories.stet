@@ -3,7 +3,7 @@ import scan { ParseError }
 import ../merge/change { Site, UpdateId }
 import ../merge/value { Scalar, Value }
 import ../operation { Operation }
-import ../program { CallLine, Event, Program, Step }
+import ../program { Call, CallLine, Event, Program, Step }
 import ./expressions { Scope }
 import ./tokens { Tokens }
 import ./types { Types }
@@ -11,25 +11,27 @@ import ./types { Types }
 pub fn parse_steps(edit input: Tokens, names: Types, scope: Scope, program: Program) -> List<Step> {
   var steps = List<Step>()
   input.consume("\{")
-  while not input.eat("}") {
-    // A site may be named `search`.
-    if input.peek().source == "search" and input.peek(1).source is not ":" | "->" {
-      steps.push(parse_search(edit input, names, program))
-      continue
-    }
-
-    start = input.position
-    event = parse_event(edit input, names, scope, program.operations)
-    steps.push(Step { event, source: input.source_since(start) })
-  }
-
+  while not input.eat("}") { steps.push(parse_step(edit input, names, scope, program)) }
   steps
 }
 
-fn parse_event(edit input: Tokens, names: Types, scope: Scope, operations: [Operation]) -> Event {
+fn parse_step(edit input: Tokens, names: Types, scope: Scope, program: Program) -> Step {
   if input.peek().kind is :text(_) {
-    :narrate(input.text("a text"))
-  } else if input.peek(1).source == ":" {
+    return Step { event: :narrate, heading: "-- {input.text("a text")}" }
+  }
+
+  // A site may be named `search`.
+  if input.peek().source == "search" and input.peek(1).source is not ":" | "->" {
+    return parse_search(edit input, names, program)
+  }
+
+  start = input.position
+  event = parse_event(edit input, names, scope, program.operations)
+  Step { event, heading: input.source_since(start) }
+}
+
+fn parse_event(edit input: Tokens, names: Types, scope: Scope, operations: [Operation]) -> Event {
+  if input.peek(1).source == ":" {
     parse_call(edit input, names, operations)
   } else if input.peek(1).source == "->" {
     from = names.parse_site(edit input)
@@ -88,7 +90,7 @@ fn parse_meeting(edit input: Tokens, names: Types) -> List<Site> {
 fn parse_call(edit input: Tokens, names: Types, operations: [Operation]) -> Event {
   site = names.parse_site(edit input)
   (operation, arguments) = parse_invocation(edit input, operations, parse_argument)
-  :perform(site, operation, arguments)
+  :perform(Call { site, operation, arguments })
 }
 
 // search number { line … }
@@ -104,7 +106,7 @@ fn parse_search(edit input: Tokens, names: Types, program: Program) -> Step {
     fail input.error_at(start + 1, "the number of calls can't be negative")
   }
 
-  source = input.source_since(start)
+  heading = input.source_since(start)
 
   var lines = List<CallLine>()
   input.consume("\{")
@@ -114,7 +116,7 @@ fn parse_search(edit input: Tokens, names: Types, program: Program) -> Step {
     lines.push(CallLine { sites, operation, choices })
   }
 
-  Step { event: :search(max_calls, lines), source }
+  Step { event: :search(max_calls, lines), heading }
 }
 
 // What follows the site of a call. Returns the operation's position, and its arguments.
