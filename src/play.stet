@@ -1,4 +1,5 @@
 // Plays a story at every site, and reports what happens.
+import ./authors { Authors }
 import ./budget { search_work }
 import ./condition { Case, newly_broken, still_broken }
 import ./evaluate { Reader }
@@ -9,7 +10,6 @@ import ./fleet { Fleet }
 import ./meeting { Meeting, Side }
 import ./merge/change { Site, UpdateId, Version }
 import ./merge/inbox { Inbox, Update }
-import ./merge/replica { Replica }
 import ./merge/store { Store }
 import ./merge/value { Value }
 import ./program { Call, CallLine, Event, Program, Step, Story }
@@ -23,10 +23,7 @@ import ./wording {
 type Player {
   program: read Program,
   fleet: Fleet,
-  // For each update that the story delivers by itself, its author's copy just after making it.
-  // That's the other side of the merge, since the author may have moved on by the time that it
-  // arrives.
-  authors: Map<UpdateId, Side?>,
+  authors: Authors,
   // For each site, the cases that have been broken there ever since the start.
   unmended: List<Set<Case>>,
   // What was broken after the last operation, and so is in any copy with just the same updates.
@@ -40,13 +37,9 @@ pub fn play(program: Program, story: Story, work: Int = search_work) -> Report {
   var player = Player {
     program,
     fleet: Fleet(program.sites.size, program.state),
-    authors: Map(),
+    authors: Authors(story.steps),
     unmended: List.filled(program.sites.size, broken_in(program, Store.new())),
     work,
-  }
-
-  for step in story.steps {
-    if step.event is :deliver(id, _) { player.authors[id] = none }
   }
 
   player.report.add(0, "story {Value.text(story.name)}")
@@ -100,9 +93,7 @@ fn Player.perform(edit self, call: Call, time: Int) {
   after = report_operation(edit @report, @program, before, @fleet.replicas[site].store)
   @last_checked = (@fleet.replicas[site].inbox.version, after)
   @forget_mended(network)
-  if edit @authors.get(update.origin.id) is some(author) {
-    author = author_side(@program, update.origin.id, @fleet.replicas[site])
-  }
+  @authors.note(@program, update.origin.id, @fleet.replicas[site])
 }
 
 // Returns the call's update, or none if it made no edit.
@@ -111,17 +102,13 @@ fn run_call(edit fleet: Fleet, program: Program, call: Call, time: Int) -> Froze
   fleet.perform(call.site, program.sites[call.site], operation, call.arguments, time)
 }
 
-fn author_side(program: Program, id: UpdateId, author: Replica) -> Side {
-  Side("{program.sites[id.site]} as of {update_name(program, id)}", author)
-}
-
 // Reports on a `transfer` that brings updates to the networks of `receivers`, and leaves them all
 // with the same ones. `senders` only give.
 fn Player.meet(edit self, receivers: [Site], senders: [Site], transfer: fn(edit Fleet)) {
   groups = @fleet.links.groups(receivers)
   before = groups.map(group => @fleet.replicas[group[0]].inbox)
   broken = groups.map(group => (site_names(@program, group), @broken_at(group[0])))
-  var copies = (groups + @fleet.links.groups(senders)).map(group => {
+  copies = (groups + @fleet.links.groups(senders)).map(group => {
     Side(network_name(@program, group), @fleet.replicas[group[0]])
   })
 
@@ -130,11 +117,12 @@ fn Player.meet(edit self, receivers: [Site], senders: [Site], transfer: fn(edit 
 
   // Each network applies the updates in its own order, so this has to be the one in `before[0]`.
   merged = @fleet.replicas[groups[0][0]]
-  for update in merged.inbox.applied[before[0].applied.size..] {
-    if @authors.get(update.origin.id) is some(some(author)) { copies.push(author) }
-  }
+  applied = merged.inbox.applied[before[0].applied.size..].map(update => update.origin.id)
 
-  meeting = Meeting(copies, merged.store)
+  // An update that none of these copies had applied has come by itself, now or earlier.
+  strays = applied.filter(id => not copies.any(side => side.version.covers(id)))
+  authors = strays.map(id => @authors.side(@program, @fleet, id))
+  meeting = Meeting(copies + authors, merged.store)
   for explanation in explain(@program, meeting) {
     @report.add(2, "merge: {explanation.headline}")
     for detail in explanation.details { @report.add(3, detail) }
@@ -248,10 +236,6 @@ fn Player.rehearse(self, breach: Breach, condition: Size, time: Int) -> Text {
   for at, step in breach.steps[..last] {
     stand_in.report.add(1, step.heading)
     fast_forward(edit stand_in.fleet, @program, step.event, time + at)
-  }
-
-  if breach.steps[last].event is :deliver(id, _) {
-    stand_in.authors[id] = author_side(@program, id, stand_in.fleet.author_as_of(id))
   }
 
   before = stand_in.broken_at(breach.site)
