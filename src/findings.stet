@@ -5,6 +5,8 @@ import ./condition {
 }
 import ./evaluate { Reader }
 import ./meeting { Meeting }
+import ./merge/change { Version }
+import ./merge/replica { Replica }
 import ./merge/store { Store }
 import ./merge/value { Place }
 import ./program { Program }
@@ -15,6 +17,21 @@ import ./wording { calls, listed, reading, summary }
 pub fn broken_in(program: Program, data: Store) -> Set<Case> {
   var reader = Reader { data, state: program.state }
   broken_cases(program.conditions, edit reader)
+}
+
+// Says what's broken in any of a story's copies. It remembers what was broken after the last
+// operation, which is the answer for each copy that has just the same updates.
+pub type Checker { program: read Program, last: (Version, Set<Case>)? = none }
+
+pub fn Checker.new(program: Program) -> Checker { Checker { program } }
+
+pub fn Checker.remember(edit self, replica: Replica, take broken: Set<Case>) {
+  @last = (replica.inbox.version, broken)
+}
+
+pub fn Checker.broken_in(self, replica: Replica) -> Set<Case> {
+  if @last is some((version, broken)) and version == replica.inbox.version { return broken }
+  broken_in(@program, replica.store)
 }
 
 // Every case that's broken in a copy after a step had already failed there before it.

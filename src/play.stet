@@ -1,24 +1,23 @@
 // Plays a story at every site, and reports what happens.
+import ./arrivals { arrivals }
 import ./authors { Authors }
 import ./budget { search_work }
 import ./condition { Case, newly_broken, still_broken }
 import ./evaluate { Reader }
 import ./explain { explain }
 import ./expression { Expression }
-import ./findings { broken_in, report_leftovers, report_meeting, report_operation }
+import ./findings { Checker, broken_in, report_leftovers, report_meeting, report_operation }
 import ./fleet { Fleet }
 import ./meeting { Meeting, Side }
-import ./merge/change { Site, UpdateId, Version }
-import ./merge/inbox { Inbox, Update }
+import ./merge/change { Site }
+import ./merge/inbox { Update }
 import ./merge/store { Store }
 import ./merge/value { Value }
 import ./program { Call, CallLine, Event, Program, Step, Story }
 import ./report { Report }
 import ./search { Breach, search }
-import ./view
-import ./wording {
-  call_name, network_name, reading, site_names, sites_that, update_name, update_names,
-}
+import ./snapshot { report_copies }
+import ./wording { call_name, network_name, reading, site_names, update_name }
 
 type Player {
   program: read Program,
@@ -26,8 +25,7 @@ type Player {
   authors: Authors,
   // For each site, the cases that have been broken there ever since the start.
   unmended: List<Set<Case>>,
-  // What was broken after the last operation, and so is in any copy with just the same updates.
-  last_checked: (Version, Set<Case>)? = none,
+  checker: Checker,
   // The budget of each search.
   work: Int,
   report: Report = Report(),
@@ -39,6 +37,7 @@ pub fn play(program: Program, story: Story, work: Int = search_work) -> Report {
     fleet: Fleet(program.sites.size, program.state),
     authors: Authors(story.steps),
     unmended: List.filled(program.sites.size, broken_in(program, Store.new())),
+    checker: Checker(program),
     work,
   }
 
@@ -91,7 +90,7 @@ fn Player.perform(edit self, call: Call, time: Int) {
 
   @report.add(2, "makes {update_name(@program, update.origin.id)}, {audience}")
   after = report_operation(edit @report, @program, before, @fleet.replicas[site].store)
-  @last_checked = (@fleet.replicas[site].inbox.version, after)
+  @checker.remember(@fleet.replicas[site], after)
   @forget_mended(network)
   @authors.note(@program, update.origin.id, @fleet.replicas[site])
 }
@@ -113,7 +112,10 @@ fn Player.meet(edit self, receivers: [Site], senders: [Site], transfer: fn(edit 
   })
 
   transfer(edit @fleet)
-  for at, group in groups { @report_arrivals(group, before[at]) }
+  for at, group in groups {
+    after = @fleet.replicas[group[0]].inbox
+    for line in arrivals(@program, group, before[at], after) { @report.add(2, line) }
+  }
 
   // Each network applies the updates in its own order, so this has to be the one in `before[0]`.
   merged = @fleet.replicas[groups[0][0]]
@@ -137,49 +139,6 @@ fn Player.forget_mended(edit self, sites: [Site]) {
   if sites.all(site => @unmended[site].is_empty()) { return }
   broken = @broken_at(sites[0])
   for site in sites { @unmended[site] = still_broken(@unmended[site], broken) }
-}
-
-fn Player.report_arrivals(edit self, group: [Site], before: Inbox) {
-  after = @fleet.replicas[group[0]].inbox
-  applied = after.applied[before.applied.size..].map(update => update.origin.id)
-  was_waiting = waiting_ids(before)
-  is_waiting = waiting_ids(after)
-  held = after.waiting.filter(update => not was_waiting.has(update.origin.id))
-  var lines = List<Text>()
-  if not applied.is_empty() {
-    lines.push(
-      "{sites_that(@program, group, "applies", "apply")} {update_names(@program, applied)}"
-    )
-  }
-
-  for update in held {
-    missing = ids_in(update.origin.seen)
-      .filter(id => not after.version.covers(id) and not is_waiting.has(id))
-    name = update_name(@program, update.origin.id)
-    lines.push(
-      "{sites_that(@program, group, "holds", "hold")} {name} back, waiting for {update_names(@program, missing)}"
-    )
-  }
-
-  if lines.is_empty() {
-    lines.push("{sites_that(@program, group, "gets", "get")} nothing new")
-  }
-
-  for line in lines { @report.add(2, line) }
-}
-
-// Asking an inbox about each id in turn would search all that's waiting each time.
-fn waiting_ids(inbox: Inbox) -> Set<UpdateId> {
-  Set.of(inbox.waiting.map(update => update.origin.id))
-}
-
-fn ids_in(version: Version) -> List<UpdateId> {
-  var ids = List<UpdateId>()
-  for site, count in version.counts {
-    for number in 1..=count { ids.push(UpdateId { site, number }) }
-  }
-
-  ids
 }
 
 fn Player.check(edit self, site: Site, test: Expression) {
@@ -229,6 +188,7 @@ fn Player.rehearse(self, breach: Breach, condition: Size, time: Int) -> Text {
     fleet: @fleet,
     authors: @authors,
     unmended: @unmended,
+    checker: Checker(@program),
     work: @work,
   }
 
@@ -259,36 +219,6 @@ fn fast_forward(edit fleet: Fleet, program: Program, event: Event, time: Int) {
   }
 }
 
-fn Player.broken_at(self, site: Site) -> Set<Case> {
-  replica = @fleet.replicas[site]
-  if @last_checked is some((version, broken)) and version == replica.inbox.version { return broken }
-  broken_in(@program, replica.store)
-}
+fn Player.broken_at(self, site: Site) -> Set<Case> { @checker.broken_in(@fleet.replicas[site]) }
 
-// Sites are shown together if they have applied the same updates and their data reads the same.
-fn Player.show_copies(edit self) {
-  made = ids_in(Version {
-    counts: List.filled_by(
-      @program.sites.size,
-      site => @fleet.replicas[site].inbox.version.count(site),
-    ),
-  })
-
-  var copies = Map<(List<UpdateId>, List<Text>), List<Site>>()
-  for site, replica in @fleet.replicas {
-    lacking = made.filter(id => not replica.inbox.version.covers(id))
-    copies.get_or_insert((lacking, view.outline(replica.store, @program.state)), []).push(site)
-  }
-
-  for (lacking, outline), sites in copies {
-    progress = if lacking.is_empty() {
-      "up to date"
-    } else {
-      "without {update_names(@program, lacking)}"
-    }
-
-    @report.add(2, "at {site_names(@program, sites)} ({progress})")
-    for line in outline { @report.add(3, line) }
-    for case in @broken_at(sites[0]) { @report.add(3, "! breaks {case.name(@program.conditions)}") }
-  }
-}
+fn Player.show_copies(edit self) { report_copies(edit @report, @program, @fleet, @checker) }

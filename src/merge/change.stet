@@ -26,6 +26,16 @@ pub fn Version.includes(self, other: Version) -> Bool {
   true
 }
 
+// The updates that this covers, in order.
+pub fn Version.ids(self) -> List<UpdateId> {
+  var ids = List<UpdateId>()
+  for site, count in @counts {
+    for number in 1..=count { ids.push(UpdateId { site, number }) }
+  }
+
+  ids
+}
+
 // Counts one more update from `site`.
 pub fn Version.advance(edit self, site: Site) {
   claim every other: Site {
