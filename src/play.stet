@@ -2,7 +2,7 @@
 import ./arrivals { arrivals }
 import ./authors { Authors }
 import ./budget { search_work }
-import ./condition { Case, newly_broken, still_broken }
+import ./condition { Case, still_broken }
 import ./evaluate { Reader }
 import ./explain { explain }
 import ./expression { Expression }
@@ -13,13 +13,14 @@ import ./merge/change { Site }
 import ./merge/inbox { Update }
 import ./merge/store { Store }
 import ./merge/value { Value }
-import ./program { Call, CallLine, Event, Program, Step, Story }
+import ./program { Call, CallLine, Program, Step, Story }
+import ./rehearsal { Start, report_search }
 import ./report { Report }
-import ./search { Breach, search }
+import ./search { search }
 import ./snapshot { report_copies }
-import ./wording { call_name, network_name, reading, site_names, update_name }
+import ./wording { network_name, reading, site_names, update_name }
 
-type Player {
+pub type Player {
   program: read Program,
   fleet: Fleet,
   authors: Authors,
@@ -27,8 +28,8 @@ type Player {
   unmended: List<Set<Case>>,
   checker: Checker,
   // The budget of each search.
-  work: Int,
-  report: Report = Report(),
+  work: Int = search_work,
+  pub readonly report: Report = Report(),
 }
 
 pub fn play(program: Program, story: Story, work: Int = search_work) -> Report {
@@ -50,7 +51,14 @@ pub fn play(program: Program, story: Story, work: Int = search_work) -> Report {
   player.report
 }
 
-fn Player.play_step(edit self, step: Step, time: Int) {
+// Takes over partway through a story, with an empty report, and with nothing counted as having been
+// broken from the start.
+pub fn Player.resume(program: Program, take fleet: Fleet, take authors: Authors) -> Player {
+  unmended = List.filled(program.sites.size, Set<Case>())
+  Player { program, fleet, authors, unmended, checker: Checker(program) }
+}
+
+pub fn Player.play_step(edit self, step: Step, time: Int) {
   @report.add(1, step.heading)
   match step.event {
     :narrate => {}
@@ -96,7 +104,7 @@ fn Player.perform(edit self, call: Call, time: Int) {
 }
 
 // Returns the call's update, or none if it made no edit.
-fn run_call(edit fleet: Fleet, program: Program, call: Call, time: Int) -> Frozen<Update>? {
+pub fn run_call(edit fleet: Fleet, program: Program, call: Call, time: Int) -> Frozen<Update>? {
   operation = program.operations[call.operation]
   fleet.perform(call.site, program.sites[call.site], operation, call.arguments, time)
 }
@@ -155,70 +163,14 @@ fn Player.search(edit self, lines: [CallLine], max_calls: Int, time: Int) {
   claim identical(self, Player { ..old self, report: @report })
   claim @report.has_the_breaches_of(old @report)
 
-  for group in @fleet.links.groups(List.filled_by(@program.sites.size, site => site)) {
-    if group.size > 1 {
-      @report.add(2, "{site_names(@program, group)} stay in contact")
-    }
-  }
-
   found = search(@program, @fleet, lines, max_calls, time, @work)
-  for index, condition in @program.conditions {
-    if found.breaches[index] is some(breach) {
-      story = @rehearse(breach, index, time)
-      @report.add_breakable(condition.name)
-      for line in story.lines() { @report.add(2, line) }
-    } else if not found.has_given_up {
-      @report.add(2, "{Value.text(condition.name)} has no new breach")
-    }
-  }
-
-  if found.has_given_up { return @report.add_failure("too many stories to try") }
-  if found.breaches.any(breach => breach is none) {
-    for call in found.idle {
-      @report.add(2, "never made an update: {call_name(@program, call)}")
-    }
-  }
+  report_search(
+    edit @report,
+    Start { program: @program, fleet: @fleet, authors: @authors, time },
+    found,
+  )
 }
 
-// Plays these steps on a copy of the fleet, and returns them with all that the last one prints. The
-// search has copies of its own, so this also checks that they break the condition in a story.
-fn Player.rehearse(self, breach: Breach, condition: Size, time: Int) -> Text {
-  var stand_in = Player {
-    program: @program,
-    fleet: @fleet,
-    authors: @authors,
-    unmended: @unmended,
-    checker: Checker(@program),
-    work: @work,
-  }
-
-  last = breach.steps.size - 1
-  for at, step in breach.steps[..last] {
-    stand_in.report.add(1, step.heading)
-    fast_forward(edit stand_in.fleet, @program, step.event, time + at)
-  }
-
-  before = stand_in.broken_at(breach.site)
-  stand_in.play_step(breach.steps[last], time + last)
-  cases = newly_broken(before, stand_in.broken_at(breach.site))
-  if not cases.any(case => case.condition == condition) {
-    panic("the search found that these steps break the condition")
-  }
-
-  stand_in.report.text
-}
-
-// Moves the fleet past a step without working out its report, which would cost far more.
-fn fast_forward(edit fleet: Fleet, program: Program, event: Event, time: Int) {
-  match event {
-    :perform(call) => _ = run_call(edit fleet, program, call, time) catch _ {
-      panic("the search found that this call makes an update")
-    }
-    :deliver(id, to) => fleet.deliver(id, to)
-    else => panic("a search only makes calls and deliveries")
-  }
-}
-
-fn Player.broken_at(self, site: Site) -> Set<Case> { @checker.broken_in(@fleet.replicas[site]) }
+pub fn Player.broken_at(self, site: Site) -> Set<Case> { @checker.broken_in(@fleet.replicas[site]) }
 
 fn Player.show_copies(edit self) { report_copies(edit @report, @program, @fleet, @checker) }
