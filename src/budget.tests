@@ -1,6 +1,5 @@
 // Where a search gives up.
-import ./play { play }
-import ./syntax/parser { parse }
+import ./helpers { report_of, with_story }
 
 // The operations fail, loop, and read enough to be remembered, and so do the conditions. One of
 // those never breaks, so no search stops early.
@@ -17,11 +16,10 @@ const deck_chairs = `
 
 // Returns the smallest budget with which the search in these steps finishes.
 fn work_needed(steps: Str) -> Int {
-  program = parse("{deck_chairs} story \"s\" \{ {steps} }")
   var low = 0, high = 2_000_000
   while low < high {
     work = (low + high) / 2
-    if play(program, program.stories[0], work).text.contains("too many stories") {
+    if report_of(with_story(deck_chairs, steps), work).text.contains("too many stories") {
       low = work + 1
     } else {
       high = work

@@ -1,14 +1,5 @@
 // What comes of a `clear` that meets edits which its author hadn't seen.
-import ./play { play }
-import ./syntax/parser { parse }
-
-// Plays a story, in which every `expect` has to hold, and returns its report.
-fn played(declarations: Str, steps: Str) -> Text {
-  program = parse("sites a, b, c {declarations} story \"s\" \{ {steps} }")
-  report = play(program, program.stories[0]).text
-  expect report.lines().filter(line => line.contains("FAILED") or line.contains("refused")) == []
-  report
-}
+import ./helpers { played_smoothly }
 
 const towels = `
   state { towels: counter }
@@ -22,12 +13,12 @@ test "two sites that clear a counter don't take it below 0, or lose an order tha
     exchange a, b  expect a: towels == 0
     connect all  expect a: towels == 4
     `
-  expect played(towels, steps).lines().filter(line => line.contains("merge:"))
+  expect played_smoothly(towels, steps).lines().filter(line => line.contains("merge:"))
     == ["    merge: towels is 4, since a clear takes only what it had seen"]
 }
 
 test "a clear that's delivered again takes nothing more" {
-  _ = played(
+  _ = played_smoothly(
     towels,
     "a: order(10)  a: ship()  b: order(4)  deliver a#2 to b  expect b: towels == 4",
   )
@@ -35,7 +26,7 @@ test "a clear that's delivered again takes nothing more" {
 
 test "a counter's explanation leaves out what was cleared" {
   steps = "disconnect all  a: order(10)  a: ship()  a: order(3)  b: order(4)  connect all"
-  expect played(towels, steps).contains(
+  expect played_smoothly(towels, steps).contains(
     "towels is 7, since a counter adds up every site's changes\n      +3 from a#3\n      +4 from b#1\n"
   )
 }
@@ -55,7 +46,7 @@ test "a clear takes every value that it saw, even a hidden one, and no other, wh
     a: drop()  expect a: size(deck) == 0
     connect all  expect b: deck == 5
     `
-  _ = played(rules, steps)
+  _ = played_smoothly(rules, steps)
 }
 
 fn stock(bias: Str) -> Text {
@@ -69,7 +60,7 @@ fn stock(bias: Str) -> Text {
 
 test "a clear doesn't bring back an entry that's removed meanwhile, or count as its rival" {
   steps = `a: give(5)  disconnect all  a: delist()  b: empty()  connect all  expect b: stock == {}`
-  expect not played(stock(each("add wins", "remove wins")), steps).contains("merge:")
+  expect not played_smoothly(stock(each("add wins", "remove wins")), steps).contains("merge:")
 }
 
 test "an entry that only an unseen edit brought back goes when that's cleared" {
@@ -77,7 +68,7 @@ test "an entry that only an unseen edit brought back goes when that's cleared" {
     a: give(5)  disconnect all  a: delist()  b: give(2)  connect all  expect a: stock["tea"] == 2
     a: empty()  expect a: stock == {}
     `
-  _ = played(stock("add wins"), steps)
+  _ = played_smoothly(stock("add wins"), steps)
 }
 
 test "so does one whose last member is removed" {
@@ -92,14 +83,14 @@ test "so does one whose last member is removed" {
     a: cancel("Bo")  expect a: tours == {"Wine"}
     a: cancel("Cy")  expect a: tours == {}
     `
-  _ = played(tours, steps)
+  _ = played_smoothly(tours, steps)
 }
 
 test "a search finds that subtracting a tally twice overdraws it, and that clearing it doesn't" {
   rules = `condition "never negative" { towels >= 0 }`
   steps = "a: order(10)  disconnect all  search 3 \{ all: ship()  a: order(1) }"
-  report = played("{towels} {rules}", steps)
+  report = played_smoothly("{towels} {rules}", steps)
   expect report.contains("has no new breach") and not report.contains("never made an update")
-  expect played("{towels.replace("clear towels", "towels -= towels")} {rules}", steps)
+  expect played_smoothly("{towels.replace("clear towels", "towels -= towels")} {rules}", steps)
     .contains("can break")
 }

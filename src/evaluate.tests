@@ -1,13 +1,10 @@
-import ./merge/change { Action }
-import ./merge/replica { Replica }
+import ./helpers { merged, scope_of }
 import ./merge/value { Key }
 import ./syntax/expressions { Scope }
 import ./syntax/tokens { Tokens }
-import ./syntax/types { parse_sites }
 
 const fields = `
-  sites shore
-  {
+  state {
     stock: map<text, counter, add wins>
     room: register<text, keep all>
     deck: register<int, keep all>
@@ -18,7 +15,7 @@ const fields = `
 
 // Each change comes from a different site, so the two rooms compete.
 fn sample_data() -> Store {
-  changes: List<(Place, Action)> = [
+  merged([
     ([Key { number: 0 }, Key { text: "soap" }], :adjust(5)),
     ([Key { number: 0 }, Key { text: "soap" }], :adjust(-7)),
     ([Key { number: 0 }, Key { text: "tea" }], :adjust(12)),
@@ -27,23 +24,13 @@ fn sample_data() -> Store {
     ([Key { number: 2 }], :write(:int(9))),
     ([Key { number: 4 }], :adjust(Int.max_value())),
     ([Key { number: 4 }], :adjust(1)),
-  ]
-
-  var together = Replica.new()
-  for site, (place, action) in changes {
-    var draft = Replica.new().draft(site, site, "")
-    draft.make(place, action)
-    together.receive(Frozen.of(draft.update))
-  }
-
-  together.store
+  ])
 }
 
 fn answer(source: Str) -> Text {
-  var declarations = Tokens(fields), input = Tokens(source)
-  types = parse_sites(edit declarations)
-  scope = Scope { state: Frozen.of(types.parse_fields(edit declarations, [])), has_here: true }
-  (expression, _) = scope.parse_any_value(edit input)
+  scope = scope_of(fields)
+  var input = Tokens(source)
+  (expression, _) = Scope { ..scope, has_here: true }.parse_any_value(edit input)
   data = sample_data()
   state: Shape = :record(scope.state)
   var reader = Reader { data, state, here: "shore" }

@@ -1,18 +1,4 @@
-import ./play { play }
-import ./syntax/parser { parse }
-
-// Plays a story, and returns just the explanations in its report.
-fn explained(declarations: Str, steps: Str) -> Text {
-  program = parse("sites a, b, c {declarations} story \"s\" \{ {steps} }")
-  report = play(program, program.stories[0]).text
-  var kept = List<Str>(), is_inside = false
-  for line in report.lines() {
-    is_inside = line.starts_with("    merge: ") or (is_inside and line.starts_with("      "))
-    if is_inside { kept.push(line[4..].trim_prefix("merge: ")) }
-  }
-
-  kept.join("\n")
-}
+import ./helpers { explained }
 
 fn register(winner: Str) -> Text {
   "state \{ deck: register<int, {winner}> } operation move(to: int) \{ deck = to }"

@@ -1,8 +1,6 @@
-import ./play { play }
-import ./syntax/parser { parse }
+import ./helpers { report_at_abc }
 
 const talks = `
-  sites a, b, c
   record Talk { seats: register<int, keep all>  guests: set<text, add wins> }
   state { talks: map<int, Talk, add wins>  current: register<int, keep all> }
   operation open(id: int, seats: int) { talks[id].seats = seats }
@@ -15,14 +13,13 @@ const talks = `
 const room = `condition "room" { all(id in talks: size(talks[id].guests) <= talks[id].seats) }`
 const no_bo = `condition "no Bo" { all(guest in talks[current].guests: guest != "Bo") }`
 
-fn report_of(conditions: Str, steps: Str) -> Report {
-  program = parse("{talks} {conditions} story \"s\" \{ {steps} }")
-  play(program, program.stories[0])
+fn talks_report(conditions: Str, steps: Str) -> Report {
+  report_at_abc("{talks} {conditions}", steps)
 }
 
 // Just the first line of each finding, and the verdict.
 fn findings(conditions: Str, steps: Str) -> List<Text> {
-  lines = report_of(conditions, steps).text.lines().map(line => "{line.trim()}")
+  lines = talks_report(conditions, steps).text.lines().map(line => "{line.trim()}")
   lines.filter(
     line => ["BROKEN", "mended", "arrives", "result"].any(word => line.starts_with(word))
   )
@@ -31,7 +28,7 @@ fn findings(conditions: Str, steps: Str) -> List<Text> {
 const last_seat = `a: open(1, 1)  disconnect all  a: book(1, "Ann")  b: book(1, "Bo")`
 
 test "a merge that breaks a condition is shown with each side's data, and the updates to blame" {
-  report = report_of(room, "{last_seat}  a: open(2, 5)  connect all")
+  report = talks_report(room, "{last_seat}  a: open(2, 5)  connect all")
   expect report.has_problems() and report.text.contains("      ! breaks \"room\" for id = 1\n")
   expect report.text.contains(`
         BROKEN BY MERGING: "room" for id = 1
@@ -72,7 +69,7 @@ test "a site that's merely behind doesn't excuse a merge" {
 
 test "a late update is judged by its author's copy at the time" {
   broke_later = `b: book(1, "Cy")  deliver b#1 to a`
-  expect report_of(room, "{last_seat}  {broke_later}").text
+  expect talks_report(room, "{last_seat}  {broke_later}").text
     .contains("it held at a and at b as of b#1, but")
 
   mended_later = `a: open(1, 0)  disconnect all  b: book(1, "Bo")  b: leave(1, "Bo")  a: start(1)  deliver b#1 to a`
@@ -81,16 +78,17 @@ test "a late update is judged by its author's copy at the time" {
 
 test "three sites may break together what no two would" {
   steps = `a: open(1, 2)  disconnect all  a: book(1, "Ann")  b: book(1, "Bo")  c: book(1, "Cy")`
-  expect not report_of(room, "{steps}  exchange a, b").has_problems()
-  expect report_of(room, "{steps}  exchange all").text.contains("it held at a, at b and at c, but")
+  expect not talks_report(room, "{steps}  exchange a, b").has_problems()
+  expect talks_report(room, "{steps}  exchange all").text
+    .contains("it held at a, at b and at c, but")
 }
 
 test "a condition that's left without an answer is broken" {
-  expect report_of(
+  expect talks_report(
     room,
     "a: open(1, 1)  disconnect b  a: open(1, 2)  b: open(1, 3)  connect all",
   ).text.contains("but now talks[1].seats has the competing values \{2, 3}")
-  expect report_of(
+  expect talks_report(
     room,
     "a: open(1, 1)  disconnect b  a: cancel(1)  b: book(1, \"Bo\")  connect all",
   ).text.contains("but now talks[1].seats has no value")
@@ -99,14 +97,14 @@ test "a condition that's left without an answer is broken" {
 test "the update that brought an entry back is among the causes, though the test didn't read it" {
   seated = `condition "seated" { all(id in talks: size(talks[id].seats) == 1) }`
   report =
-    report_of(seated, `a: open(1, 1)  disconnect b  a: cancel(1)  b: book(1, "Bo")  connect all`)
+    talks_report(seated, `a: open(1, 1)  disconnect b  a: cancel(1)  b: book(1, "Bo")  connect all`)
   expect report.text.contains("1 wasn't in talks at a+c\n")
   expect report.text.contains(`caused by a#2 cancel(1) and b#1 book(1, "Bo")`)
 }
 
 test "the update that chose which collection to go through is among the causes" {
   steps = `a: start(1)  disconnect all  a: start(2)  b: book(2, "Bo")  connect a, b`
-  expect report_of(no_bo, steps).text.contains(`
+  expect talks_report(no_bo, steps).text.contains(`
           current: 2
             was 2 at a
             was 1 at b
@@ -118,7 +116,7 @@ test "the update that chose which collection to go through is among the causes" 
 
 test "the updates behind a listed member are its causes" {
   few = `condition "few" { all(n in {size(talks)}: n < 2) }`
-  expect report_of(few, "disconnect all  a: open(1, 1)  b: open(2, 1)  connect a, b").text
+  expect talks_report(few, "disconnect all  a: open(1, 1)  b: open(2, 1)  connect a, b").text
     .contains("caused by a#1 open(1, 1) and b#1 open(2, 1)\n")
 }
 
@@ -193,19 +191,19 @@ test "so is a site where a condition never held, though it was broken and mended
 test "a test of one member isn't put down to what happened to the others" {
   offered = `condition "offered" { size(current) == 0 or current in talks }`
   steps = `a: open(1, 1)  disconnect all  a: open(2, 1)  a: cancel(1)  b: open(3, 1)  b: start(1)`
-  expect report_of(offered, "{steps}  connect a, b").text
+  expect talks_report(offered, "{steps}  connect a, b").text
     .contains("caused by a#3 cancel(1) and b#2 start(1)\n")
 }
 
 test "a count of entries isn't put down to an edit inside one that every side had" {
   few = `condition "few" { size(talks) <= 2 }`
   steps = `a: open(1, 1)  disconnect all  a: book(1, "Ann")  a: open(2, 1)  b: open(3, 1)`
-  expect report_of(few, "{steps}  connect a, b").text
+  expect talks_report(few, "{steps}  connect a, b").text
     .contains("caused by a#3 open(2, 1) and b#1 open(3, 1)\n")
 }
 
 test "a breach isn't put down to a write that left a value as every side had it" {
-  expect report_of(room, "{last_seat}  b: open(1, 1)  connect all").text
+  expect talks_report(room, "{last_seat}  b: open(1, 1)  connect all").text
     .contains("caused by a#2 book(1, \"Ann\") and b#1 book(1, \"Bo\")\n")
 }
 
@@ -248,8 +246,8 @@ test "naming what's stored through a list changes nothing in the report, however
     `count(id in {1, 2}: talks == {1, 2})`,
   )
   (number, limit) = (wrapped(core, wrappers), each(0, 2, 3))
-  expect report_of("condition \"c\" \{ all(x in \{{number}}: x < {limit}) }", two_talks).text
-    == report_of("condition \"c\" \{ {number} < {limit} }", two_talks).text
+  expect talks_report("condition \"c\" \{ all(x in \{{number}}: x < {limit}) }", two_talks).text
+    == talks_report("condition \"c\" \{ {number} < {limit} }", two_talks).text
 }
 
 test "a list that reads no stored data goes member by member, however it's worked out" (
@@ -274,7 +272,7 @@ test "each case lists all that it read, even what an earlier case had already ad
   few = "condition \"few\" \{ all(id in talks: {total} < 6) }"
   opened = "a: open(1, 1)  a: open(2, 1)  a: open(3, 1)  a: open(4, 1)  disconnect b"
   last = each(`a: book(2, "Bo")`, `b: book(2, "Bo")  connect all`)
-  report = report_of(few, "{opened}  a: book(1, \"Ann\")  {last}").text
+  report = talks_report(few, "{opened}  a: book(1, \"Ann\")  {last}").text
   breaches = report.cut_text("  in the end").0.split_text("    BROKEN BY ").list()[1..]
   expect breaches.size == 4
   for breach in breaches {

@@ -1,6 +1,7 @@
 // Plays random stories, and compares them with a slow model that's written from README.md's words.
 // The model keeps plain sets of who has seen what, and calls nothing of the program's.
 import random
+import ./helpers { report_of, with_story }
 import ./play { play }
 import ./syntax/parser { parse }
 
@@ -167,8 +168,7 @@ fn blamed_steps(report: Str) -> List<Int> {
 fn check_story(seed: u64) -> World {
   var rng = random.new(seed), world = World {}
   for _ in 0..40 { world.take_step(edit rng) }
-  program = parse("{declarations} story \"random\" \{ {world.story.join("\n")} }")
-  report = play(program, program.stories[0]).text
+  report = report_of(with_story(declarations, world.story.join("\n"))).text
   expect report.lines().filter(line => line.contains("FAILED")) == []
   expect blamed_steps(report) == world.breaking_steps
   world

@@ -1,13 +1,11 @@
 import scan { ParseError }
+import ./helpers { scope_of }
 import ./merge/replica { Replica }
-import ./syntax/expressions { Scope }
 import ./syntax/operations { parse_operation }
 import ./syntax/tokens { Tokens }
-import ./syntax/types { parse_sites }
 
 const fields = `
-  sites shore
-  {
+  state {
     stock: map<text, counter, add wins>
     rooms: map<int, register<text, keep all>, remove wins>
     teams: map<text, set<text, remove wins>, add wins>
@@ -17,9 +15,8 @@ const fields = `
 // Runs `body` with n = 3 on empty data. Returns what the data then holds, or why it didn't run.
 fn outcome(body: Str) -> Text {
   source = "try(n: int) \{ {body} }"
-  var declarations = Tokens(fields), input = Tokens(source)
-  types = parse_sites(edit declarations)
-  scope = Scope { state: Frozen.of(types.parse_fields(edit declarations, [])) }
+  var input = Tokens(source)
+  scope = scope_of(fields)
   operation = parse_operation(edit input, scope) catch ParseError(e) { return e.message }
 
   state: Shape = :record(scope.state)

@@ -1,4 +1,4 @@
-import ./syntax/parser { parse }
+import ./helpers { played, with_story }
 
 const header = `
   sites shore, aurora, borealis
@@ -10,11 +10,6 @@ const header = `
   }
   `
 
-fn played(steps: Str) -> Text {
-  program = parse("{header} story \"s\" \{ {steps} }")
-  play(program, program.stories[0]).text.trim_end()
-}
-
 test "updates arrive late, out of order and twice" {
   steps = `
     shore: stock(10)
@@ -25,7 +20,7 @@ test "updates arrive late, out of order and twice" {
     show
     aurora -> shore  aurora -> shore
     `
-  expect played(steps) == `
+  expect played(with_story(header, steps)).0 == `
     story "s"
       shore: stock(10)
         makes shore#1, which reaches aurora and borealis
@@ -64,9 +59,8 @@ test "updates arrive late, out of order and twice" {
 }
 
 test "a refused operation leaves no trace, and the story goes on after a failed step" {
-  expect played(
-    "shore: issue(1)  shore: stock(0)  deliver shore#1 to aurora  expect shore: towels < 0"
-  ) == `
+  steps = "shore: issue(1)  shore: stock(0)  deliver shore#1 to aurora  expect shore: towels < 0"
+  expect played(with_story(header, steps)).0 == `
     story "s"
       shore: issue(1)
         refused: not enough towels
@@ -97,13 +91,8 @@ const endless = `
   }
   `
 
-fn played_with(source: Str, work: Int) -> Text {
-  program = parse(source)
-  play(program, program.stories[0], work).text.trim_end()
-}
-
 test "a search that gives up reports the breaches that it has settled, and the next starts afresh" {
-  expect played_with(endless, 100_000) == `
+  expect played(endless, 100_000).0 == `
     story "s"
       search 1000
         shore and ship stay in contact
@@ -139,6 +128,6 @@ test "a search that gives up reports the breaches that it has settled, and the n
 }
 
 test "a search stops once every condition can break, however many calls it may make" {
-  report = played_with(endless.replace("towels >= 0", "towels < 5"), 100_000)
+  (report, _) = played(endless.replace("towels >= 0", "towels < 5"), 100_000)
   expect report.contains(`"some are left" can break`) and not report.contains("FAILED")
 }

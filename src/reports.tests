@@ -1,14 +1,5 @@
 // Whole programs of one story, and all that's reported of them.
-import ./play { play }
-import ./syntax/parser { parse }
-
-type Outcome = ok | went_wrong
-
-fn played(source: Str) -> (Text, Outcome) {
-  program = parse(source)
-  report = play(program, program.stories[0])
-  (report.text.trim_end(), if report.has_problems() { :went_wrong } else { :ok })
-}
+import ./helpers { played }
 
 test "two ships lose contact when the shore that joined them is disconnected" {
   source = `

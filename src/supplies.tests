@@ -1,14 +1,12 @@
 // examples/supplies.meet says that its conditions hold however the copies meet.
 import random
-import ./play { play }
-import ./syntax/parser { parse }
+import ./helpers { report_of, with_story }
 
 const example: [u8] = embed "../examples/supplies.meet"
 
 // Plays the example's setup and these steps, and returns the breaches that are reported.
 fn breaches(steps: Str) -> List<Text> {
-  program = parse("{example.utf8_lossy()}\nstory \"extra\" \{ {steps} }")
-  report = play(program, program.stories[program.stories.size - 1])
+  report = report_of(with_story(example.utf8_lossy(), steps))
   report.text.lines().filter(line => line.contains("BROKEN")).map(line => "{line}")
 }
 

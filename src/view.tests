@@ -1,18 +1,5 @@
-import ./merge/change { Action }
-import ./merge/replica { Replica }
+import ./helpers { merged }
 import ./shape { Field }
-
-// Merges changes that each come from a different site, none of which saw another.
-fn merged(changes: [(List<Key>, Action)]) -> Store {
-  var together = Replica.new()
-  for site, (place, action) in changes {
-    var draft = Replica.new().draft(site, site, "")
-    draft.make(place, action)
-    together.receive(Frozen.of(draft.update))
-  }
-
-  together.store
-}
 
 fn with_field(name: Str, take shape: Shape) -> Shape { :record(Frozen.of([Field { name, shape }])) }
 

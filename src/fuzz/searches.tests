@@ -1,16 +1,14 @@
 // Puts a search in random stories, and compares all that it prints with the model's findings.
 import random
-import ../play { play }
-import ../syntax/parser { parse }
+import ../helpers { report_of }
 import ./continuations { Call, Survey }
 import ./history { sites_listed }
 import ./world { World }
 
 // Returns the lines that each step prints, with its own first. The ending and the result follow.
-fn played(world: World, steps: [Text]) -> List<List<Text>> {
-  program = parse(world.source_with(steps))
+fn lines_by_step(world: World, steps: [Text]) -> List<List<Text>> {
   var blocks = List<List<Text>>()
-  for line in play(program, program.stories[0]).text.lines()[1..] {
+  for line in report_of(world.source_with(steps)).text.lines()[1..] {
     if not line.starts_with("    ") { blocks.push([]) }
     blocks[blocks.size - 1].push(line)
   }
@@ -62,7 +60,7 @@ fn check_search(seed: u64, has_clears: Bool = false) -> List<Text> {
     }
 
     // Pasted in the search's place, the steps report a breach of this condition at the last one.
-    last = played(world, earlier + best.steps)[earlier.size + best.steps.size - 1][1..]
+    last = lines_by_step(world, earlier + best.steps)[earlier.size + best.steps.size - 1][1..]
     expect last.any(line => {
       line.contains(": {name}") and (line.contains("BROKEN BY") or line.contains("already broken"))
     })
@@ -81,7 +79,7 @@ fn check_search(seed: u64, has_clears: Bool = false) -> List<Text> {
   // The story goes on, and all but its result is as it would be without the search.
   for _ in 0..6 { world.take_step(edit rng) }
   later = world.steps[earlier.size..].map(step => step.source)
-  var report = played(world, earlier + later)
+  var report = lines_by_step(world, earlier + later)
   verdict = report[report.size - 1][0].trim_prefix("  result: ")
   problems = if verdict == "ok" and not breakable.is_empty() {
     breakable
@@ -93,7 +91,7 @@ fn check_search(seed: u64, has_clears: Bool = false) -> List<Text> {
   report.insert(earlier.size, expected)
 
   search = "search {max_calls} \{ {calls.map(call => call.source()).join("  ")} }"
-  expect played(world, earlier + [search] + later) == report
+  expect lines_by_step(world, earlier + [search] + later) == report
   expected
 }
 

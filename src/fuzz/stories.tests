@@ -1,6 +1,5 @@
 // Plays random programs, and compares their reports with the model's.
-import ../play { play }
-import ../syntax/parser { parse }
+import ../helpers { report_of }
 import ./history { Block }
 import ./world { Step, World, random_world }
 
@@ -43,8 +42,7 @@ fn lines_of(step: Step) -> List<Text> {
 
 fn check_program(seed: u64, has_clears: Bool = false) -> World {
   world = random_world(seed, has_clears)
-  program = parse(world.source())
-  report = play(program, program.stories[0])
+  report = report_of(world.source())
   steps = steps_in(report.text)
   for at, step in world.steps {
     expect (steps[at].source, lines_of(steps[at])) == (step.source, lines_of(step))

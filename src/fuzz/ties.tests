@@ -1,8 +1,7 @@
 // Random programs seldom need many deliveries to break. These ones do, so they try a search's ties
 // and its shortcuts. Each update adds one fact, and the sites are all apart. Sets are bit masks.
 import random
-import ../play { play }
-import ../syntax/parser { parse }
+import ../helpers { report_of }
 import ./continuations { Continuation }
 import ./schema { site_names }
 
@@ -137,8 +136,8 @@ fn check_puzzle(seed: u64) -> List<List<Text>> {
   }
 
   source.add("\nstory \"s\" \{ disconnect all {earlier.map(fact => puzzle.call(fact)).join(" ")}")
-  program = parse("{source} search 3 \{ {listed.map(fact => puzzle.call(fact)).join(" ")} } }")
-  report = play(program, program.stories[0]).text
+  report =
+    report_of("{source} search 3 \{ {listed.map(fact => puzzle.call(fact)).join(" ")} } }").text
 
   var expected: List<Text> = ["  search 3"]
   best = puzzle.solve(board, listed)

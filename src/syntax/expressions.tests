@@ -1,21 +1,15 @@
 import scan { ParseError }
-import ./types { parse_sites }
+import ../helpers { scope_of }
 
 const fields = `
-  sites shore
-  Talk { room: register<text, keep all> }
-  { towels: counter, guests: set<text, add wins>, talks: map<int, Talk, add wins> }
+  record Talk { room: register<text, keep all> }
+  state { towels: counter, guests: set<text, add wins>, talks: map<int, Talk, add wins> }
   `
 
 // Returns the type of an expression, or what's wrong with it and in which column.
 fn checked(source: Str) -> Text {
-  var declarations = Tokens(fields)
-  var types = parse_sites(edit declarations)
-  types.declare_record(edit declarations)
-  scope = Scope { state: Frozen.of(types.parse_fields(edit declarations, reserved)) }
-
   var input = Tokens(source)
-  (_, scalar) = scope.parse_any_value(edit input) catch ParseError(e) {
+  (_, scalar) = scope_of(fields).parse_any_value(edit input) catch ParseError(e) {
     return "{e.column}: {e.message}"
   }
 
