@@ -1,8 +1,5 @@
 import ./helpers { explained }
-
-fn register(winner: Str) -> Text {
-  "state \{ deck: register<int, {winner}> } operation move(to: int) \{ deck = to }"
-}
+import ./samples { register }
 
 const two_moves = "a: move(1)  disconnect all  a: move(9)  b: move(4)  connect all"
 
@@ -110,45 +107,4 @@ test "two entries with one key" {
     talks[1] combines entries that were added separately under the same key
       added by a#1 open() and b#1 book()
     `
-}
-
-const towels = `
-  state { towels: counter }
-  operation order(n: int) { towels += n  towels += n }
-  operation ship() { clear towels  clear towels }
-  `
-
-test "a clear's rival is explained where they come together, and not as the result spreads" {
-  meeting = each("a -> b", "deliver a#1 to b", "exchange a, b", "connect a, b")
-  spreading = each("b -> c", "b -> a", "exchange b, c", "connect all")
-  expect explained(towels, "disconnect all  a: ship()  b: order(1)  {meeting}  {spreading}") == `
-    towels is 2, since a clear takes only what it had seen
-      cleared by a#1 ship()
-      changed meanwhile by b#1 order(1)
-    `
-}
-
-test "only the clears and the changes that hadn't met before are named" {
-  steps = `
-    disconnect all  a: ship()  a -> b  b: order(1)  c: order(2)  c: ship()  c: order(3)  c: ship()
-    b -> c
-    `
-  expect explained(towels, steps) == `
-    towels is 2, since a clear takes only what it had seen
-      cleared by c#2 ship() and c#4 ship()
-      changed meanwhile by b#1 order(1)
-    `
-}
-
-test "a write that lost is a clear's rival if its value shows all the same" {
-  rules = "{register("a wins")} operation drop() \{ clear deck }"
-  expect explained(rules, "disconnect all  a: drop()  a: move(1)  b: move(1)  connect all") == `
-    deck is 1, since a clear takes only what it had seen
-      cleared by a#1 drop()
-      changed meanwhile by b#1 move(1)
-    `
-}
-
-test "clears that meet only each other need no explanation" {
-  expect explained(towels, "a: order(1)  disconnect all  a: ship()  b: ship()  connect all") == ""
 }

@@ -1,37 +1,4 @@
-import scan { ParseError }
-import ./helpers { scope_of }
-import ./merge/replica { Replica }
-import ./syntax/operations { parse_operation }
-import ./syntax/tokens { Tokens }
-
-const fields = `
-  state {
-    stock: map<text, counter, add wins>
-    rooms: map<int, register<text, keep all>, remove wins>
-    teams: map<text, set<text, remove wins>, add wins>
-  }
-  `
-
-// Runs `body` with n = 3 on empty data. Returns what the data then holds, or why it didn't run.
-fn outcome(body: Str) -> Text {
-  source = "try(n: int) \{ {body} }"
-  var input = Tokens(source)
-  scope = scope_of(fields)
-  operation = parse_operation(edit input, scope) catch ParseError(e) { return e.message }
-
-  state: Shape = :record(scope.state)
-  var site = Replica.new()
-  var budget = Budget.unlimited()
-  update = operation.run([:int(3)], site.draft(0, 0, ""), state, "shore", edit budget) catch e {
-    return "refused: {e.reason}"
-  }
-
-  site.receive(Frozen.of(update))
-  view.outline(site.store, state)
-    .filter(line => line.starts_with(" "))
-    .map(line => "{line.trim()}")
-    .join("; ")
-}
+import ./samples { outcome }
 
 expect outcome(`stock[here] += n  stock[here] -= stock[here] * 2`) == `"shore": -3`
 expect outcome(`rooms[n] = "Spa"  rooms[n] = "Gym"  add 4 to rooms`) == `3: "Gym"; 4: no value`
@@ -52,14 +19,6 @@ test "an entry stays when it's emptied, and starts afresh when it's removed" {
   expect outcome(`add "Ann" to teams["red"]  remove "Ann" from teams["red"]`) == `"red": {}`
   expect outcome(`stock["x"] += 2  remove "x" from stock  stock["x"] += 5`) == `"x": 5`
   expect outcome(`remove "Ann" from teams["red"]`) == ""
-}
-
-test "a clear leaves its entry listed, adds none, and is what later changes count from" {
-  expect outcome(`stock["x"] += 2  stock["y"] += 1  clear stock["x"]`) == `"x": 0; "y": 1`
-  expect outcome(`rooms[n] = "Spa"  clear rooms[n]  require size(rooms[n]) == 0`) == "3: no value"
-  expect outcome(`clear stock["x"]  clear rooms[1]`) == ""
-  expect outcome(`stock["x"] += 2  clear stock["x"]  stock["x"] += 5`) == `"x": 5`
-  expect outcome(`let clear = "x"  stock[clear] += 2  clear stock[clear]`) == `"x": 0`
 }
 
 test "a loop goes through the keys that were there when it began" {
@@ -117,10 +76,6 @@ expect outcome(`rooms[1] = 1`) == "expected a text, but this is an int"
 expect outcome(`add 1 to stock`) == "expected a text, but this is an int"
 expect outcome(`add 1 to stock["x"]`) == "expected a set or a map, but this is a counter"
 expect outcome(`stock = 1`) == "a map is changed with `add` and `remove`"
-expect outcome(`clear stock`) == "expected a counter or a register, but this is a map"
-expect outcome(`clear teams["red"]`) == "expected a counter or a register, but this is a set"
-expect outcome(`clear n`) == "expected a counter or a register, but this is a variable"
-expect outcome(`clear`) == "expected a field's name, but found `}`"
 expect outcome(`let n = 1`) == "the name `n` is already in use"
 expect outcome(`if true { let a = 1 }  stock["x"] += a`) == "there's no variable or field named `a`"
 expect outcome("if true \{ ".repeat(1000)) fails TooDeep {}

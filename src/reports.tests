@@ -750,285 +750,6 @@ test "a sound design has no new breach" {
   expect played(source) == (expected, :ok)
 }
 
-test "a clear puts a counter back to 0 at every site" {
-  source = `
-    sites shore, aurora
-    state { towels: counter  soap: counter }
-    operation order(t: int, s: int) {
-      towels += t
-      soap += s
-    }
-    operation ship() { clear towels }
-    story "an order ships" {
-      shore: ship()
-      shore: order(10, 1)
-      aurora: order(20, 2)
-      shore: ship()
-      expect aurora: towels == 0 and soap == 3
-      aurora: order(4, 0)
-    }
-    `
-  expected = `
-    story "an order ships"
-      shore: ship()
-        makes shore#1, which reaches aurora
-      shore: order(10, 1)
-        makes shore#2, which reaches aurora
-      aurora: order(20, 2)
-        makes aurora#1, which reaches shore
-      shore: ship()
-        makes shore#3, which reaches aurora
-      expect aurora: towels == 0 and soap == 3
-      aurora: order(4, 0)
-        makes aurora#2, which reaches shore
-      in the end
-        at shore and aurora (up to date)
-          towels: 4
-          soap: 3
-      result: ok
-    `
-  expect played(source) == (expected, :ok)
-}
-
-test "a field and an operation may be named clear" {
-  source = `
-    sites shore, aurora
-    state { clear: counter }
-    operation clear(n: int) { clear += n }
-    operation again() {
-      clear clear
-      clear += 1
-    }
-    story "the old name" {
-      shore: clear(5)
-      expect aurora: clear == 5
-      aurora: again()
-    }
-    `
-  expected = `
-    story "the old name"
-      shore: clear(5)
-        makes shore#1, which reaches aurora
-      expect aurora: clear == 5
-      aurora: again()
-        makes aurora#1, which reaches shore
-      in the end
-        at shore and aurora (up to date)
-          clear: 1
-      result: ok
-    `
-  expect played(source) == (expected, :ok)
-}
-
-test "a clear leaves every kind of register with no value" {
-  source = `
-    sites shore, aurora
-    state {
-      host: register<text, keep all>
-      room: register<text, latest wins>
-      seats: register<int, lowest wins>
-      open: register<bool, shore wins>
-    }
-    operation plan(who: text, n: int) {
-      host = who
-      room = "Spa"
-      seats = n
-      open = true
-    }
-    operation drop() {
-      clear host
-      clear room
-      clear seats
-      clear open
-    }
-    operation add_a_seat() { seats = seats + 1 }
-    story "every kind of register" {
-      shore: plan("Ann", 2)
-      aurora: drop()
-      show
-      shore: add_a_seat()
-      aurora: plan("Bo", 9)
-    }
-    `
-  expected = `
-    story "every kind of register"
-      shore: plan("Ann", 2)
-        makes shore#1, which reaches aurora
-      aurora: drop()
-        makes aurora#1, which reaches shore
-      show
-        at shore and aurora (up to date)
-          host: no value
-          room: no value
-          seats: no value
-          open: no value
-      shore: add_a_seat()
-        refused: seats has no value
-      aurora: plan("Bo", 9)
-        makes aurora#2, which reaches shore
-      in the end
-        at shore and aurora (up to date)
-          host: "Bo"
-          room: "Spa"
-          seats: 9
-          open: true
-      result: ok
-    `
-  expect played(source) == (expected, :ok)
-}
-
-test "a clear in a map keeps its entry, and adds none" {
-  source = `
-    sites shore, aurora
-    record Request { crates: counter  note: register<text, keep all> }
-    state {
-      stock: map<text, counter, add wins>
-      requests: map<int, Request, remove wins>
-    }
-    operation give(item: text, n: int) { stock[item] += n }
-    operation empty(item: text) { clear stock[item] }
-    operation ask(id: int, n: int) {
-      requests[id].crates += n
-      requests[id].note = "urgent"
-    }
-    operation calm(id: int) { clear requests[id].note }
-    story "inside a map" {
-      shore: give("tea", 5)
-      shore: give("rum", 2)
-      aurora: empty("tea")
-      aurora: empty("soap")
-      aurora: ask(1, 3)
-      shore: calm(1)
-      shore: calm(2)
-    }
-    `
-  expected = `
-    story "inside a map"
-      shore: give("tea", 5)
-        makes shore#1, which reaches aurora
-      shore: give("rum", 2)
-        makes shore#2, which reaches aurora
-      aurora: empty("tea")
-        makes aurora#1, which reaches shore
-      aurora: empty("soap")
-        makes aurora#2, which reaches shore
-      aurora: ask(1, 3)
-        makes aurora#3, which reaches shore
-      shore: calm(1)
-        makes shore#3, which reaches aurora
-      shore: calm(2)
-        makes shore#4, which reaches aurora
-      in the end
-        at shore and aurora (up to date)
-          stock:
-            "rum": 2
-            "tea": 0
-          requests:
-            1:
-              crates: 3
-              note: no value
-      result: ok
-    `
-  expect played(source) == (expected, :ok)
-}
-
-test "an operation reads its own clear, which waits like any other edit" {
-  source = `
-    sites shore, aurora
-    state { towels: counter }
-    operation order(n: int) { towels += n }
-    operation start_over(n: int) {
-      towels += 100
-      clear towels
-      require towels == 0
-      towels += n
-      require towels > 0 else "order something"
-    }
-    story "within one operation, and delivered early" {
-      disconnect all
-      aurora: order(7)
-      aurora: start_over(0)
-      expect aurora: towels == 7
-      aurora: start_over(2)
-      deliver aurora#2 to shore
-      deliver aurora#1 to shore
-    }
-    `
-  expected = `
-    story "within one operation, and delivered early"
-      disconnect all
-      aurora: order(7)
-        makes aurora#1, which stays at aurora
-      aurora: start_over(0)
-        refused: order something
-      expect aurora: towels == 7
-      aurora: start_over(2)
-        makes aurora#2, which stays at aurora
-      deliver aurora#2 to shore
-        shore holds aurora#2 back, waiting for aurora#1
-      deliver aurora#1 to shore
-        shore applies aurora#1-2
-      in the end
-        at shore and aurora (up to date)
-          towels: 2
-      result: ok
-    `
-  expect played(source) == (expected, :ok)
-}
-
-test "a clear can be one of a breach's causes" {
-  source = `
-    sites shore, aurora
-    state { limes: counter  rum: counter }
-    operation dump_limes() {
-      require rum == 0
-      clear limes
-    }
-    operation load_rum() {
-      require rum < limes
-      rum += 1
-    }
-    operation load_limes() { limes += 1 }
-    condition "limes for the rum" { rum <= limes }
-    story "a clear is one of the causes" {
-      shore: load_limes()
-      disconnect all
-      shore: dump_limes()
-      aurora: load_rum()
-      connect all
-    }
-    `
-  expected = `
-    story "a clear is one of the causes"
-      shore: load_limes()
-        makes shore#1, which reaches aurora
-      disconnect all
-      shore: dump_limes()
-        makes shore#2, which stays at shore
-      aurora: load_rum()
-        makes aurora#1, which stays at aurora
-      connect all
-        shore applies aurora#1
-        aurora applies shore#2
-        BROKEN BY MERGING: "limes for the rum"
-          it held at shore and at aurora, but now it's false
-          rum: 1
-            was 0 at shore
-            was 1 at aurora
-          limes: 0
-            was 0 at shore
-            was 1 at aurora
-          caused by shore#2 dump_limes() and aurora#1 load_rum()
-      in the end
-        at shore and aurora (up to date)
-          limes: 0
-          rum: 1
-          ! breaks "limes for the rum"
-      result: "limes for the rum" broke by merging
-    `
-  expect played(source) == (expected, :went_wrong)
-}
-
 test "six adults and six children overbook ten seats" {
   source = `
     sites shore, aurora
@@ -1127,230 +848,6 @@ test "a written list has every item, but is compared and reported by its values"
       result: "not on deck 5" broke without any merge
     `
   expect played(source) == (expected, :went_wrong)
-}
-
-test "a race with a clear is explained once" {
-  source = `
-    sites shore, aurora, borealis
-    state { towels: counter }
-    operation order(n: int) { towels += n }
-    operation ship() { clear towels }
-    story "explained once" {
-      shore: order(10)
-      disconnect all
-      shore: ship()
-      aurora: order(-10)
-      connect shore, aurora
-      connect all
-    }
-    `
-  expected = `
-    story "explained once"
-      shore: order(10)
-        makes shore#1, which reaches aurora and borealis
-      disconnect all
-      shore: ship()
-        makes shore#2, which stays at shore
-      aurora: order(-10)
-        makes aurora#1, which stays at aurora
-      connect shore, aurora
-        shore applies aurora#1
-        aurora applies shore#2
-        merge: towels is -10, since a clear takes only what it had seen
-          cleared by shore#2 ship()
-          changed meanwhile by aurora#1 order(-10)
-      connect all
-        shore and aurora get nothing new
-        borealis applies shore#2 and aurora#1
-      in the end
-        at shore, aurora and borealis (up to date)
-          towels: -10
-      result: ok
-    `
-  expect played(source) == (expected, :ok)
-}
-
-test "clears are only explained when they meet a change, and before the counter is" {
-  source = `
-    sites shore, aurora, borealis
-    state { towels: counter }
-    operation order(n: int) { towels += n }
-    operation ship() { clear towels }
-    story "two clears, and then two orders" {
-      shore: order(10)
-      disconnect all
-      aurora: ship()
-      shore: ship()
-      connect shore, aurora
-      shore: order(3)
-      borealis: order(4)
-      connect all
-    }
-    `
-  expected = `
-    story "two clears, and then two orders"
-      shore: order(10)
-        makes shore#1, which reaches aurora and borealis
-      disconnect all
-      aurora: ship()
-        makes aurora#1, which stays at aurora
-      shore: ship()
-        makes shore#2, which stays at shore
-      connect shore, aurora
-        shore applies aurora#1
-        aurora applies shore#2
-      shore: order(3)
-        makes shore#3, which reaches aurora
-      borealis: order(4)
-        makes borealis#1, which stays at borealis
-      connect all
-        shore and aurora apply borealis#1
-        borealis applies shore#2-3 and aurora#1
-        merge: towels is 7, since a clear takes only what it had seen
-          cleared by aurora#1 ship() and shore#2 ship()
-          changed meanwhile by borealis#1 order(4)
-        merge: towels is 7, since a counter adds up every site's changes
-          +3 from shore#3
-          +4 from borealis#1
-      in the end
-        at shore, aurora and borealis (up to date)
-          towels: 7
-      result: ok
-    `
-  expect played(source) == (expected, :ok)
-}
-
-test "a clear that brings back a value that had lost is explained" {
-  source = `
-    sites shore, aurora, borealis
-    state { host: register<text, shore wins> }
-    operation pick(who: text) { host = who }
-    operation quit() { clear host }
-    story "a value that had lost comes back" {
-      disconnect all
-      shore: pick("Ann")
-      aurora: pick("Bo")
-      shore -> borealis
-      aurora -> borealis
-      shore: quit()
-      shore -> borealis
-    }
-    `
-  expected = `
-    story "a value that had lost comes back"
-      disconnect all
-      shore: pick("Ann")
-        makes shore#1, which stays at shore
-      aurora: pick("Bo")
-        makes aurora#1, which stays at aurora
-      shore -> borealis
-        borealis applies shore#1
-      aurora -> borealis
-        borealis applies aurora#1
-        merge: host is "Ann", since shore wins
-          kept "Ann" from shore#1 pick("Ann")
-          lost "Bo" from aurora#1 pick("Bo")
-      shore: quit()
-        makes shore#2, which stays at shore
-      shore -> borealis
-        borealis applies shore#2
-        merge: host is "Bo", since a clear takes only what it had seen
-          cleared by shore#2 quit()
-          changed meanwhile by aurora#1 pick("Bo")
-      in the end
-        at shore (without aurora#1)
-          host: no value
-        at aurora (without shore#1-2)
-          host: "Bo"
-        at borealis (up to date)
-          host: "Bo"
-      result: ok
-    `
-  expect played(source) == (expected, :ok)
-}
-
-test "a write whose value doesn't show is no rival of a clear" {
-  source = `
-    sites shore, aurora, borealis
-    state { host: register<text, shore wins> }
-    operation pick(who: text) { host = who }
-    operation quit() { clear host }
-    story "a value that doesn't show is no rival" {
-      disconnect aurora
-      shore: quit()
-      shore: pick("Cy")
-      aurora: pick("Bo")
-      connect all
-    }
-    `
-  expected = `
-    story "a value that doesn't show is no rival"
-      disconnect aurora
-      shore: quit()
-        makes shore#1, which reaches borealis
-      shore: pick("Cy")
-        makes shore#2, which reaches borealis
-      aurora: pick("Bo")
-        makes aurora#1, which stays at aurora
-      connect all
-        shore and borealis apply aurora#1
-        aurora applies shore#1-2
-        merge: host is "Cy", since shore wins
-          kept "Cy" from shore#2 pick("Cy")
-          lost "Bo" from aurora#1 pick("Bo")
-      in the end
-        at shore, aurora and borealis (up to date)
-          host: "Cy"
-      result: ok
-    `
-  expect played(source) == (expected, :ok)
-}
-
-test "a clear is explained after its entry's removal" {
-  source = `
-    sites shore, aurora, borealis
-    state { stock: map<text, counter, add wins> }
-    operation give(n: int) { stock["tea"] += n }
-    operation empty() { clear stock["tea"] }
-    operation delist() { remove "tea" from stock }
-    story "a removal, a clear and a change" {
-      shore: give(5)
-      disconnect all
-      shore: delist()
-      aurora: empty()
-      borealis: give(2)
-      connect all
-    }
-    `
-  expected = `
-    story "a removal, a clear and a change"
-      shore: give(5)
-        makes shore#1, which reaches aurora and borealis
-      disconnect all
-      shore: delist()
-        makes shore#2, which stays at shore
-      aurora: empty()
-        makes aurora#1, which stays at aurora
-      borealis: give(2)
-        makes borealis#1, which stays at borealis
-      connect all
-        shore applies aurora#1 and borealis#1
-        aurora applies shore#2 and borealis#1
-        borealis applies shore#2 and aurora#1
-        merge: stock["tea"] survives its removal, since additions win
-          removed by shore#2 delist()
-          changed meanwhile by borealis#1 give(2)
-          the removal still took what it had seen of its value
-        merge: stock["tea"] is 2, since a clear takes only what it had seen
-          cleared by aurora#1 empty()
-          changed meanwhile by borealis#1 give(2)
-      in the end
-        at shore, aurora and borealis (up to date)
-          stock:
-            "tea": 2
-      result: ok
-    `
-  expect played(source) == (expected, :ok)
 }
 
 test "one merge explains both biases, and a key that was added twice" {

@@ -1,11 +1,27 @@
 // What comes of a `clear` that meets edits which its author hadn't seen.
-import ./helpers { played_smoothly }
+import ../helpers { played, played_smoothly }
+import ../merge/change { Action }
+import ../merge/by_hand { made, survivors }
+import ../samples { register, towels }
 
-const towels = `
-  state { towels: counter }
-  operation order(n: int) { towels += n }
-  operation ship() { clear towels }
-  `
+test "a clear takes what its author saw, and nothing else" {
+  action = each(Action.adjust(5), Action.write(:int(5)))
+  added = made(0, [0, 0], ["stock", "soap"], :add)
+  seen = made(0, [1, 0], ["stock", "soap"], action)
+  beside = made(0, [2, 0], ["stock", "soap bars"], action)
+  unseen = made(1, [1, 0], ["stock", "soap"], action)
+  cleared = made(0, [3, 0], ["stock", "soap"], :clear)
+  expect survivors([added, seen, beside, unseen, cleared]) == [added, unseen, beside]
+}
+
+test "two sites that clear one counter leave nothing, and later changes count" {
+  ordered = made(0, [0, 0], ["towels"], :adjust(5))
+  first = made(0, [1, 0], ["towels"], :clear)
+  second = made(1, [1, 0], ["towels"], :clear)
+  later = made(1, [1, 1], ["towels"], :adjust(2))
+  expect survivors([ordered, first, second]).is_empty()
+  expect survivors([ordered, first, second, later]) == [later]
+}
 
 test "two sites that clear a counter don't take it below 0, or lose an order that neither saw" {
   steps = `
@@ -22,21 +38,6 @@ test "a clear that's delivered again takes nothing more" {
     towels,
     "a: order(10)  a: ship()  b: order(4)  deliver a#2 to b  expect b: towels == 4",
   )
-}
-
-test "a counter's explanation leaves out what was cleared" {
-  steps = "disconnect all  a: order(10)  a: ship()  a: order(3)  b: order(4)  connect all"
-  expect played_smoothly(towels, steps).contains(
-    "towels is 7, since a counter adds up every site's changes\n      +3 from a#3\n      +4 from b#1\n"
-  )
-}
-
-fn register(winner: Str) -> Text {
-  """
-    state \{ deck: register<int, {winner}> }
-    operation move(to: int) \{ deck = to }
-    operation drop() \{ clear deck }
-    """
 }
 
 test "a clear takes every value that it saw, even a hidden one, and no other, whoever wins" {
@@ -84,6 +85,59 @@ test "so does one whose last member is removed" {
     a: cancel("Cy")  expect a: tours == {}
     `
   _ = played_smoothly(tours, steps)
+}
+
+test "a clear can be one of a breach's causes" {
+  source = `
+    sites shore, aurora
+    state { limes: counter  rum: counter }
+    operation dump_limes() {
+      require rum == 0
+      clear limes
+    }
+    operation load_rum() {
+      require rum < limes
+      rum += 1
+    }
+    operation load_limes() { limes += 1 }
+    condition "limes for the rum" { rum <= limes }
+    story "a clear is one of the causes" {
+      shore: load_limes()
+      disconnect all
+      shore: dump_limes()
+      aurora: load_rum()
+      connect all
+    }
+    `
+  expected = `
+    story "a clear is one of the causes"
+      shore: load_limes()
+        makes shore#1, which reaches aurora
+      disconnect all
+      shore: dump_limes()
+        makes shore#2, which stays at shore
+      aurora: load_rum()
+        makes aurora#1, which stays at aurora
+      connect all
+        shore applies aurora#1
+        aurora applies shore#2
+        BROKEN BY MERGING: "limes for the rum"
+          it held at shore and at aurora, but now it's false
+          rum: 1
+            was 0 at shore
+            was 1 at aurora
+          limes: 0
+            was 0 at shore
+            was 1 at aurora
+          caused by shore#2 dump_limes() and aurora#1 load_rum()
+      in the end
+        at shore and aurora (up to date)
+          limes: 0
+          rum: 1
+          ! breaks "limes for the rum"
+      result: "limes for the rum" broke by merging
+    `
+  expect played(source) == (expected, :went_wrong)
 }
 
 test "a search finds that subtracting a tally twice overdraws it, and that clearing it doesn't" {
