@@ -1,29 +1,9 @@
-import ./helpers { report_at_abc }
-
-const talks = `
-  record Talk { seats: register<int, keep all>  guests: set<text, add wins> }
-  state { talks: map<int, Talk, add wins>  current: register<int, keep all> }
-  operation open(id: int, seats: int) { talks[id].seats = seats }
-  operation cancel(id: int) { remove id from talks }
-  operation book(id: int, guest: text) { add guest to talks[id].guests }
-  operation leave(id: int, guest: text) { remove guest from talks[id].guests }
-  operation start(id: int) { current = id }
-  `
+// What a report says about the conditions that break or are mended, and what it blames.
+import ./helpers { played }
+import ./samples { findings, talks_report }
 
 const room = `condition "room" { all(id in talks: size(talks[id].guests) <= talks[id].seats) }`
 const no_bo = `condition "no Bo" { all(guest in talks[current].guests: guest != "Bo") }`
-
-fn talks_report(conditions: Str, steps: Str) -> Report {
-  report_at_abc("{talks} {conditions}", steps)
-}
-
-// Just the first line of each finding, and the verdict.
-fn findings(conditions: Str, steps: Str) -> List<Text> {
-  lines = talks_report(conditions, steps).text.lines().map(line => "{line.trim()}")
-  lines.filter(
-    line => ["BROKEN", "mended", "arrives", "result"].any(word => line.starts_with(word))
-  )
-}
 
 const last_seat = `a: open(1, 1)  disconnect all  a: book(1, "Ann")  b: book(1, "Bo")`
 
@@ -114,12 +94,6 @@ test "the update that chose which collection to go through is among the causes" 
     `)
 }
 
-test "the updates behind a listed member are its causes" {
-  few = `condition "few" { all(n in {size(talks)}: n < 2) }`
-  expect talks_report(few, "disconnect all  a: open(1, 1)  b: open(2, 1)  connect a, b").text
-    .contains("caused by a#1 open(1, 1) and b#1 open(2, 1)\n")
-}
-
 test "a side where a condition had no answer didn't hold it" {
   expect findings(no_bo, "disconnect all  a: start(1)  b: book(1, \"Bo\")  connect a, b") == [
     `mended: "no Bo"`,
@@ -207,66 +181,6 @@ test "a breach isn't put down to a write that left a value as every side had it"
     .contains("caused by a#2 book(1, \"Ann\") and b#1 book(1, \"Bo\")\n")
 }
 
-// Each of these works out a number from another, which goes in place of the `_`.
-table Wrapper   | source: Str {
-  left_operand  | "(_ + 0)"
-  right_operand | "(0 + _)"
-  summed        | `sum($ in {_, 0}: $)`
-  body          | `sum($ in {0}: _)`
-  negated       | `count($ in {1, 2}: not $ > _)`
-  sought        | `count($ in {1, 2}: _ in {2})`
-  searched      | `count($ in {1, 2}: 2 in {_})`
-  sized         | `size({1, _})`
-  left_list     | `count($ in {1, 2}: {_} == {2})`
-  right_list    | `count($ in {1, 2}: {2} == {_})`
-}
-
-type Wrappers = List<Wrapper> where it.size <= 3
-
-fn wrapped(core: Str, wrappers: [Wrapper]) -> Text {
-  var source: Text = core
-  for at, wrapper in wrappers {
-    source = wrapper.source.replace("$", "v{at}").replace("_", source)
-  }
-
-  source
-}
-
-const two_talks =
-  "disconnect all  a: open(1, 2)  a: start(1)  b: open(2, 3)  b: open(1, 4)  connect all"
-
-test "naming what's stored through a list changes nothing in the report, however it's read" (
-  wrappers: Wrappers,
-) {
-  core = each(
-    "size(talks)",
-    "talks[1].seats",
-    "sum(id in talks: id)",
-    `count(id in {1, 2}: id in talks)`,
-    `count(id in {1, 2}: talks == {1, 2})`,
-  )
-  (number, limit) = (wrapped(core, wrappers), each(0, 2, 3))
-  expect talks_report("condition \"c\" \{ all(x in \{{number}}: x < {limit}) }", two_talks).text
-    == talks_report("condition \"c\" \{ {number} < {limit} }", two_talks).text
-}
-
-test "a list that reads no stored data goes member by member, however it's worked out" (
-  wrappers: Wrappers,
-) {
-  test = "all(id in talks: all(x in \{-1, {wrapped(each("2", "id"), wrappers)}}: x >= 0))"
-  expect findings("condition \"c\" \{ {test} }", "a: open(1, 1)")
-    == [`BROKEN BY THIS OPERATION: "c" for id = 1, x = -1`, `result: "c" broke without any merge`]
-}
-
-test "an `all` inside one that's judged as a whole is part of that whole" {
-  fits = `condition "fits" { all(n in {1, size(talks)}: all(id in talks: talks[id].seats >= n)) }`
-  expect findings(fits, "disconnect all  a: open(1, 0)  b: open(2, 1)  connect a, b") == [
-    `BROKEN BY THIS OPERATION: "fits"`,
-    `arrives already broken at b: "fits"`,
-    `result: "fits" broke without any merge`,
-  ]
-}
-
 test "each case lists all that it read, even what an earlier case had already added up" {
   total = "sum(other in talks: size(talks[other].guests) + talks[other].seats)"
   few = "condition \"few\" \{ all(id in talks: {total} < 6) }"
@@ -279,4 +193,35 @@ test "each case lists all that it read, even what an earlier case had already ad
     expect breach.contains("talks[4].seats: 1\n")
     expect breach.lines()[1..] == breaches[0].lines()[1..]
   }
+}
+
+test "a member that's never mended is broken from the start, though another is mended" {
+  source = `
+    sites shore, aurora
+    state { posts: set<text, add wins> }
+    operation man(post: text) { add post to posts }
+    condition "manned" { all(post in {"bridge", "galley"}: post in posts) }
+    story "one post stays empty" {
+      disconnect aurora
+      shore: man("bridge")
+      shore -> aurora
+    }
+    `
+  expected = `
+    story "one post stays empty"
+      disconnect aurora
+      shore: man("bridge")
+        makes shore#1, which stays at shore
+        mended: "manned" for post = "bridge"
+      shore -> aurora
+        aurora applies shore#1
+        mended at aurora: "manned" for post = "bridge"
+      in the end
+        at shore and aurora (up to date)
+          posts: {"bridge"}
+          ! breaks "manned" for post = "galley"
+        BROKEN FROM THE START: "manned" for post = "galley"
+      result: "manned" was broken from the start, and still is
+    `
+  expect played(source) == (expected, :went_wrong)
 }

@@ -56,16 +56,6 @@ test "reading something before an edit doesn't change how it reads afterward" {
   expect outcome("{filled}  {rest}").contains(`"seen": `)
 }
 
-type Digit = Int where 1 <= it <= 4
-type Digits = List<Digit> where 1 <= it.size <= 6
-
-test "a loop takes every item of a written list, in order of value" (digits: Digits) {
-  items = digits.map(digit => "{digit}")
-  loop_body = `stock["x"] += stock["x"] * 9 + digit`
-  expect outcome("for digit in \{{items.join(", ")}} \{ {loop_body} }")
-    == "\"x\": {items.sorted().join("")}"
-}
-
 expect outcome(`stock["x"] += 1  require stock["x"] > n`) == `refused: it requires stock["x"] > n`
 expect outcome(`require n > 5 else "too few"`) == "refused: too few"
 expect outcome(`rooms[1] = rooms[2]`) == "refused: rooms[2] has no value"

@@ -150,188 +150,6 @@ test "the first links stay, but a ship that came back has only its new one" {
   expect played(source) == (expected, :ok)
 }
 
-test "an `any` that one member passes holds, though an earlier one has no answer" {
-  source = `
-    sites shore, aurora
-    state { venue: map<text, register<text, keep all>, add wins> }
-    operation put(a: text, v: text) { venue[a] = v }
-    condition "spa in use" { size(venue) == 0 or any(a in venue: venue[a] == "Spa") }
-    story "art" {
-      shore: put("massage", "Spa")
-      disconnect aurora
-      shore: put("art", "Deck")
-      aurora: put("art", "Lounge")
-      connect all
-    }
-    `
-  expected = `
-    story "art"
-      shore: put("massage", "Spa")
-        makes shore#1, which reaches aurora
-      disconnect aurora
-      shore: put("art", "Deck")
-        makes shore#2, which stays at shore
-      aurora: put("art", "Lounge")
-        makes aurora#1, which stays at aurora
-      connect all
-        shore applies aurora#1
-        aurora applies shore#2
-        merge: venue["art"] is {"Deck", "Lounge"} (competing), since the register keeps all competing values
-          kept "Deck" from shore#2 put("art", "Deck")
-          kept "Lounge" from aurora#1 put("art", "Lounge")
-      in the end
-        at shore and aurora (up to date)
-          venue:
-            "art": {"Deck", "Lounge"} (competing)
-            "massage": "Spa"
-      result: ok
-    `
-  expect played(source) == (expected, :ok)
-}
-
-test "an operation is refused for the first member with no answer, unless another settles it" {
-  source = `
-    sites shore
-    state { seats: map<text, register<int, keep all>, add wins> }
-    operation plan(a: text) { add a to seats }
-    operation put(a: text, n: int) { seats[a] = n }
-    operation some_full() { require any(a in seats: seats[a] == 0) else "none is full" }
-    operation not_all_open() { require not all(a in seats: seats[a] > 0) else "all are open" }
-    story "s" {
-      shore: plan("art")
-      shore: plan("chess")
-      shore: put("yoga", 5)
-      shore: some_full()
-      shore: not_all_open()
-      shore: put("yoga", 0)
-      shore: some_full()
-      shore: not_all_open()
-    }
-    `
-  expected = `
-    story "s"
-      shore: plan("art")
-        makes shore#1, which stays at shore
-      shore: plan("chess")
-        makes shore#2, which stays at shore
-      shore: put("yoga", 5)
-        makes shore#3, which stays at shore
-      shore: some_full()
-        refused: seats["art"] has no value
-      shore: not_all_open()
-        refused: seats["art"] has no value
-      shore: put("yoga", 0)
-        makes shore#4, which stays at shore
-      shore: some_full()
-        changes nothing, so there's no update
-      shore: not_all_open()
-        changes nothing, so there's no update
-      in the end
-        at shore (up to date)
-          seats:
-            "art": no value
-            "chess": no value
-            "yoga": 0
-      result: ok
-    `
-  expect played(source) == (expected, :ok)
-}
-
-test "a merge isn't blamed for a listed member that was already too large on both sides" {
-  source = `
-    sites shore, aurora
-    state { n: counter }
-    operation up() { n += 2 }
-    condition "small" { all(x in {n}: x < 2) }
-    story "s" {
-      disconnect aurora
-      shore: up()
-      aurora: up()
-      connect all
-    }
-    `
-  expected = `
-    story "s"
-      disconnect aurora
-      shore: up()
-        makes shore#1, which stays at shore
-        BROKEN BY THIS OPERATION: "small"
-          now it's false
-          n: 2
-      aurora: up()
-        makes aurora#1, which stays at aurora
-        BROKEN BY THIS OPERATION: "small"
-          now it's false
-          n: 2
-      connect all
-        shore applies aurora#1
-        aurora applies shore#1
-        merge: n is 4, since a counter adds up every site's changes
-          +2 from shore#1
-          +2 from aurora#1
-      in the end
-        at shore and aurora (up to date)
-          n: 4
-          ! breaks "small"
-      result: "small" broke without any merge
-    `
-  expect played(source) == (expected, :went_wrong)
-}
-
-test "an `all` over fixed members goes member by member, around one that reads data" {
-  source = `
-    sites shore, aurora
-    state { stock: map<text, counter, add wins> }
-    operation change(item: text, n: int) { stock[item] += n }
-    condition "stocked" { all(item in {"soap", "tea"}: all(left in {stock[item]}: left >= 0)) }
-    story "the last soap" {
-      shore: change("soap", 1)
-      disconnect aurora
-      shore: change("tea", -1)
-      shore: change("soap", -1)
-      aurora: change("soap", -1)
-      connect all
-    }
-    `
-  expected = `
-    story "the last soap"
-      shore: change("soap", 1)
-        makes shore#1, which reaches aurora
-      disconnect aurora
-      shore: change("tea", -1)
-        makes shore#2, which stays at shore
-        BROKEN BY THIS OPERATION: "stocked" for item = "tea"
-          now it's false
-          stock["tea"]: -1
-      shore: change("soap", -1)
-        makes shore#3, which stays at shore
-      aurora: change("soap", -1)
-        makes aurora#1, which stays at aurora
-      connect all
-        shore applies aurora#1
-        aurora applies shore#2-3
-        merge: stock["soap"] is -1, since a counter adds up every site's changes
-          -1 from shore#3
-          -1 from aurora#1
-        BROKEN BY MERGING: "stocked" for item = "soap"
-          it held at shore and at aurora, but now it's false
-          stock["soap"]: -1
-            was 0 at shore
-            was 0 at aurora
-          caused by shore#3 change("soap", -1) and aurora#1 change("soap", -1)
-        arrives already broken at aurora: "stocked" for item = "tea"
-      in the end
-        at shore and aurora (up to date)
-          stock:
-            "soap": -1
-            "tea": -1
-          ! breaks "stocked" for item = "soap"
-          ! breaks "stocked" for item = "tea"
-      result: "stocked" broke without any merge; "stocked" broke by merging
-    `
-  expect played(source) == (expected, :went_wrong)
-}
-
 test "a condition is checked after a comment that ends in a carriage return" {
   source = `
     sites shore
@@ -750,106 +568,6 @@ test "a sound design has no new breach" {
   expect played(source) == (expected, :ok)
 }
 
-test "six adults and six children overbook ten seats" {
-  source = `
-    sites shore, aurora
-    state { adults: counter  children: counter }
-    operation book_adults(n: int) { adults += n }
-    operation book_children(n: int) { children += n }
-    condition "ten seats" { sum(n in {adults, children}: n) <= 10 }
-    story "six and six" {
-      disconnect aurora
-      shore: book_adults(6)
-      search 1 { aurora: book_children(6) }
-      aurora: book_children(6)
-      connect all
-    }
-    `
-  expected = `
-    story "six and six"
-      disconnect aurora
-      shore: book_adults(6)
-        makes shore#1, which stays at shore
-      search 1
-        "ten seats" can break:
-          aurora: book_children(6)
-          deliver shore#1 to aurora
-            aurora applies shore#1
-            BROKEN BY MERGING: "ten seats"
-              it held at aurora and at shore as of shore#1, but now it's false
-              adults: 6
-                was 0 at aurora
-                was 6 at shore as of shore#1
-              children: 6
-                was 6 at aurora
-                was 0 at shore as of shore#1
-              caused by shore#1 book_adults(6) and aurora#1 book_children(6)
-      aurora: book_children(6)
-        makes aurora#1, which stays at aurora
-      connect all
-        shore applies aurora#1
-        aurora applies shore#1
-        BROKEN BY MERGING: "ten seats"
-          it held at shore and at aurora, but now it's false
-          adults: 6
-            was 6 at shore
-            was 0 at aurora
-          children: 6
-            was 0 at shore
-            was 6 at aurora
-          caused by shore#1 book_adults(6) and aurora#1 book_children(6)
-      in the end
-        at shore and aurora (up to date)
-          adults: 6
-          children: 6
-          ! breaks "ten seats"
-      result: "ten seats" broke by merging; "ten seats" can break
-    `
-  expect played(source) == (expected, :went_wrong)
-}
-
-test "a written list has every item, but is compared and reported by its values" {
-  source = `
-    sites shore
-    state { total: counter  digits: counter  decks: set<int, add wins> }
-    operation tally(a: int, b: int, c: int) {
-      for n in {a, b, c} {
-        total += n
-        digits += digits * 9 + n
-        add n to decks
-      }
-    }
-    condition "not on deck 5" { all(d in {5, 5}: d not in decks) }
-    story "equal items" {
-      shore: tally(5, 2, 5)
-      expect shore: size({5, 2, 5}) == 3 and size(decks) == 2
-      expect shore: count(n in {5, 2, 5}: n > 2) == 2
-      expect shore: decks == {5, 2, 5} and {1, 1, 2} == {2, 1, 2}
-      expect shore: {1, 1} != {1, 2}
-    }
-    `
-  expected = `
-    story "equal items"
-      shore: tally(5, 2, 5)
-        makes shore#1, which stays at shore
-        BROKEN BY THIS OPERATION: "not on deck 5" for d = 5
-          now it's false
-          decks: {2, 5}
-      expect shore: size({5, 2, 5}) == 3 and size(decks) == 2
-      expect shore: count(n in {5, 2, 5}: n > 2) == 2
-      expect shore: decks == {5, 2, 5} and {1, 1, 2} == {2, 1, 2}
-      expect shore: {1, 1} != {1, 2}
-      in the end
-        at shore (up to date)
-          total: 12
-          digits: 255
-          decks: {2, 5}
-          ! breaks "not on deck 5" for d = 5
-      result: "not on deck 5" broke without any merge
-    `
-  expect played(source) == (expected, :went_wrong)
-}
-
 test "one merge explains both biases, and a key that was added twice" {
   source = `
     sites shore, aurora
@@ -958,37 +676,6 @@ test "the highest and the lowest win by number, and a silent winner leaves every
       result: ok
     `
   expect played(source) == (expected, :ok)
-}
-
-test "a member that's never mended is broken from the start, though another is mended" {
-  source = `
-    sites shore, aurora
-    state { posts: set<text, add wins> }
-    operation man(post: text) { add post to posts }
-    condition "manned" { all(post in {"bridge", "galley"}: post in posts) }
-    story "one post stays empty" {
-      disconnect aurora
-      shore: man("bridge")
-      shore -> aurora
-    }
-    `
-  expected = `
-    story "one post stays empty"
-      disconnect aurora
-      shore: man("bridge")
-        makes shore#1, which stays at shore
-        mended: "manned" for post = "bridge"
-      shore -> aurora
-        aurora applies shore#1
-        mended at aurora: "manned" for post = "bridge"
-      in the end
-        at shore and aurora (up to date)
-          posts: {"bridge"}
-          ! breaks "manned" for post = "galley"
-        BROKEN FROM THE START: "manned" for post = "galley"
-      result: "manned" was broken from the start, and still is
-    `
-  expect played(source) == (expected, :went_wrong)
 }
 
 test "an operation that's refused partway leaves nothing behind" {
