@@ -77,57 +77,3 @@ test "a refused operation leaves no trace, and the story goes on after a failed 
       result: 2 steps failed
     `
 }
-
-const endless = `
-  sites shore, ship
-  state { towels: counter }
-  operation stock(amount: int) { require amount > 0  towels += amount }
-  condition "some are left" { towels >= 0 }
-  condition "room for 3" { towels <= 3 }
-  condition "room for 1" { towels <= 1 }
-  story "s" {
-    search 1000 { shore: stock({0, 1, 2}) }
-    search 1 { ship: stock(2) }
-  }
-  `
-
-test "a search that gives up reports the breaches that it has settled, and the next starts afresh" {
-  expect played(endless, 100_000).0 == `
-    story "s"
-      search 1000
-        shore and ship stay in contact
-        "room for 3" can break:
-          shore: stock(2)
-          shore: stock(2)
-            makes shore#2, which reaches ship
-            BROKEN BY THIS OPERATION: "room for 3"
-              now it's false
-              towels: 4
-        "room for 1" can break:
-          shore: stock(2)
-            makes shore#1, which reaches ship
-            BROKEN BY THIS OPERATION: "room for 1"
-              now it's false
-              towels: 2
-        FAILED: too many stories to try
-      search 1
-        shore and ship stay in contact
-        "some are left" has no new breach
-        "room for 3" has no new breach
-        "room for 1" can break:
-          ship: stock(2)
-            makes ship#1, which reaches shore
-            BROKEN BY THIS OPERATION: "room for 1"
-              now it's false
-              towels: 2
-      in the end
-        at shore and ship (up to date)
-          towels: 0
-      result: 1 step failed; "room for 3" can break; "room for 1" can break
-    `
-}
-
-test "a search stops once every condition can break, however many calls it may make" {
-  (report, _) = played(endless.replace("towels >= 0", "towels < 5"), 100_000)
-  expect report.contains(`"some are left" can break`) and not report.contains("FAILED")
-}

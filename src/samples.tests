@@ -113,3 +113,11 @@ pub fn findings(conditions: Str, steps: Str) -> List<Text> {
     line => ["BROKEN", "mended", "arrives", "result"].any(word => line.starts_with(word))
   )
 }
+
+pub const tour = `
+  sites shore, aurora, borealis
+  state { guests: set<text, add wins> }
+  operation book(guest: text) { require size(guests) < 1  add guest to guests }
+  condition "no overbooking" { size(guests) <= 1 }
+  story "s" {}
+  `
