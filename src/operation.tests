@@ -1,3 +1,4 @@
+import ./helpers { played }
 import ./samples { outcome }
 
 expect outcome(`stock[here] += n  stock[here] -= stock[here] * 2`) == `"shore": -3`
@@ -69,3 +70,40 @@ expect outcome(`stock = 1`) == "a map is changed with `add` and `remove`"
 expect outcome(`let n = 1`) == "the name `n` is already in use"
 expect outcome(`if true { let a = 1 }  stock["x"] += a`) == "there's no variable or field named `a`"
 expect outcome("if true \{ ".repeat(1000)) fails TooDeep {}
+
+test "an operation that's refused partway leaves nothing behind" {
+  source = `
+    sites shore
+    state { crates: counter  load: register<text, keep all> }
+    operation share(total: int, ships: int) {
+      crates += 1
+      let each = total * 2 / ships
+      if each > 5 { load = "heavy" } else if each > 0 { load = "light" } else { clear load }
+      require each >= 0
+      crates += each
+    }
+    story "a refusal leaves nothing behind" {
+      shore: share(7, 0)
+      shore: share(9223372036854775807, 1)
+      shore: share(-7, 4)
+      shore: share(7, 4)
+    }
+    `
+  expected = `
+    story "a refusal leaves nothing behind"
+      shore: share(7, 0)
+        refused: 14 / 0 divides by zero
+      shore: share(9223372036854775807, 1)
+        refused: 9223372036854775807 * 2 doesn't fit in 64 bits
+      shore: share(-7, 4)
+        refused: it requires each >= 0
+      shore: share(7, 4)
+        makes shore#1, which stays at shore
+      in the end
+        at shore (up to date)
+          crates: 4
+          load: "light"
+      result: ok
+    `
+  expect played(source) == (expected, :ok)
+}

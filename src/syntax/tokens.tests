@@ -1,3 +1,5 @@
+import ../helpers { played }
+
 fn sources(source: Str) -> List<Text> { Tokens(source).all.map(token => "{token.source}") }
 
 fn mistake(source: Str) -> Text {
@@ -55,4 +57,30 @@ test "a comment hides the rest of its line and no more, however lines end" (line
   }
 
   expect sources("{source}{each("", "//", "// the last line has no ending")}") == words + [""]
+}
+
+test "a condition is checked after a comment that ends in a carriage return" {
+  source = `
+    sites shore
+    state { n: counter }
+    operation take() { n -= 1 }
+    // stock<CR>condition "stock" { n >= 0 }
+    story "s" {
+      shore: take()
+    }
+    `.replace("<CR>", "\r")
+  expected = `
+    story "s"
+      shore: take()
+        makes shore#1, which stays at shore
+        BROKEN BY THIS OPERATION: "stock"
+          now it's false
+          n: -1
+      in the end
+        at shore (up to date)
+          n: -1
+          ! breaks "stock"
+      result: "stock" broke without any merge
+    `
+  expect played(source) == (expected, :went_wrong)
 }
