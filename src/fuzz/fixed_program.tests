@@ -1,9 +1,8 @@
-// Plays random stories, and compares them with a slow model that's written from README.md's words.
-// The model keeps plain sets of who has seen what, and calls nothing of the program's.
+// Plays random stories on one fixed program, and compares them with a small model of just that
+// program. It shares nothing with the main model, which is the rest of this folder. It keeps plain
+// sets of who has seen what, and calls nothing of the program's.
 import random
-import ./helpers { report_of, with_story }
-import ./play { play }
-import ./syntax/parser { parse }
+import ../helpers { report_of, with_story }
 
 const declarations = `
   sites a, b, c
@@ -187,19 +186,11 @@ test "the random stories do break the condition, and do leave updates waiting" {
   expect worlds.count(world => world.visible(0) != world.received[0]) >= 5
 }
 
-// Replaces one token of a program with another of its tokens, or drops it.
-test "a damaged program is refused or played, and never panics" (seed: u64) {
-  var rng = random.new(seed), world = World {}
+// The program with a short random story, which ends in its only `expect`.
+pub fn short_program(edit rng: random.Rng) -> Text {
+  var world = World {}
   for _ in 0..8 { world.take_step(edit rng) }
   steps =
     world.story.filter(step => not step.starts_with("expect")) + [world.story[world.story.size - 1]]
-  source = "{declarations} story \"damaged\" \{ {steps.join("\n")} }"
-  var spaced = source
-  for symbol in `(){}[]<>,:`.chars { spaced = spaced.replace("{symbol}", " {symbol} ") }
-  var words = spaced.replace("> =", ">=").replace("- >", "->").words().map(word => "{word}")
-  _ = parse(words.join(" "))
-
-  words[rng.below(words.size)] = if rng.chance(0.2) { "" } else { words[rng.below(words.size)] }
-  program = parse(words.join(" ")) catch _ { return }
-  for story in program.stories { _ = play(program, story) }
+  with_story(declarations, steps.join("\n"))
 }
