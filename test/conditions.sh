@@ -1,15 +1,8 @@
 #!/bin/sh
 # Gives the built program, $PROGRAM, conditions that go through a whole ship's guests.
+# No story takes over a few seconds.
 set -eu
-
-# Plays standard input in good time, and expects the result $1. No story takes over a few seconds.
-play() {
-  cat > story.meet
-  status=0
-  timeout 40 "$PROGRAM" story.meet > out || status=$?
-  test "$(tail -n 1 out)" = "  result: $1"
-  if [ "$1" = ok ]; then test $status = 0; else test $status = 1; fi
-}
+. "$(dirname "$0")/helpers.sh"
 
 # Boards 4,000 guests, one in each operation, under the condition $1. Each ends with any $2.
 boarding() {
@@ -20,10 +13,10 @@ boarding() {
     story \"s\" { $(seq 4000 | sed 's/.*/shore: board(&)/') }"
 }
 
-boarding 'all(g in guests: g <= size(guests))' | play ok
-boarding 'all(g in guests: owed[g] <= takings)' | play ok
-boarding 'all(g in guests: owed[g] <= sum(h in guests: owed[h]))' | play ok
-boarding true 'for h in guests { require h <= size(guests) and h <= takings }' | play ok
+boarding 'all(g in guests: g <= size(guests))' | play 40 ok
+boarding 'all(g in guests: owed[g] <= takings)' | play 40 ok
+boarding 'all(g in guests: owed[g] <= sum(h in guests: owed[h]))' | play 40 ok
+boarding true 'for h in guests { require h <= size(guests) and h <= takings }' | play 40 ok
 
 digits='{0, 1, 2, 3, 4, 5, 6, 7, 8, 9}'
 thousand="for a in $digits { for b in $digits { for c in $digits { let s = k*1000 + a*100 + b*10 + c"
@@ -39,7 +32,7 @@ echo "sites shore
     $(seq 0 9 | sed 's/.*/shore: board_1000(&)/')
     $(seq 10001 10020 | sed 's/.*/shore: board(&)/')
     shore: go_ashore()
-  }" | play ok
+  }" | play 40 ok
 grep -qx '      guests: {}' out
 
 # Two sites that are apart, with the condition $1 and then the steps $2. Each call is for 1,000 seats.
@@ -53,30 +46,27 @@ selling() {
     story \"s\" { disconnect aurora $2 }"
 }
 
-# Prints $1 for each number from $2 to $3, in place of &.
-each() { seq "$2" "$3" | sed "s/.*/$1/"; }
-
 # The report has to have $1 lines that match $2.
 has() { test "$(grep -c "$2" out)" = "$1"; }
 
 both_sell=$(each 'shore: sell(&)  aurora: sell(&)' 0 27)
-selling 'all(s in sold: sold[s] <= 1)' "$both_sell  connect all" | play '"c" broke by merging'
+selling 'all(s in sold: sold[s] <= 1)' "$both_sell  connect all" | play 40 '"c" broke by merging'
 has 28000 'BROKEN BY MERGING'
 has 1000 'caused by shore#28 sell(27) and aurora#28 sell(27)$'
 
 # Each breach costs what it prints, even if they all read something that many changes went into.
 for takings in 'tills["shore"]' 'sum(site in tills: tills[site])'; do
   limited="all(s in sold: sold[s] <= 1 + limit or $takings < 0)"
-  selling "$limited" "$both_sell  connect all" | play '"c" broke by merging'
+  selling "$limited" "$both_sell  connect all" | play 40 '"c" broke by merging'
   has 28000 'BROKEN BY MERGING'
-  selling "$limited" "$both_sell  shore: allow(-1)" | play '"c" broke without any merge'
+  selling "$limited" "$both_sell  shore: allow(-1)" | play 40 '"c" broke without any merge'
   has 28000 'BROKEN BY THIS OPERATION'
 done
 
 # Nor does it cost more if as many other cases were already broken, or are mended by the same step.
 selling 'all(s in sold: s / 60000 + 1 != limit)' \
   "$(each 'shore: list(&)' 0 119)  shore: allow(1)  connect all
-   disconnect aurora  shore: allow(1)  connect all" | play '"c" broke without any merge'
+   disconnect aurora  shore: allow(1)  connect all" | play 40 '"c" broke without any merge'
 has 120000 'BROKEN BY THIS OPERATION'
 has 120000 'arrives already broken at aurora'
 has 60000 'mended: '

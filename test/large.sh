@@ -1,20 +1,8 @@
 #!/bin/sh
 # Gives the built program, $PROGRAM, long stories, many sites and the deepest nesting that it allows.
+# No story takes over a few seconds.
 set -eu
-
-# Prints $1 once for each number that seq gives for the other arguments, in place of &.
-each() {
-  line=$1
-  shift
-  seq "$@" | sed "s/.*/$line/"
-}
-
-# Plays standard input, which has to end well and in good time. No story takes over a few seconds.
-play() {
-  cat > story.meet
-  timeout 60 "$PROGRAM" story.meet > out
-  test "$(tail -n 1 out)" = '  result: ok'
-}
+. "$(dirname "$0")/helpers.sh"
 
 declarations='
 state { crates: counter  guests: set<int, remove wins> }
@@ -29,7 +17,7 @@ condition "a crate each" { size(guests) <= crates }'
   each 'shore: cancel(&)' 501 2500
   each 'deliver ship#& to shore' 1000 -1 1
   echo 'expect shore: size(guests) == 500 and crates == 1000  connect all }'
-} | play
+} | play 60 ok
 grep -q 'at shore and ship (up to date)' out
 
 # 200 sites that all meet at once.
@@ -37,7 +25,7 @@ grep -q 'at shore and ship (up to date)' out
   echo "sites shore $(each ', ship&' 199) $declarations story \"wide\" { disconnect all"
   each 'ship&: book(&)' 199
   echo 'connect all  expect shore: size(guests) == 199 }'
-} | play
+} | play 60 ok
 
 # 2,000 ships that are each linked only to shore, and then leave it one at a time.
 {
@@ -45,7 +33,7 @@ grep -q 'at shore and ship (up to date)' out
   each 'connect shore, ship&' 2000
   each 'disconnect ship&' 3 2000
   echo 'ship1: book(1)  disconnect shore  ship1: book(2)  expect ship2: guests == {1} }'
-} | play
+} | play 60 ok
 
 # Runs the statement $1 for each of 4,000 guests on each of 28 days, and then expects $2.
 daily() {
@@ -65,7 +53,7 @@ daily() {
     each 'shore: board(&)' 4000
     each 'shore: day(&)' 28
     echo "connect all  expect other: $2 }"
-  } | play
+  } | play 60 ok
 }
 
 # No kind of edit is compared with all the edits that were made at other places.
@@ -89,7 +77,7 @@ daily 'if n / 2 * 2 == n { clear deck[guest] } else { deck[guest] = n }' \
     story \"tally\" { disconnect ship"
   each 'shore: order(&)  ship: order(1)  shore: send()' 3000
   echo 'connect all  expect shore: crates == 3000 }'
-} | play
+} | play 60 ok
 
 # Types, blocks and expressions that are each as deep as they may be.
 {
@@ -97,4 +85,4 @@ daily 'if n / 2 * 2 == n { clear deck[guest] } else { deck[guest] = n }' \
   echo "operation dig() { $(each 'if true {' 199) deep $(each '[&]' 199)"
   echo "+= $(each '(1 + 1 * ' 199) 1 $(each ')' 199) $(each '}' 199) }"
   echo "story \"deep\" { shore: dig()  expect shore: deep $(each '[&]' 199) == 200 }"
-} | play
+} | play 60 ok

@@ -1,15 +1,7 @@
 #!/bin/sh
 # Gives the built program, $PROGRAM, searches that have to finish and searches that have to give up.
 set -eu
-
-# Plays standard input within $1 seconds, and expects the result $2.
-play() {
-  cat > story.meet
-  status=0
-  timeout "$1" "$PROGRAM" story.meet > out || status=$?
-  test "$(tail -n 1 out)" = "  result: $2"
-  if [ "$2" = ok ]; then test $status = 0; else test $status = 1; fi
-}
+. "$(dirname "$0")/helpers.sh"
 
 gives_up() {
   play 120 "1 step failed${1:-}"
