@@ -174,7 +174,8 @@ pub data Diagnosis {
 pub fn Case.diagnose(self, conditions: [Condition], edit reader: Reader) -> Diagnosis {
   (loops, test) = @parts(conditions)
   var sources = List<(Place, Value)>()
-  reader.start_over()
+  reader.locals = []
+  reader.start_keeping_reads()
   for at, (_, collection) in loops {
     if collection is :stored(address) {
       place = reader.place(address) catch _ { panic("the member was found here") }

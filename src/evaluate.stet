@@ -1,54 +1,14 @@
 // Works out expressions against one copy's data.
 import ./budget { Budget }
-import ./expression { Collection, Expression, Operator, Quantifier }
-import ./merge/change { Action }
+import ./expression { Collection, Expression, NoAnswer, Operator, Quantifier }
+import ./memo { Answer, Memo, Question }
 import ./merge/store { Store }
 import ./merge/value { Place, Value, as_set, set_text }
 import ./shape { Shape }
 import ./view
 
-// An expression has no answer in this data, as when it reads a register that has competing values.
-pub data NoAnswer { reason: Text }
-
 // A place that was read. With a `member`, all that was asked is whether that one is in it.
 pub data Lookup { place: Place, member: Value? = none }
-
-// All that the answer to part of an expression depends on, apart from the data.
-type Question = same(Place, Place) | quantified(id: Size, Place, variables: List<Value>)
-
-type Answer = given(Value) | lacking(NoAnswer)
-
-fn Answer.value(self) -> Value {
-  match self {
-    :given(value) => value
-    :lacking(why) => fail why
-  }
-}
-
-// What a Reader has worked out, so that it needn't do so again for each member of a collection.
-pub type Memo {
-  members: Map<Place, Frozen<List<Value>>> = Map(),
-  totals: Map<Place, i128> = Map(),
-  answers: Map<Question, Answer> = Map(),
-}
-
-pub fn Memo.new() -> Memo { Memo {} }
-
-// Drops whatever an edit at `place` may have changed.
-pub fn Memo.forget(edit self, place: Place, action: Action) {
-  // Only a removal changes the parts inside its place.
-  if action is :remove(_) {
-    self = Memo()
-    return
-  }
-
-  for depth in 1..=place.size { _ = @members.swap_remove(place[..depth]) }
-  _ = @totals.swap_remove(place)
-  @answers = Map()
-}
-
-// What takes no more work than this is quicker to do again than to remember.
-const little_work = 8
 
 // If `reads` is a Set, every lookup is added to it. Once the budget has run out, nothing has an
 // answer, so whoever gave it one has to check it before trusting what was read.
@@ -94,16 +54,14 @@ pub fn Reader.problem_with(edit self, test: Expression) -> Text? {
   if holds { none } else { "it's false" }
 }
 
-// Drops the variables, and keeps the reads from here on. The answers have to go too, since the
-// lookups behind one aren't made again when it's recalled.
-pub fn Reader.start_over(edit self) {
-  @locals = []
+// From here on, `lookups` has all that's read, and nothing that was read before.
+pub fn Reader.start_keeping_reads(edit self) {
   @reads = Set()
-  @memo.answers = Map()
+  @memo.forget_answers()
 }
 
 pub fn Reader.lookups(self) -> List<Lookup> {
-  (@reads else panic("this Reader was made to keep its reads")).keys()
+  (@reads else panic("this Reader has started keeping its reads")).keys()
 }
 
 pub fn Reader.places_read(self) -> List<Place> {
@@ -144,22 +102,12 @@ pub fn Reader.listing(edit self, collection: Collection) -> Listing {
 
 fn Reader.stored_members(edit self, place: Place) -> Frozen<List<Value>> {
   @note_read(place)
-  if @memo.members.get(place) is some(members) { return members }
-  part = view.of(@data, @state, place)
-  @budget.record(part.changes.size)
-  members = Frozen.of(part.members())
-  if part.changes.size > little_work { @memo.members[place] = members }
-  members
+  @memo.members_at(@data, @state, place, edit @budget)
 }
 
 fn Reader.stored_total(edit self, place: Place) -> i128 {
   @note_read(place)
-  if @memo.totals.get(place) is some(total) { return total }
-  part = view.of(@data, @state, place)
-  @budget.record(part.changes.size)
-  total = part.total()
-  if part.changes.size > little_work { @memo.totals[place] = total }
-  total
+  @memo.total_at(@data, @state, place, edit @budget)
 }
 
 fn Reader.are_same(edit self, left: Listing, right: Listing) -> Value {
@@ -178,15 +126,10 @@ fn Reader.recall(
   question: Question,
   work_out: fn(edit Reader) -> Value fails NoAnswer,
 ) -> Value {
-  if @memo.answers.get(question) is some(known) { return known.value() }
+  if @memo.answer_to(question) is some(known) { return known.value() }
   before = @budget
   answer = Answer.given(work_out(edit self)) catch e { Answer.lacking(e) }
-  if @budget.spent_since(before) > little_work {
-    // Nested loops can ask far more questions than there is data, so this bounds their memory.
-    if @memo.answers.size > @data.standing.size { @memo.answers = Map() }
-    @memo.answers[question] = answer
-  }
-
+  @memo.offer(question, answer, @budget.spent_since(before), @data)
   answer.value()
 }
 

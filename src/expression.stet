@@ -17,6 +17,9 @@ pub type Expression =
 // the positions of the variables around it that its body names.
 pub data Loop { variable: Text, id: Size, uses: List<Size> }
 
+// An expression has no answer in this data, as when it reads a register that has competing values.
+pub data NoAnswer { reason: Text }
+
 // The keys of a place. A field's key is its position, as a literal.
 pub type Address = List<Expression>
 

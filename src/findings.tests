@@ -181,20 +181,6 @@ test "a breach isn't put down to a write that left a value as every side had it"
     .contains("caused by a#2 book(1, \"Ann\") and b#1 book(1, \"Bo\")\n")
 }
 
-test "each case lists all that it read, even what an earlier case had already added up" {
-  total = "sum(other in talks: size(talks[other].guests) + talks[other].seats)"
-  few = "condition \"few\" \{ all(id in talks: {total} < 6) }"
-  opened = "a: open(1, 1)  a: open(2, 1)  a: open(3, 1)  a: open(4, 1)  disconnect b"
-  last = each(`a: book(2, "Bo")`, `b: book(2, "Bo")  connect all`)
-  report = talks_report(few, "{opened}  a: book(1, \"Ann\")  {last}").text
-  breaches = report.cut_text("  in the end").0.split_text("    BROKEN BY ").list()[1..]
-  expect breaches.size == 4
-  for breach in breaches {
-    expect breach.contains("talks[4].seats: 1\n")
-    expect breach.lines()[1..] == breaches[0].lines()[1..]
-  }
-}
-
 test "a member that's never mended is broken from the start, though another is mended" {
   source = `
     sites shore, aurora

@@ -1,7 +1,8 @@
 // Runs an operation at one site, and turns what it does into an update.
 import ./budget { Budget, edit_weight, work_to_apply }
-import ./evaluate { Memo, NoAnswer, Reader, as_number }
-import ./expression { Address, Collection, Expression }
+import ./evaluate { Reader, as_number }
+import ./expression { Address, Collection, Expression, NoAnswer }
+import ./memo { Memo }
 import ./merge/change { Action }
 import ./merge/inbox { Update }
 import ./merge/replica { Draft }
@@ -178,6 +179,6 @@ fn Run.make(edit self, place: Place, action: Action) {
   proved require if action is :remove(bias) { @state.declares(place, bias) }
 
   @budget.record(edit_weight(place, action) + work_to_apply(@draft.store))
-  @memo.forget(place, action)
+  @memo.forget_edited(place, action)
   @draft.make(place, action)
 }

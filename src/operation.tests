@@ -28,35 +28,6 @@ test "a loop goes through the keys that were there when it began" {
   ) == "3: no value"
 }
 
-test "reading something before an edit doesn't change how it reads afterward" {
-  filled = `
-    for a in {1, 2, 3, 4, 5} { for b in {"a", "b", "c", "d", "e", "f", "g", "h", "i", "j"} {
-      stock[b] += a  stock[b] += 1  add b to teams["red"]  add b to teams["blue"]
-    } }
-    `
-  reading = each(
-    `stock["a"]`,
-    `size(stock)`,
-    `size(teams)`,
-    `size(teams["red"])`,
-    `sum(item in stock: stock[item])`,
-    `count(team in teams: teams[team] == stock)`,
-  )
-  change = each(
-    `stock["a"] += 1`,
-    `stock["z"] += 1`,
-    `clear stock["a"]`,
-    `remove "a" from stock`,
-    `add "z" to teams["red"]`,
-    `add "z" to teams["green"]`,
-    `remove "a" from teams["red"]`,
-    `remove "red" from teams`,
-  )
-  rest = "{change}  stock[\"seen\"] += {reading}"
-  expect outcome("{filled}  let before = {reading}  {rest}") == outcome("{filled}  {rest}")
-  expect outcome("{filled}  {rest}").contains(`"seen": `)
-}
-
 expect outcome(`stock["x"] += 1  require stock["x"] > n`) == `refused: it requires stock["x"] > n`
 expect outcome(`require n > 5 else "too few"`) == "refused: too few"
 expect outcome(`rooms[1] = rooms[2]`) == "refused: rooms[2] has no value"

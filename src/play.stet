@@ -151,7 +151,8 @@ fn Player.forget_mended(edit self, sites: [Site]) {
 
 fn Player.check(edit self, site: Site, test: Expression) {
   data = @fleet.replicas[site].store
-  var reader = Reader { data, state: @program.state, reads: Set() }
+  var reader = Reader { data, state: @program.state }
+  reader.start_keeping_reads()
   problem = reader.problem_with(test) else return
   @report.add_failure(problem)
   for place in reader.places_read() { @report.add(3, reading(@program, data, place)) }

@@ -1,5 +1,8 @@
-import ./budget { Budget }
+// Remembering saves work, and changes no answer and no report.
+import ./condition { broken_cases }
+import ./evaluate { Reader }
 import ./fleet { Fleet }
+import ./samples { outcome, talks_report }
 import ./syntax/parser { parse }
 
 const guests = 300
@@ -79,4 +82,47 @@ test "what has no answer isn't worked out for each member either, and has none f
   no_answer = "any(g in guests: sum(h in guests: 1 / (h - 200)) == g)"
   expect not holds_cheaply(no_answer) and not holds_cheaply("not {no_answer}")
   expect holds_cheaply("any(g in guests: g == 300 or sum(h in guests: 1 / (h - 200)) == g)")
+}
+
+test "reading something before an edit doesn't change how it reads afterward" {
+  filled = `
+    for a in {1, 2, 3, 4, 5} { for b in {"a", "b", "c", "d", "e", "f", "g", "h", "i", "j"} {
+      stock[b] += a  stock[b] += 1  add b to teams["red"]  add b to teams["blue"]
+    } }
+    `
+  reading = each(
+    `stock["a"]`,
+    `size(stock)`,
+    `size(teams)`,
+    `size(teams["red"])`,
+    `sum(item in stock: stock[item])`,
+    `count(team in teams: teams[team] == stock)`,
+  )
+  change = each(
+    `stock["a"] += 1`,
+    `stock["z"] += 1`,
+    `clear stock["a"]`,
+    `remove "a" from stock`,
+    `add "z" to teams["red"]`,
+    `add "z" to teams["green"]`,
+    `remove "a" from teams["red"]`,
+    `remove "red" from teams`,
+  )
+  rest = "{change}  stock[\"seen\"] += {reading}"
+  expect outcome("{filled}  let before = {reading}  {rest}") == outcome("{filled}  {rest}")
+  expect outcome("{filled}  {rest}").contains(`"seen": `)
+}
+
+test "each case lists all that it read, even what an earlier case had already added up" {
+  total = "sum(other in talks: size(talks[other].guests) + talks[other].seats)"
+  few = "condition \"few\" \{ all(id in talks: {total} < 6) }"
+  opened = "a: open(1, 1)  a: open(2, 1)  a: open(3, 1)  a: open(4, 1)  disconnect b"
+  last = each(`a: book(2, "Bo")`, `b: book(2, "Bo")  connect all`)
+  report = talks_report(few, "{opened}  a: book(1, \"Ann\")  {last}").text
+  breaches = report.cut_text("  in the end").0.split_text("    BROKEN BY ").list()[1..]
+  expect breaches.size == 4
+  for breach in breaches {
+    expect breach.contains("talks[4].seats: 1\n")
+    expect breach.lines()[1..] == breaches[0].lines()[1..]
+  }
 }
