@@ -21,7 +21,7 @@ pub fn broken_cases(conditions: [Condition], edit reader: Reader) -> Set<Case> {
 // don't say which case in one copy is which in another.
 fn by_member(test: Expression) -> (read Collection, read Expression)? {
   :quantified(:all, _, collection, body) = test else return none
-  if collection is :listed(_) and collection.reads_data() { none } else { (collection, body) }
+  if collection is :listed(_, _) and collection.reads_data() { none } else { (collection, body) }
 }
 
 // The reader's variables are the members of the case that `test` is for.
@@ -31,7 +31,7 @@ fn add_broken(edit broken: Set<Case>, condition: Size, test: Expression, edit re
     return
   }
 
-  members = reader.listing(collection).members() catch _ {
+  members = reader.items(collection) catch _ {
     return add_case(edit broken, condition, edit reader)
   }
 
@@ -143,21 +143,21 @@ pub fn broken_by_merging(sides: [Set<Case>], merged: Set<Case>) -> List<Case> {
 fn Case.parts(self, conditions: [Condition]) -> (List<(Str, read Collection)>, read Expression) {
   from conditions
 
-  var loops = List<(Str, read Collection)>(), test: read Expression = conditions[@condition].test
+  var alls = List<(Str, read Collection)>(), test: read Expression = conditions[@condition].test
   for _ in @members {
-    :quantified(_, around, collection, body) = test else panic("each member comes from an `all`")
-    loops.push((around.variable, collection))
+    :quantified(_, binding, collection, body) = test else panic("each member comes from an `all`")
+    alls.push((binding.variable, collection))
     test = body
   }
 
-  (loops, test)
+  (alls, test)
 }
 
 // As in `"no overbooking" for name = "Yoga"`.
 pub fn Case.name(self, conditions: [Condition]) -> Text {
-  (loops, _) = @parts(conditions)
+  (alls, _) = @parts(conditions)
   title = "{Value.text(conditions[@condition].name)}"
-  bindings = List.filled_by(loops.size, at => "{loops[at].0} = {@members[at]}")
+  bindings = List.filled_by(alls.size, at => "{alls[at].0} = {@members[at]}")
   if bindings.is_empty() { title } else { "{title} for {bindings.join(", ")}" }
 }
 
@@ -172,11 +172,11 @@ pub data Diagnosis {
 
 // The case has to be broken in the reader's data. One reader can serve for many cases.
 pub fn Case.diagnose(self, conditions: [Condition], edit reader: Reader) -> Diagnosis {
-  (loops, test) = @parts(conditions)
+  (alls, test) = @parts(conditions)
   var sources = List<(Place, Value)>()
   reader.locals = []
   reader.start_keeping_reads()
-  for at, (_, collection) in loops {
+  for at, (_, collection) in alls {
     if collection is :stored(address) {
       place = reader.place(address) catch _ { panic("the member was found here") }
       sources.push((place, @members[at]))

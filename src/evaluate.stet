@@ -1,6 +1,6 @@
 // Works out expressions against one copy's data.
 import ./budget { Budget }
-import ./expression { Collection, Expression, NoAnswer, Operator, Quantifier }
+import ./expression { Binding, Collection, Expression, NoAnswer, Operator, Quantifier }
 import ./memo { Answer, Memo, Question }
 import ./merge/store { Store }
 import ./merge/value { Place, Value, as_set, set_text }
@@ -32,14 +32,10 @@ pub fn Reader.value(edit self, expression: Expression) -> Value {
     :inverse(test) => :bool(not @holds(test))
     :chain(first, rest) => @chain(first, rest)
     :has(collection, member) => :bool(@has(collection, @value(member)))
-    :size(collection) => :int(@listing(collection).items.size)
-    :same(left, right) => @are_same(@listing(left), @listing(right))
-    :quantified(quantifier, around, collection, body) => {
-      listing = @listing(collection)
-      place = listing.place else return @quantify(quantifier, listing, body)
-      question: Question = :quantified(around.id, place, around.uses.map(index => @locals[index]))
-      @recall(question, (edit reader) => reader.quantify(quantifier, listing, body))
-    }
+    :size(collection) => :int(@items(collection).size)
+    :same(left, right) => @are_same(left, right)
+    :quantified(quantifier, binding, collection, body) =>
+      @quantified(quantifier, binding, collection, body)
   }
 }
 
@@ -77,25 +73,16 @@ pub fn Reader.place(edit self, address: [Expression]) -> Place {
   address.map(key => @value(key).key())
 }
 
-// A collection's items, in order. `place` is none for a written list, which has every item that's
-// written, equal or not.
-pub data Listing { place: Place?, items: Frozen<List<Value>> }
-
-// In order, and without repeats.
-pub fn Listing.members(self) -> Frozen<List<Value>> {
-  if @place is none { Frozen.of(as_set(@items.value)) } else { @items }
-}
-
-pub fn Reader.listing(edit self, collection: Collection) -> Listing {
+// A collection's items, in order of value.
+pub fn Reader.items(edit self, collection: Collection) -> Frozen<List<Value>> {
   match collection {
-    :listed(items) => Listing {
-      place: none,
-      items: Frozen.of(items.map(item => @value(item)).sorted_by(value => value.key())),
-    }
-    :stored(address) => {
-      place = @place(address)
-      items = @stored_members(place)
-      Listing { place, items }
+    :stored(address) => @stored_members(@place(address))
+    :listed(expressions, repeats) => {
+      values = expressions.map(expression => @value(expression))
+      Frozen.of(match repeats {
+        :kept => values.sorted_by(value => value.key())
+        :dropped => as_set(values)
+      })
     }
   }
 }
@@ -110,13 +97,16 @@ fn Reader.stored_total(edit self, place: Place) -> i128 {
   @memo.total_at(@data, @state, place, edit @budget)
 }
 
-fn Reader.are_same(edit self, left: Listing, right: Listing) -> Value {
-  (some(a), some(b)) =
-    (left.place, right.place) else return :bool(left.members() == right.members())
-
-  @recall(:same(a, b), (edit reader) => {
-    reader.budget.record(min(left.items.size, right.items.size))
-    :bool(left.items == right.items)
+fn Reader.are_same(edit self, left: Collection, right: Collection) -> Value {
+  :stored(left_address) = left else return :bool(@items(left) == @items(right))
+  :stored(right_address) = right else return :bool(@items(left) == @items(right))
+  left_place = @place(left_address)
+  left_members = @stored_members(left_place)
+  right_place = @place(right_address)
+  right_members = @stored_members(right_place)
+  @recall(:same(left_place, right_place), (edit reader) => {
+    reader.budget.record(min(left_members.size, right_members.size))
+    :bool(left_members == right_members)
   })
 }
 
@@ -134,7 +124,7 @@ fn Reader.recall(
 }
 
 fn Reader.has(edit self, collection: Collection, member: Value) -> Bool {
-  :stored(address) = collection else return @listing(collection).items.has(member)
+  :stored(address) = collection else return @items(collection).has(member)
   place = @place(address)
   @note_read(place, member)
   view.of(@data, @state, place).has(member)
@@ -191,9 +181,21 @@ fn operate(left: Value, operator: Operator, right: Value) -> Value {
   fail NoAnswer { reason: "{left} {operator.symbol} {right} {problem}" }
 }
 
-fn Reader.quantify(edit self, quantifier: Quantifier, listing: Listing, body: Expression) -> Value {
-  // A repeat can't change what `all` or `any` gives, so they needn't try it.
-  members = (if quantifier is :all | :any { listing.members() } else { listing.items }).value
+fn Reader.quantified(
+  edit self,
+  quantifier: Quantifier,
+  binding: Binding,
+  collection: Collection,
+  body: Expression,
+) -> Value {
+  :stored(address) = collection else return @quantify(quantifier, @items(collection).value, body)
+  place = @place(address)
+  members = @stored_members(place)
+  question: Question = :quantified(binding.id, place, binding.uses.map(index => @locals[index]))
+  @recall(question, (edit reader) => reader.quantify(quantifier, members.value, body))
+}
+
+fn Reader.quantify(edit self, quantifier: Quantifier, members: [Value], body: Expression) -> Value {
   match quantifier {
     :all => :bool(not @some_member_gives(false, members, body))
     :any => :bool(@some_member_gives(true, members, body))

@@ -11,11 +11,11 @@ pub type Expression =
   | has(Collection, Expression)
   | size(Collection)
   | same(Collection, Collection)
-  | quantified(Quantifier, Loop, Collection, Expression)
+  | quantified(Quantifier, Binding, Collection, Expression)
 
 // A quantifier's variable. `id` tells the quantifier from all others in the program, and `uses` has
 // the positions of the variables around it that its body names.
-pub data Loop { variable: Text, id: Size, uses: List<Size> }
+pub data Binding { variable: Text, id: Size, uses: List<Size> }
 
 // An expression has no answer in this data, as when it reads a register that has competing values.
 pub data NoAnswer { reason: Text }
@@ -23,7 +23,18 @@ pub data NoAnswer { reason: Text }
 // The keys of a place. A field's key is its position, as a literal.
 pub type Address = List<Expression>
 
-pub type Collection = stored(Address) | listed(List<Expression>)
+pub type Collection = stored(Address) | listed(List<Expression>, Repeats)
+
+// Whether a written list has its equal items more than once. That depends on what it's written in:
+// `all`, `any`, `==` and `!=` go by its values, and all else takes every item.
+pub type Repeats = kept | dropped
+
+pub fn Collection.without_repeats(take self) -> Collection {
+  match take self {
+    :stored(address) => :stored(address)
+    :listed(items, _) => :listed(items, :dropped)
+  }
+}
 
 pub type Quantifier = all | any | count | sum
 
@@ -61,7 +72,7 @@ pub fn Expression.reads_data(self) -> Bool {
 pub fn Collection.reads_data(self) -> Bool {
   match self {
     :stored(_) => true
-    :listed(members) => members.any(member => member.reads_data())
+    :listed(members, _) => members.any(member => member.reads_data())
   }
 }
 
@@ -76,12 +87,12 @@ pub fn Expression.variables(self) -> List<Size> {
     :has(collection, member) => collection.variables() + member.variables()
     :size(collection) => collection.variables()
     :same(left, right) => left.variables() + right.variables()
-    :quantified(_, inner, collection, _) => collection.variables() + inner.uses
+    :quantified(_, binding, collection, _) => collection.variables() + binding.uses
   }
 }
 
 fn Collection.variables(self) -> List<Size> {
   match self {
-    :stored(parts) | :listed(parts) => parts.flat_map(part => part.variables())
+    :stored(parts) | :listed(parts, _) => parts.flat_map(part => part.variables())
   }
 }

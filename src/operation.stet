@@ -96,7 +96,7 @@ fn Run.value(edit self, expression: Expression) -> Value {
 fn Run.place(edit self, address: Address) -> Place { @read((edit reader) => reader.place(address)) }
 
 fn Run.items(edit self, collection: Collection) -> Frozen<List<Value>> {
-  @read((edit reader) => reader.listing(collection).items)
+  @read((edit reader) => reader.items(collection))
 }
 
 fn Run.block(edit self, statements: [Statement]) {

@@ -1,5 +1,5 @@
 // Parses expressions, and checks their types as it goes.
-import ../expression { Address, Collection, Expression, Level, Loop, Operator, Quantifier }
+import ../expression { Address, Binding, Collection, Expression, Level, Operator, Quantifier }
 import ../merge/value { Scalar }
 import ../shape { Field, Shape }
 import ./tokens { Tokens }
@@ -150,7 +150,8 @@ fn Scope.parse_negation(self, edit input: Tokens) -> Term {
 fn comparison(left: Term, operator: Operator, right: Term, input: Tokens) -> Expression {
   if operator is :equal | :unequal and (left.is_only_collection() or right.is_only_collection()) {
     (members, scalar) = left.as_collection(input)
-    test: Expression = :same(members, right.as_collection_of(scalar, input))
+    others = right.as_collection_of(scalar, input)
+    test: Expression = :same(members.without_repeats(), others.without_repeats())
     return if operator is :equal { test } else { :inverse(test) }
   }
 
@@ -215,10 +216,12 @@ fn Scope.parse_call(self, edit input: Tokens) -> Form {
   body = inner.parse_value(edit input, if quantifier is :sum { :int } else { :bool })
   input.consume(")")
   uses = Set.of(body.variables()).keys().filter(index => index < @locals.size)
-  :value(
-    :quantified(quantifier, Loop { variable, id, uses }, collection, body),
-    if quantifier is :all | :any { :bool } else { :int },
-  )
+  binding = Binding { variable, id, uses }
+  if quantifier is :all | :any {
+    :value(:quantified(quantifier, binding, collection.without_repeats(), body), :bool)
+  } else {
+    :value(:quantified(quantifier, binding, collection, body), :int)
+  }
 }
 
 fn Scope.parse_name(self, edit input: Tokens) -> Form {
@@ -276,7 +279,7 @@ fn Term.as_a(self, wanted: Scalar, input: Tokens) -> Expression {
 // Also returns the type of its members, which an empty list doesn't have.
 fn Term.as_collection(self, input: Tokens) -> (Collection, Scalar?) {
   match @form {
-    :listed(members, scalar) => (:listed(members), scalar)
+    :listed(members, scalar) => (:listed(members, :kept), scalar)
     :part(address, :register(scalar, _) | :set(scalar, _) | :map(scalar, _, _)) =>
       (:stored(address), scalar)
     else => fail input.error_at(
