@@ -29,6 +29,25 @@ pub fn Budget.spend(edit self, work: Int) {
 
 pub fn Budget.spent_since(self, earlier: Budget) -> Int { earlier.left - @left }
 
+// Something that counts its work in a budget of its own, since a record can't edit another's.
+pub trait Spender { swap_budget(edit self, edit other: Budget) }
+
+// Has `spender` do a job out of this budget, which pays for the work even if the job fails.
+pub inline fn Budget.lend<S: Spender, T: Owned, E>(
+  edit self,
+  edit spender: S,
+  job: fn(edit S) -> T fails E,
+) -> T {
+  spender.swap_budget(edit self)
+  done = job(edit spender) catch e {
+    spender.swap_budget(edit self)
+    fail e
+  }
+
+  spender.swap_budget(edit self)
+  done
+}
+
 // About how many bytes a list of these takes.
 pub fn weight(values: [Value]) -> Int {
   32 + values.sum(value => 32 + if value is :text(text) { text.size } else { 0 })

@@ -139,9 +139,8 @@ fn Copies.receive(
 
 fn Copies.add(edit self, take contents: Contents, take replica: Replica, has_news: Bool) -> CopyId {
   id = @reached.size
-  var reader = Reader { data: replica.store, state: @program.state, budget: @budget }
-  broken = broken_cases(@program.conditions, edit reader)
-  @budget = reader.budget
+  var reader = Reader { data: replica.store, state: @program.state }
+  broken = @budget.lend(edit reader, (edit lent) => broken_cases(@program.conditions, edit lent))
   reached = Reached { contents, replica, broken, has_news }
   @budget.spend(reached.weight())
   @ids[reached.contents] = id

@@ -1,5 +1,5 @@
 // Works out expressions against one copy's data.
-import ./budget { Budget }
+import ./budget { Budget, Spender }
 import ./expression { Binding, Collection, Expression, NoAnswer, Operator, Quantifier }
 import ./memo { Answer, Memo, Question }
 import ./merge/store { Store }
@@ -20,6 +20,10 @@ pub data Reader {
   reads: Set<Lookup>? = none,
   budget: Budget = Budget.unlimited(),
   memo: Memo = Memo(),
+}
+
+pub Reader is Spender {
+  fn swap_budget(edit self, edit other: Budget) { swap(edit @budget, edit other) }
 }
 
 pub fn Reader.value(edit self, expression: Expression) -> Value {

@@ -1,5 +1,5 @@
 // Runs an operation at one site, and turns what it does into an update.
-import ./budget { Budget, edit_weight, work_to_apply }
+import ./budget { Budget, Spender, edit_weight, work_to_apply }
 import ./evaluate { Reader, as_number }
 import ./expression { Address, Collection, Expression, NoAnswer }
 import ./memo { Memo }
@@ -36,11 +36,15 @@ type Run {
   state: read Shape,
   here: Str,
   locals: List<Value>,
-  budget: Budget,
+  budget: Budget = Budget.unlimited(),
   // What's been worked out from the draft's data as it now stands.
   memo: Memo = Memo(),
 }
   claim @state.governs(@draft.update.changes)
+
+Run is Spender {
+  fn swap_budget(edit self, edit other: Budget) { swap(edit @budget, edit other) }
+}
 
 // Only the draft is changed, so a refusal can't leave part of an operation behind. One that
 // outruns its budget is refused too.
@@ -56,16 +60,14 @@ pub fn Operation.run(
   claim if succeeds { result.origin == (old draft).update.origin }
   claim if succeeds { state.governs(result.changes) }
 
-  var run = Run { draft, state, here, locals: arguments, budget }
-  run.block(@body) catch e {
-    budget = run.budget
+  var run = Run { draft, state, here, locals: arguments }
+  budget.lend(edit run, (edit lent) => lent.block(@body)) catch e {
     fail match e {
       NoAnswer(unanswered) => Refusal { reason: unanswered.reason }
       Refusal(refusal) => refusal
     }
   }
 
-  budget = run.budget
   run.draft.update
 }
 
@@ -75,16 +77,10 @@ fn Run.read<T: Owned>(edit self, question: fn(edit Reader) -> T fails NoAnswer) 
     state: @state,
     locals: copy @locals,
     here: @here,
-    budget: @budget,
     memo: replace(edit @memo, Memo()),
   }
 
-  answer = question(edit reader) catch e {
-    @budget = reader.budget
-    fail e
-  }
-
-  @budget = reader.budget
+  answer = @budget.lend(edit reader, question)
   @memo = take reader.memo
   answer
 }
