@@ -1,5 +1,5 @@
 // The copies that a search reaches. Many continuations share each one, so it's worked out once.
-import ./budget { Budget, entry_weight, work_to_apply }
+import ./budget { Budget, copy_weight, entry_weight, update_weight, work_to_apply, work_to_draft }
 import ./condition { Case, broken_cases, newly_broken }
 import ./evaluate { Reader }
 import ./merge/change { UpdateId, Version }
@@ -81,7 +81,7 @@ pub fn Copies.outcome(edit self, before: CopyId, input: Input) -> Outcome? {
 }
 
 fn Copies.perform(edit self, before: CopyId, call: Call, time: Int) -> Outcome? {
-  @budget.spend(@reached[before].replica.store.applied.size)
+  @budget.spend(work_to_draft(@reached[before].replica.store))
 
   // Nothing here is printed, so the update needn't say which call made it.
   draft = @reached[before].replica.draft(call.site, time, "")
@@ -97,7 +97,7 @@ fn Copies.perform(edit self, before: CopyId, call: Call, time: Int) -> Outcome? 
   }
 
   if update.changes.is_empty() { return none }
-  @budget.spend(entry_weight + 8 * update.origin.seen.counts.size)
+  @budget.spend(update_weight(update))
   is_timed = update.changes.any(change => {
     change.action is :write(_) and @program.state.at(change.place) is :register(_, :latest)
   })
@@ -142,18 +142,8 @@ fn Copies.add(edit self, take contents: Contents, take replica: Replica, has_new
   var reader = Reader { data: replica.store, state: @program.state }
   broken = @budget.lend(edit reader, (edit lent) => broken_cases(@program.conditions, edit lent))
   reached = Reached { contents, replica, broken, has_news }
-  @budget.spend(reached.weight())
+  @budget.spend(copy_weight(reached.replica, reached.contents.gains.size))
   @ids[reached.contents] = id
   @reached.push(reached)
   id
-}
-
-// Copies share their updates, so only the lists of them count.
-fn Reached.weight(self) -> Int {
-  inbox = @replica.inbox
-  listed = inbox.version.counts.size
-    + inbox.applied.size
-    + inbox.waiting.size
-    + 3 * @replica.store.applied.size
-  4 * entry_weight + 16 * listed + 64 * @contents.gains.size
 }

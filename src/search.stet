@@ -1,5 +1,7 @@
 // Looks for the shortest continuation of a story that breaks each condition.
-import ./budget { Budget, OutOfWork, entry_weight, weight }
+import ./budget {
+  Budget, OutOfWork, call_weight, entry_weight, name_weight, position_weight, work_to_try,
+}
 import ./copies { Copies, CopyId, Input }
 import ./fleet { Fleet }
 import ./merge/change { Site, UpdateId }
@@ -80,13 +82,12 @@ fn listed_calls(program: Program, lines: [CallLine], edit budget: Budget) -> Lis
     for values in line.choices {
       calls = calls.flat_map(call => values.map(value => {
         arguments = copy call.arguments + [value]
-        budget.spend(entry_weight + 2 * weight(arguments))
+        budget.spend(call_weight(arguments))
         Call { ..call, arguments }
       }))
     }
 
-    // The report may name each of them, and its text is copied as it grows.
-    for call in calls { budget.spend(4 * call_name(program, call).size) }
+    for call in calls { budget.spend(name_weight(call_name(program, call))) }
     listed.extend(calls)
   }
 
@@ -105,7 +106,7 @@ fn Explorer.try_round(edit self, start: Position, edit breaches: List<Breach?>) 
     var next = Map<Position, Size?>()
     for position, previous in level {
       for turn in @turns(position) {
-        @copies.budget.spend(position.copies.size + 8)
+        @copies.budget.spend(work_to_try(position.copies.size))
         outcome = @copies.outcome(position.copies[turn.network], turn.input) else continue
         mark = Mark { turn, previous }
         for condition in outcome.breaks {
@@ -124,7 +125,7 @@ fn Explorer.try_round(edit self, start: Position, edit breaches: List<Breach?>) 
         }
 
         if next.has(after) { continue }
-        @copies.budget.spend(entry_weight + 8 * after.copies.size)
+        @copies.budget.spend(position_weight(after.copies.size))
         next[after] = trail.size
         trail.push(mark)
       }
@@ -140,6 +141,8 @@ fn Explorer.try_round(edit self, start: Position, edit breaches: List<Breach?>) 
 // the first of them stands for them all as a receiver.
 fn Explorer.turns(edit self, position: Position) -> List<Turn> {
   open = @open_networks(position)
+
+  // This looks at each call that may be made, and at each site's updates for each open network.
   @copies.budget.spend(
     @networks.size * open.size + if position.calls_left > 0 { @calls.size } else { 0 }
   )
