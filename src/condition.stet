@@ -1,5 +1,5 @@
 // Business conditions: where they fail, and whether a merge is to blame.
-import ./budget { entry_weight, weight }
+import ./budget { Budget, entry_weight, weight }
 import ./evaluate { Lookup, Reader }
 import ./expression { Collection, Expression }
 import ./merge/value { Place, Value }
@@ -97,8 +97,21 @@ pub fn newly_broken(before: Set<Case>, after: Set<Case>) -> List<Case> {
     result.has(case) == (after.has(case) and not is_broken(case, before))
   }
 
+  var budget = Budget.unlimited()
+  newly_broken_within(before, after, edit budget)
+}
+
+// The same, with a unit of work recorded for each case that it goes through.
+pub fn newly_broken_within(before: Set<Case>, after: Set<Case>, edit budget: Budget) -> List<Case> {
+  claim every case: Case {
+    result.has(case) == (after.has(case) and not is_broken(case, before))
+  }
+
   // Most steps break nothing, and a search asks this of every one.
+  budget.record(after.size)
   if before.has_all(after) { return [] }
+
+  budget.record(before.size)
   failures = Failures(before)
   after.keys().filter(case => not failures.has(case))
 }

@@ -1,6 +1,6 @@
 // The copies that a search reaches. Many continuations share each one, so it's worked out once.
 import ./budget { Budget, copy_weight, entry_weight, update_weight, work_to_apply, work_to_draft }
-import ./condition { Case, broken_cases, newly_broken }
+import ./condition { Case, broken_cases, newly_broken_within }
 import ./evaluate { Reader }
 import ./merge/change { UpdateId, Version }
 import ./merge/inbox { Update }
@@ -131,9 +131,7 @@ fn Copies.receive(
     @add(contents, replica, is_delivery)
   }
 
-  (was, now) = (@reached[before].broken, @reached[after].broken)
-  @budget.spend(now.size + if was.has_all(now) { 0 } else { was.size })
-  cases = newly_broken(was, now)
+  cases = newly_broken_within(@reached[before].broken, @reached[after].broken, edit @budget)
   Outcome { after, breaks: Set.of(cases.map(case => case.condition)).keys() }
 }
 
