@@ -2,6 +2,7 @@
 import ./evaluate { Lookup }
 import ./meeting { Meeting }
 import ./merge/change { Change }
+import ./merge/store { exactly_at }
 import ./merge/value { Place, Value }
 import ./shape { Shape }
 import ./view { under }
@@ -16,7 +17,7 @@ pub type Causes {
 }
 
 pub fn Causes.new(state: Shape, meeting: Meeting) -> Causes {
-  Causes { state, meeting, news: meeting.news().sorted_by(change => change.place[..]) }
+  Causes { state, meeting, news: meeting.news() }
 }
 
 // `lookups` are those that the test made in the merged data. Returns at least one change from each
@@ -41,10 +42,7 @@ fn Causes.trace(self, lookup: Lookup) -> List<Frozen<Change>> {
     for depth in 1..place.size { enclosing.add(copy place[..depth]) }
   }
 
-  for place in enclosing {
-    inside = under(@news, place)
-    causes.extend(inside[..inside.partition_point(change => change.place.size == place.size)])
-  }
+  for place in enclosing { causes.extend(exactly_at(@news, place)) }
 
   causes.sort_by(change => change.origin.time)
   causes.dedup_by(change => change.origin.id)

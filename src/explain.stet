@@ -1,6 +1,7 @@
 // Explains what a merge decided, wherever sites changed the same thing without seeing each other.
 import ./meeting { Meeting }
 import ./merge/change { Bias, Change }
+import ./merge/store { exactly_at }
 import ./merge/value { Key, as_set }
 import ./program { Program }
 import ./shape { Winner }
@@ -11,9 +12,9 @@ pub data Explanation { headline: Text, details: List<Text> }
 
 pub fn explain(program: Program, meeting: Meeting) -> List<Explanation> {
   var explanations = List<Explanation>()
-  news = meeting.news().sorted_by(change => change.place[..])
-  for changes in news.chunks_by(change => change.place[..]) {
-    spot = Spot { program, meeting, place: changes[0].place, news: under(news, changes[0].place) }
+  all_news = meeting.news()
+  for news in all_news.chunks_by(change => change.place[..]) {
+    spot = Spot { program, meeting, place: news[0].place, news }
     if spot.explain_removal() is some(explanation) { explanations.push(explanation) }
     if spot.explain_clear() is some(explanation) { explanations.push(explanation) }
     if spot.explain_contents() is some(explanation) { explanations.push(explanation) }
@@ -22,7 +23,7 @@ pub fn explain(program: Program, meeting: Meeting) -> List<Explanation> {
   explanations
 }
 
-// A place that changed. `news` is the changes at or under it that some side didn't have.
+// A place that changed. `news` is the changes exactly at it that some side didn't have.
 type Spot { program: read Program, meeting: read Meeting, place: [Key], news: [Frozen<Change>] }
 
 fn Spot.name(self) -> Text { @program.state.name_of(@place) }
@@ -41,10 +42,8 @@ fn Spot.explain_contents(self) -> Explanation? {
 }
 
 fn Spot.explain_counter(self, part: View) -> Explanation? {
-  adjustments = part.changes.filter(change => {
-    change.action is :adjust(_) and not @meeting.sides.all(side => side.has(change))
-  })
-
+  adjustments =
+    part.changes.filter(change => change.action is :adjust(_) and @meeting.is_news(change))
   if not @meeting.brings_together(adjustments) { return none }
   details = adjustments.chunks_by(change => change.origin.id.site).map(changes => {
     amount = View { ..part, changes }.total()
@@ -82,7 +81,7 @@ fn Spot.explain_register(self, part: View, winner: Winner) -> Explanation? {
 
 // Two sites that each make "request 7" probably meant two requests.
 fn Spot.explain_record(self, part: View) -> Explanation? {
-  additions = part.changes.filter(change => change.place.size == @place.size)
+  additions = exactly_at(part.changes, @place)
   if not @meeting.brings_together(additions) { return none }
   Explanation {
     headline: "{@name()} combines entries that were added separately under the same key",
@@ -91,7 +90,7 @@ fn Spot.explain_record(self, part: View) -> Explanation? {
 }
 
 fn Spot.explain_clear(self) -> Explanation? {
-  clears = @news.filter(change => change.place.size == @place.size and change.action is :clear)
+  clears = @news.filter(change => change.action is :clear)
   if clears.is_empty() { return none }
   part = view.of(@meeting.merged, @program.state, @place)
   rivals = @meeting.paired(showing(part), clears)
@@ -116,8 +115,7 @@ fn showing(part: View) -> List<Frozen<Change>> {
 }
 
 fn Spot.explain_removal(self) -> Explanation? {
-  removals =
-    @news.filter(change => change.place.size == @place.size and change.action is :remove(_))
+  removals = @news.filter(change => change.action is :remove(_))
   :remove(bias) = (try removals.first()).action else panic("these are all removals")
   rivals = @meeting.paired(@contenders(bias), removals)
   if rivals.is_empty() { return none }
@@ -159,14 +157,14 @@ fn Spot.stood_before(self) -> List<Frozen<Change>> {
 fn Spot.losses(self, removals: [Frozen<Change>]) -> List<Text> {
   if @is_member() { return [] }
   lost = @stood_before().filter(change => {
-    (change.place.size > @place.size or change.action is not :add)
+    (change.place[..] != @place or change.action is not :add)
       and removals.any(removal => removal.cancels(change))
   })
 
   var places = lost.map(change => change.place).sorted()
   places.dedup()
   entry = @program.state.at(@place)
-  places.map(place => if place.size == @place.size {
+  places.map(place => if place[..] == @place {
     "its value"
   } else {
     entry.name_of(place[@place.size..])

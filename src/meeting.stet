@@ -1,7 +1,7 @@
 // Copies that grew apart, and the copy that came of merging them.
 import ./merge/change { Change, Site, Version }
 import ./merge/replica { Replica }
-import ./merge/store { Store }
+import ./merge/store { Store, is_sorted_by_place }
 
 // A copy as it was before a meeting.
 pub data Side { name: Text, version: Version, data: Frozen<Store> }
@@ -49,7 +49,10 @@ pub fn Meeting.new(copies: [Side], merged: Store) -> Meeting {
   Meeting { sides, merged }
 }
 
-// The changes that some side didn't have, in the order of the story.
+// Returns whether some side didn't have this change.
+pub fn Meeting.is_news(self, change: Change) -> Bool { not @sides.all(side => side.has(change)) }
+
+// The changes that are news, sorted by place.
 pub fn Meeting.news(self) -> List<Frozen<Change>> {
   claim every change: Frozen<Change> {
     result.has(change)
@@ -57,8 +60,9 @@ pub fn Meeting.news(self) -> List<Frozen<Change>> {
         and any side in @sides { not side.version.covers(change.origin.id) })
   }
 
-  news = @merged.applied.filter(change => not @sides.all(side => side.has(change)))
-  news.sorted_by(change => (change.origin.time, change.index))
+  claim is_sorted_by_place(result)
+
+  @merged.applied.filter(change => @is_news(change)).sorted_by(change => change.place[..])
 }
 
 // Returns whether no side had all of these changes.

@@ -2,7 +2,7 @@
 part proofs/view
 
 import ./merge/change { Change }
-import ./merge/store { Store }
+import ./merge/store { Store, is_sorted_by_place }
 import ./merge/value { Key, Value, as_set, set_text }
 import ./shape { Shape, Winner }
 
@@ -26,12 +26,6 @@ pub fn of(kept: Store, state: Shape, place: [Key]) -> View {
   }
 
   View { shape: state.at(place), changes: under(kept.standing, place), depth: place.size }
-}
-
-pub spec fn is_sorted_by_place(changes: [Frozen<Change>]) -> Bool {
-  every j in 0..changes.size {
-    every i in 0..j { changes[i].place <= changes[j].place }
-  }
 }
 
 // `changes` has to be sorted by place.

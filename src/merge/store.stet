@@ -76,11 +76,19 @@ fn is_canceled(change: Change, others: [Frozen<Change>]) -> Bool {
   false
 }
 
-fn exactly_at(changes: [Frozen<Change>], place: [Key]) -> [Frozen<Change>] {
+pub spec fn is_sorted_by_place(changes: [Frozen<Change>]) -> Bool {
+  every j in 0..changes.size {
+    every i in 0..j { changes[i].place <= changes[j].place }
+  }
+}
+
+// The changes at this place itself, and not inside it. `changes` has to be sorted by place.
+pub fn exactly_at(changes: [Frozen<Change>], place: [Key]) -> [Frozen<Change>] {
   from changes
-  proved require changes.strictly_sorted((a, b) => sorts_before(a, b))
-  claim every change: Frozen<Change> {
-    result.has(change) == (changes.has(change) and change.place[..] == place)
+  claim if is_sorted_by_place(changes) {
+    every change: Frozen<Change> {
+      result.has(change) == (changes.has(change) and change.place[..] == place)
+    }
   }
 
   rest = changes[changes.partition_point(change => change.place[..] < place)..]
