@@ -1,6 +1,6 @@
 // Explains what a merge decided, wherever sites changed the same thing without seeing each other.
 import ./meeting { Meeting }
-import ./merge/change { Bias, Change }
+import ./merge/change { Action, Change }
 import ./merge/store { exactly_at }
 import ./merge/value { Key, as_set }
 import ./program { Program }
@@ -15,7 +15,8 @@ pub fn explain(program: Program, meeting: Meeting) -> List<Explanation> {
   all_news = meeting.news()
   for news in all_news.chunks_by(change => change.place[..]) {
     spot = Spot { program, meeting, place: news[0].place, news }
-    if spot.explain_removal() is some(explanation) { explanations.push(explanation) }
+    if spot.explain_winning_removal() is some(explanation) { explanations.push(explanation) }
+    if spot.explain_losing_removal() is some(explanation) { explanations.push(explanation) }
     if spot.explain_clear() is some(explanation) { explanations.push(explanation) }
     if spot.explain_contents() is some(explanation) { explanations.push(explanation) }
   }
@@ -30,9 +31,12 @@ fn Spot.name(self) -> Text { @program.state.name_of(@place) }
 
 fn Spot.is_member(self) -> Bool { @program.state.at(@place[..@place.size - 1]) is :set(_, _) }
 
+// What's here after the merge. A set's member has no part of its own.
+fn Spot.part(self) -> View { view.of(@meeting.merged, @program.state, @place) }
+
 fn Spot.explain_contents(self) -> Explanation? {
   if @is_member() { return none }
-  part = view.of(@meeting.merged, @program.state, @place)
+  part = @part()
   match part.shape {
     :counter => @explain_counter(part)
     :register(_, winner) => @explain_register(part, winner)
@@ -89,18 +93,28 @@ fn Spot.explain_record(self, part: View) -> Explanation? {
   }
 }
 
-fn Spot.explain_clear(self) -> Explanation? {
-  clears = @news.filter(change => change.action is :clear)
-  if clears.is_empty() { return none }
-  part = view.of(@meeting.merged, @program.state, @place)
-  rivals = @meeting.paired(showing(part), clears)
+// Clears or removals that a merge brought together with rivals. `takers` and `rivals` name just the
+// updates in such pairs.
+data Race { takers: Text, rivals: Text }
+
+fn Spot.news_of(self, action: Action) -> List<Frozen<Change>> {
+  @news.filter(change => change.action == action)
+}
+
+// The race between the changes here that do `action` and the `contenders`, if any two of them meet.
+fn Spot.race(self, action: Action, contenders: fn() -> List<Frozen<Change>>) -> Race? {
+  takers = @news_of(action)
+  if takers.is_empty() { return none }
+  rivals = @meeting.paired(contenders(), takers)
   if rivals.is_empty() { return none }
+  Race { takers: calls(@program, @meeting.paired(takers, rivals)), rivals: calls(@program, rivals) }
+}
+
+fn Spot.explain_clear(self) -> Explanation? {
+  race = try @race(:clear, () => showing(@part()))
   Explanation {
-    headline: "{@name()} is {part.summary()}, since a clear takes only what it had seen",
-    details: [
-      "cleared by {calls(@program, @meeting.paired(clears, rivals))}",
-      "changed meanwhile by {calls(@program, rivals)}",
-    ],
+    headline: "{@name()} is {@part().summary()}, since a clear takes only what it had seen",
+    details: ["cleared by {race.takers}", "changed meanwhile by {race.rivals}"],
   }
 }
 
@@ -114,26 +128,20 @@ fn showing(part: View) -> List<Frozen<Change>> {
   part.writes().filter(write => shown.has(written(write)))
 }
 
-fn Spot.explain_removal(self) -> Explanation? {
-  removals = @news.filter(change => change.action is :remove(_))
-  :remove(bias) = (try removals.first()).action else panic("these are all removals")
-  rivals = @meeting.paired(@contenders(bias), removals)
-  if rivals.is_empty() { return none }
-
-  removers = calls(@program, @meeting.paired(removals, rivals))
-  verb = if @is_member() { "added" } else { "changed" }
-  if bias is :remove_wins {
-    return Explanation {
-      headline: "{@name()} loses what was {verb} without seeing its removal, since removals win",
-      details: ["removed by {removers}", "discarded from {calls(@program, rivals)}"],
-    }
+// Under "remove wins", a removal's rivals are among what the sides had.
+fn Spot.explain_winning_removal(self) -> Explanation? {
+  race = try @race(:remove(:remove_wins), () => @stood_before())
+  Explanation {
+    headline: "{@name()} loses what was {@verb()} without seeing its removal, since removals win",
+    details: ["removed by {race.takers}", "discarded from {race.rivals}"],
   }
+}
 
-  var details: List<Text> = [
-    "removed by {removers}",
-    "{verb} meanwhile by {calls(@program, rivals)}",
-  ]
-  losses = @losses(removals)
+// Under "add wins", they're among what's left.
+fn Spot.explain_losing_removal(self) -> Explanation? {
+  race = try @race(:remove(:add_wins), () => copy under(@meeting.merged.standing, @place))
+  var details: List<Text> = ["removed by {race.takers}", "{@verb()} meanwhile by {race.rivals}"]
+  losses = @losses(@news_of(:remove(:add_wins)))
   if not losses.is_empty() {
     details.push("the removal still took what it had seen of {listed(losses)}")
   }
@@ -141,12 +149,9 @@ fn Spot.explain_removal(self) -> Explanation? {
   Explanation { headline: "{@name()} survives its removal, since additions win", details }
 }
 
-// The changes that may have beaten a removal here, or that one may have beaten.
-fn Spot.contenders(self, bias: Bias) -> List<Frozen<Change>> {
-  match bias {
-    :add_wins => copy under(@meeting.merged.standing, @place)
-    :remove_wins => @stood_before()
-  }
+// What a removal's rival did here.
+fn Spot.verb(self) -> Str {
+  if @is_member() { "added" } else { "changed" }
 }
 
 fn Spot.stood_before(self) -> List<Frozen<Change>> {
