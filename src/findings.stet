@@ -10,7 +10,7 @@ import ./merge/replica { Replica }
 import ./merge/store { Store }
 import ./merge/value { Place }
 import ./program { Program }
-import ./report { Report }
+import ./report { CaseNames, Report }
 import ./view
 import ./wording { calls, listed, reading, summary }
 
@@ -34,6 +34,15 @@ pub fn Checker.broken_in(self, replica: Replica) -> Set<Case> {
   broken_in(@program, replica.store)
 }
 
+fn names_of(program: Program, case: Case) -> CaseNames {
+  from program
+
+  CaseNames {
+    condition: program.conditions[case.condition].name,
+    full: case.name(program.conditions),
+  }
+}
+
 // Every case that's broken in a copy after a step had already failed there before it.
 spec fn nothing_broke(before: Set<Case>, after: Set<Case>) -> Bool {
   every case in after { is_broken(case, before) }
@@ -54,11 +63,7 @@ pub fn report_operation(
   var reader = Reader { data, state: program.state }, readings = Map<Place, Text>()
   for case in newly_broken(before, after) {
     Diagnosis { problem, places, .. } = case.diagnose(program.conditions, edit reader)
-    report.add_breach(
-      :operation,
-      program.conditions[case.condition].name,
-      case.name(program.conditions),
-    )
+    report.add_breach(:operation, names_of(program, case))
     report.add(3, "now {problem}")
     for place in places {
       report.add(3, readings.get_or_insert_by(place, () => reading(program, data, place)))
@@ -127,9 +132,7 @@ fn report_spread(
   claim report.has_problems()
     or (not (old report).has_problems() and nothing_broke(before, inherited))
 
-  for case in newly_broken(before, inherited) {
-    report.add_spread(sites, program.conditions[case.condition].name, case.name(program.conditions))
-  }
+  for case in newly_broken(before, inherited) { report.add_spread(sites, names_of(program, case)) }
 }
 
 // A condition may be false of empty data, but no story ends well with one broken at any site.
@@ -137,13 +140,7 @@ fn report_spread(
 pub fn report_leftovers(edit report: Report, program: Program, unmended: [Set<Case>]) {
   var leftovers = Set<Case>()
   for cases in unmended { leftovers.add_all(cases) }
-  for case in leftovers {
-    report.add_breach(
-      :start,
-      program.conditions[case.condition].name,
-      case.name(program.conditions),
-    )
-  }
+  for case in leftovers { report.add_breach(:start, names_of(program, case)) }
 }
 
 // What the cases that one merge broke may have in common, so that it's only worked out once.
@@ -160,11 +157,7 @@ fn report_culprit(
 
   Diagnosis { problem, places, sources, lookups } =
     case.diagnose(program.conditions, edit evidence.reader)
-  report.add_breach(
-    :merging,
-    program.conditions[case.condition].name,
-    case.name(program.conditions),
-  )
+  report.add_breach(:merging, names_of(program, case))
   report.add(3, "it held {listed(meeting.sides.map(side => "at {side.name}"))}, but now {problem}")
   for place in places {
     lines = evidence.comparisons.get_or_insert_by(place, () => comparison(program, meeting, place))

@@ -7,6 +7,9 @@ pub table Cause | heading: Str               | verdict: Str {
   start         | "BROKEN FROM THE START"    | "was broken from the start, and still is"
 }
 
+// A broken case's two names: its condition's, which a story's result gives, and its own in full.
+pub data CaseNames { condition: Str, full: Text }
+
 pub type Report {
   pub readonly text: Text = "",
   breaches: Set<(Text, Cause)> = Set(),
@@ -38,18 +41,18 @@ pub fn Report.add_failure(edit self, reason: Str) {
   @failed_steps += 1
 }
 
-pub fn Report.add_breach(edit self, cause: Cause, condition: Str, case: Str) {
+pub fn Report.add_breach(edit self, cause: Cause, case: CaseNames) {
   claim @has_problems()
 
-  @add(2, "{cause.heading}: {case}")
-  @breaches.add((condition, cause))
+  @add(2, "{cause.heading}: {case.full}")
+  @breaches.add((case.condition, cause))
 }
 
-pub fn Report.add_spread(edit self, sites: Str, condition: Str, case: Str) {
+pub fn Report.add_spread(edit self, sites: Str, case: CaseNames) {
   claim @has_problems()
 
-  @add(2, "arrives already broken at {sites}: {case}")
-  @spread.add(condition)
+  @add(2, "arrives already broken at {sites}: {case.full}")
+  @spread.add(case.condition)
 }
 
 pub fn Report.add_breakable(edit self, condition: Str) {
