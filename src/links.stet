@@ -2,7 +2,7 @@
 part proofs/links
 
 import graph
-import ./merge/change { Site }
+import ./merge/change { Site, every_site }
 
 // Sites that are each linked to all the others. Keeping these, and not pairs, means that a large
 // fleet doesn't take the square of its size.
@@ -72,7 +72,7 @@ pub fn Links.new(sites: Size) -> Links {
   claim result.is_complete()
   claim every site in 0..sites { result.networks[site] == result.networks[0] }
 
-  cliques = Set.of([Clique.filled_by(sites, site => site)])
+  cliques = Set.of([every_site(sites)])
   networks = networks_of(sites, cliques)
   proof cliques_are_on_a_network(networks, cliques)
   Links { cliques, networks }
@@ -92,9 +92,7 @@ pub fn Links.groups(self, sites: [Site]) -> List<List<Site>> {
     }
   }
 
-  reached = List<Site>
-    .filled_by(@networks.size, site => site)
-    .filter(site => reaches(@networks, sites, site))
+  reached = every_site(@networks.size).filter(site => reaches(@networks, sites, site))
   prove every site in reached { is_reached(@networks, sites, site) }
 
   groups = reached.group_by(site => @networks[site])

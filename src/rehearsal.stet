@@ -2,6 +2,7 @@
 import ./authors { Authors }
 import ./condition { newly_broken }
 import ./fleet { Fleet }
+import ./merge/change { every_site }
 import ./merge/value { Value }
 import ./play { Player, run_call }
 import ./program { Event, Program }
@@ -16,7 +17,7 @@ pub fn report_search(edit report: Report, start: Start, found: SearchResult) {
   claim report.has_the_breaches_of(old report)
 
   program = start.program
-  for group in start.fleet.links.groups(List.filled_by(program.sites.size, site => site)) {
+  for group in start.fleet.links.groups(every_site(program.sites.size)) {
     if group.size > 1 {
       report.add(2, "{site_names(program, group)} stay in contact")
     }

@@ -4,7 +4,7 @@ import ./budget {
 }
 import ./copies { Copies, CopyId, Input }
 import ./fleet { Fleet }
-import ./merge/change { Site, UpdateId }
+import ./merge/change { Site, UpdateId, every_site }
 import ./program { Call, CallLine, Program, Step }
 import ./wording { call_name, update_name }
 
@@ -45,7 +45,7 @@ pub fn search(
   time: Int,
   work: Int,
 ) -> SearchResult {
-  groups = fleet.links.groups(List.filled_by(program.sites.size, site => site))
+  groups = fleet.links.groups(every_site(program.sites.size))
   var networks = List<Size>.filled(program.sites.size, 0)
   for network, group in groups {
     for site in group { networks[site] = network }

@@ -4,6 +4,8 @@ import ./value { Place, Value }
 // A site's position in the program's list of sites.
 pub type Site = Size
 
+pub fn every_site(count: Size) -> List<Site> { List.filled_by(count, site => site) }
+
 // The `number`th update that `site` made, counted from 1.
 pub data UpdateId { site: Site, number: Int }
 

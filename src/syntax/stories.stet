@@ -1,6 +1,6 @@
 // Parses the steps of a story.
 import scan { ParseError }
-import ../merge/change { Site, UpdateId }
+import ../merge/change { Site, UpdateId, every_site }
 import ../merge/value { Scalar, Value }
 import ../operation { Operation }
 import ../program { Call, CallLine, Event, Program, Step }
@@ -67,10 +67,8 @@ fn parse_event(edit input: Tokens, names: Types, scope: Scope, operations: [Oper
   }
 }
 
-fn every_site(names: Types) -> List<Site> { List.filled_by(names.sites.size, site => site) }
-
 fn parse_site_list(edit input: Tokens, names: Types) -> List<Site> {
-  if input.eat("all") { return every_site(names) }
+  if input.eat("all") { return every_site(names.sites.size) }
   var sites: List<Site> = [names.parse_site(edit input)]
   while input.eat(",") { sites.push_unique(names.parse_site(edit input)) }
   sites
@@ -111,7 +109,12 @@ fn parse_search(edit input: Tokens, names: Types, program: Program) -> Step {
   var lines = List<CallLine>()
   input.consume("\{")
   while not input.eat("}") {
-    sites = if input.eat("all") { every_site(names) } else { [names.parse_site(edit input)] }
+    sites = if input.eat("all") {
+      every_site(names.sites.size)
+    } else {
+      [names.parse_site(edit input)]
+    }
+
     (operation, choices) = parse_invocation(edit input, program.operations, parse_choices)
     lines.push(CallLine { sites, operation, choices })
   }
