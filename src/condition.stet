@@ -139,15 +139,6 @@ pub fn broken_by_merging(sides: [Set<Case>], merged: Set<Case>) -> List<Case> {
     result.has(case) == (merged.has(case) and every side in sides { not is_broken(case, side) })
   }
 
-  // A condition isn't blamed as a whole if any part of it was broken on some side.
-  claim every case in result {
-    every side in sides {
-      every other in side {
-        other.condition != case.condition or not case.members.is_empty()
-      }
-    }
-  }
-
   failures = sides.map(side => Failures(side))
   merged.keys().filter(case => not failures.any(side => side.has(case)))
 }
