@@ -1,4 +1,5 @@
-// Every site's copy, and which sites are in contact. Updates are made and moved only here.
+// Every site's copy, and which sites are in contact. A story's steps make and move their updates
+// here. A search makes and moves its own in copies.stet, where this module's claims don't apply.
 part proofs/fleet
 
 import ./budget { Budget }

@@ -1,4 +1,5 @@
-// Which sites are linked, and so which are in contact.
+// Which sites are linked, and so which are in contact. A network is a site with all that it's in
+// contact with.
 part proofs/links
 
 import graph

@@ -1,4 +1,5 @@
-// The changes that sites make, and the one rule that says when a change cancels another.
+// The changes that sites make, and the one rule that says when a change cancels another. A change
+// is what README.md calls an edit, which is a reserved word in Stet.
 import ./value { Place, Value }
 
 // A site's position in the program's list of sites.
@@ -49,7 +50,8 @@ pub fn Version.advance(edit self, site: Site) {
 }
 
 // Where an update came from. `seen` is what its author had applied, `time` is its position in the
-// story, and `call` is the operation that made it, as the story wrote it.
+// story, and `call` is the operation that made it, as a report names it (see
+// `Operation.call_text`).
 pub data Origin { id: UpdateId, seen: Version, time: Int, call: Text }
 
 // Which wins when something is removed at one site, and added or edited at another.

@@ -1,4 +1,5 @@
-// The changes that a site has applied, and which of them still stand.
+// The changes that a site has applied, and which of them still stand. A change stands if, in
+// README.md's words, the edit survives.
 import ./change { Change }
 import ./value { Key }
 
