@@ -1,6 +1,6 @@
 // What a search finds and prints. When it gives up is tested in budget.tests.
 import ./budget { search_work }
-import ./helpers { played }
+import ./helpers { played, report_at_abc }
 import ./merge/value { Value }
 import ./samples { tour }
 import ./syntax/parser { parse }
@@ -449,4 +449,20 @@ test "a sound design has no new breach" {
       result: ok
     `
   expect played(source) == (expected, :ok)
+}
+
+test "a search only counts a case that held at the receiver, though a story blames the merge" {
+  waivers = `
+    state { n: counter  waived: counter }
+    operation up(x: int) { n += x }
+    operation waive() { waived += 1 }
+    condition "one" { n == 1 or waived > 0 }
+    `
+  steps = `
+    disconnect all
+    a: up(0)  a -> b  a: up(1)  b: up(1)  a: waive()  b: waive()
+    deliver a#2 to c  deliver b#1 to c
+    `
+  expect not report_at_abc(waivers, "{steps}  search 0 \{}  connect all").has_problems()
+  expect report_at_abc(waivers, "{steps}  deliver a#1 to c").text.contains("BROKEN BY MERGING")
 }
