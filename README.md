@@ -1,26 +1,24 @@
 # meet
 
-A small language for data that's edited in several places at once, such as aboard ships and ashore.
-You compose records from mergeable types, and write operations, business conditions and a story of
-who loses contact with whom. `meet` plays the story with a separate copy at every site. It prints
-each copy, explains what the merges decided, and finds conditions that held locally but broke when
-the copies met. It can also search for the story that breaks a condition.
+Cruise ships go on editing activity lists and supply requests while they're out of contact with
+shore. When the copies meet again, edits that were each fine alone can clash, as when two sites sell
+the last seat. `meet` is a command that shows you this before you build the real system.
 
-    stet build -o tmp/meet
-    tmp/meet examples/last-seat.meet
-    tmp/meet examples/activities.meet --story "two people move the class"
+You write a short program that describes your data, the operations on it, the business conditions
+that should hold, and a story of who loses contact with whom. `meet` plays the story with a separate
+copy of the data at every site. It prints each copy, explains what the merges decided, and finds the
+conditions that held at each site but broke when the copies met. It can also search for a story that
+breaks a condition.
 
-It exits with 0 if all went well, with 1 if a condition broke or can break or a step failed, and with
-2 if the program can't be read or has a mistake. If its output can't be written, it says so on
-standard error and exits with 101, however the stories went. A pipe whose reader has gone, as with
-`| head`, ends it quietly with 141. So 0 or 1 means that the whole report was written.
+The way that copies merge is proved. Reading your program, searching and printing are only tested.
+[What's proved and what's tested](#whats-proved-and-whats-tested) has the details.
 
-Both commands above exit with 1. examples/supplies.meet is a design whose conditions survive its
-stories, its search, and random stories too. That's tested, not proved.
+## A first example
 
-## An example
+This is the file examples/last-seat.meet:
 
 ```
+// The smallest example: one seat, sold twice.
 sites shore, aurora
 
 state {
@@ -41,6 +39,15 @@ story "the last seat" {
   connect aurora, shore
 }
 ```
+
+Build the command from the top of this project, and give it that file:
+
+```
+stet build -o tmp/meet
+tmp/meet examples/last-seat.meet
+```
+
+It prints this report:
 
 ```
 story "the last seat"
@@ -64,6 +71,32 @@ story "the last seat"
       ! breaks "no overbooking"
   result: "no overbooking" broke by merging
 ```
+
+Each site saw an empty tour, so each allowed its booking. The condition only broke when the ship
+reconnected, and the report names the two updates that caused it. `shore#1` is the first update that
+shore made.
+
+## Running it
+
+`meet FILE` plays every story in the file, and `--story NAME` plays just one of them:
+
+```
+tmp/meet examples/activities.meet --story "two people move the class"
+```
+
+That story breaks a condition too, so it exits with 1, as the first example does. For a sound design,
+see examples/supplies.meet. Its conditions survive its stories, its search, and random stories too.
+That's tested, not proved.
+
+| Exit code | Meaning |
+|-|-|
+| 0 | All went well. |
+| 1 | A condition broke or can break, or a step failed. |
+| 2 | The program can't be read, or has a mistake. |
+| 101 | The output couldn't be written. `meet` says so on standard error, however the stories went. |
+| 141 | The output went to a pipe whose reader has gone, as with `\| head`. `meet` ends quietly. |
+
+So 0 or 1 means that the whole report was written.
 
 ## The language
 
@@ -90,7 +123,8 @@ Comments start with `//`. Types are checked before anything runs.
 
 ### Operations
 
-An operation runs at one site, and makes one update. If it's refused, it changes nothing.
+An operation runs at one site. Each change that it makes to the data is an *edit*, and its edits
+travel together as one *update*. If it's refused, it changes nothing.
 
 | Statement | |
 |-|-|
@@ -99,7 +133,7 @@ An operation runs at one site, and makes one update. If it's refused, it changes
 | `add x to guests`, `remove x from guests` | Changes a set's members or a map's keys. |
 | `clear towels`, `clear activities[name].host` | Puts a counter back to 0, or leaves a register with no value. |
 | `require test`, `require test else "why"` | Refuses the operation unless the test holds at this site. |
-| `let x = value`, `if test { … } else { … }`, `for x in guests { … }` | As usual. |
+| `let x = value`, `if test { … } else { … }`, `for x in guests { … }` | These name a value, choose between blocks, and go through a collection. |
 
 `clear` takes just the changes and values that its site has seen. It never beats an edit that it
 hadn't seen, whatever the register's winner, and two sites that clear the same counter leave it at 0,
@@ -165,14 +199,15 @@ Only `connect` and `disconnect` change links.
 | `expect shore: test` | Fails unless the test holds at that site. |
 | `search 3 { calls }` | Looks for a continuation that breaks a condition (see Searching). |
 | `show` | Prints every copy. The end of a story does that too. |
-| `"Any text."` | Narrates. |
+| `"Any text."` | Puts a line of narration in the report. |
 
 ### Conditions
 
 Conditions are checked after every operation and every transfer. One that begins with `all` is
 checked for each member separately, and so is an `all` directly inside it. But an `all` over a
 written list that reads stored data, as in `all(x in {n}: x < 2)`, is judged as a whole, along with
-whatever is inside it, and its variable isn't in the breach's name.
+whatever is inside it, and its variable isn't in the breach's name. A *case* is a condition, or one
+member's part of a condition that's checked for each member.
 
 A breach is `BROKEN BY MERGING` if it held on every side that met, and `BROKEN BY THIS OPERATION`
 if one site broke it alone. A condition may be false of empty data, but it's `BROKEN FROM THE START`
@@ -180,18 +215,39 @@ if some site has it false from the start to the end.
 
 ### Searching
 
-"ok" covers only the stories that you thought of. A search tries the others:
+A result of "ok" covers only the stories that you thought of. A search tries the others. This one is
+the last story in examples/activities.meet, whose `setup` schedules a yoga class and then disconnects
+aurora:
 
 ```
-search 3 {
-  shore: call_off("Yoga")
-  all: book("Yoga", {"Bo", "Cy"})
+story "what else could go wrong" {
+  search 3 {
+    shore: call_off("Yoga")
+    all: book("Yoga", {"Bo", "Cy"})
+  }
 }
 ```
 
-From where the story stands, it tries every continuation with at most that many of these calls,
-repeats allowed, and any number of deliveries. The number may be 0, and the list empty. The story
-then goes on as if the search weren't there.
+```
+tmp/meet examples/activities.meet --story "what else could go wrong"
+```
+
+After the steps of the setup, the report goes on like this, and then explains the merge and the
+breach:
+
+```
+  search 3
+    shore and borealis stay in contact
+    "no overbooking" can break:
+      shore: call_off("Yoga")
+      aurora: book("Yoga", "Bo")
+      deliver shore#3 to aurora
+        aurora applies shore#3
+```
+
+From where the story stands, `search 3` tries every continuation with at most three of the listed
+calls, repeats allowed, and any number of deliveries. The number may be 0, and the list empty. The
+story then goes on as if the search weren't there.
 
 - `all:` stands for each site, and `{…}` for each value. A line's calls go by site, then by
   arguments, the leftmost changing slowest. A call that's listed twice keeps its first place.
@@ -202,20 +258,9 @@ then goes on as if the search weren't there.
 
 A continuation breaks a condition if a case of it held at some site before the last step, and fails
 there after it, whatever is to blame. For each condition, the search prints `has no new breach`, or
-`can break:` and the steps, ready to paste in its place, with all that the last one would print:
+`can break:` and the steps, ready to paste in its place, with all that the last one would print.
 
-```
-search 3
-  shore and borealis stay in contact
-  "no overbooking" can break:
-    shore: call_off("Yoga")
-    aurora: book("Yoga", "Bo")
-    deliver shore#3 to aurora
-      aurora applies shore#3
-      …
-```
-
-That's the continuation with the fewest calls, and then the fewest deliveries. A tie is settled at
+It picks the continuation with the fewest calls, and then the fewest deliveries. A tie is settled at
 the first step that differs: calls come before deliveries, calls go in listed order, and deliveries
 by author, number and then receiver. If some condition has no new breach, the search also lists each
 call that `never made an update`, since a mistyped argument could otherwise pass for a sound design.
@@ -225,50 +270,76 @@ listed. Nor does it cover a case that's already broken at a site and stays so, o
 links: sites in contact never race, so `disconnect` them first. It tries no `connect`, `exchange` or
 `->`, and no delivery that has to wait.
 
-**What size is practical.** Three or four calls, from a list of about a dozen, at three sites that
-are apart. Each further call costs ten to twenty times as much. Measured at three such sites:
-
-| Search | 3 calls | 4 calls | 5 calls | 6 calls |
-|-|-|-|-|-|
-| Eight listed, of which six can make an update (test/search.sh) | 0.01 s | 0.05 s | 0.5 s, 140 MB | gives up |
-| The 14 in examples/supplies.meet | 0.1 s | 1.2 s, 300 MB | gives up | gives up |
-
-More sites that are apart, updates that are still undelivered, "latest wins" registers and a long
-story before the search all make it larger. After 1,000 operations, the first of these gives up at 4
-calls. A search stops early once every condition can break. Otherwise it gives up after a fixed
-amount of work, which in most of our trials took at most 5 s and 500 MB. It then reports the breaches
-that it has settled, and `FAILED: too many stories to try`, which is a failed step.
+A search that's too large gives up. [How long it takes](#how-long-it-takes) says what size is
+practical.
 
 ## What's proved and what's tested
 
 The proofs cover how copies merge, who gets which updates, and what's blamed. They hold for any
 updates in any order, but don't show that the command always finishes, or never crashes.
 
-**The way in and the way out are only tested,** for every rule below. That's reading and checking
-your program, turning its statements into edits and its steps into transfers, working out its
-expressions and conditions, and all that's printed, including the explanations, "caused by" and
-which exit code a story gets.
+**Some jobs are only tested, and every rule below relies on them.** They are reading and checking your
+program, turning its statements into edits and its steps into transfers, and working out its
+expressions and conditions. All that's printed is only tested too, including the explanations, "caused
+by" and which exit code a story gets.
 
 Below, an edit *survives* until it's overwritten, removed or cleared, and a copy's *data* is the edits
-that survive in it. A *case* is a condition, or one member's part of a condition that's checked for
-each member.
+that survive in it.
 
-| About | Proved | Also only tested |
-|-|-|-|
-| Agreement | Two copies that have received the same updates hold identical data. Sites in contact always hold the same updates. | |
-| Repeats | Receiving an update a second time changes nothing. A new update is never taken for a repeat. | |
-| Replacing | An edit replaces only what its author had seen, which is just what its site had applied. The one exception is a removal from a `remove wins` set or map, and that spares every edit that had seen it. What was overwritten, removed or cleared stays gone. | |
-| Registers | `keep all` shows every competing value. `latest`, `highest` and `lowest` show one that no other beats. `shore wins` shows shore's, or all of them if none is shore's. | That "latest" follows the order of the story. |
-| Counters | | That a counter's total is the sum of its surviving changes. |
-| Sets and maps | A member or a key is listed just if its addition survives, or something that was written under it does. | Their order, and the `in` test. |
-| Clearing | Straight after a `clear`, the operation's copy has 0 for that counter, or no value for that register. No other counter, register or set changes. It never undoes the addition of a map's entry, but an entry whose addition was removed can still go (see `clear` above). | |
-| Operations | One that's refused changes nothing at any site. Otherwise its whole update is applied at once, by just the sites in contact. | Whether it should be refused. |
-| Contact | Sites are in contact just if a chain of links joins them. All are linked at the start. `connect` adds just the links between the sites that it names, and `disconnect` removes just those sites' links. No other step changes a link. | |
-| Transfers | `connect`, `exchange` and `->` give the receivers and their contacts just what the senders held, and `deliver` gives them just that update. No other copy changes, and no site ever loses an update. | |
-| Blame | A merge is blamed for exactly the cases that fail after it and held on every side. The sides are the copies that meet, leaving out any whose updates another side has too. | Gathering the copies that meet, including the author's for a late update. |
-| Breaches | When a step is checked, a case that held at a site before it and fails there after it counts as a problem in the story, whoever is to blame. | That every step is checked, on the right copies, and against what was really broken there before it. That a sound story ends with "ok", and `BROKEN FROM THE START`. |
-| Searching | A search changes no copy and no link, and what breaks in its continuations doesn't count as having broken in the story. | All that it finds, including "no new breach", which story it picks, and when it gives up. That later steps print just what they would without it. |
-| Output | It only exits with 0 or 1 if all that it printed was written out. | That it prints every story's report, and the code and the message when it can't. |
+### Merging
+
+- **Agreement.** It's proved that two copies that have received the same updates hold identical data,
+  and that sites in contact always hold the same updates.
+- **Repeats.** It's proved that receiving an update a second time changes nothing, and that a new
+  update is never taken for a repeat.
+- **Replacing.** It's proved that an edit replaces only what its author had seen, which is just what
+  its site had applied. The one exception is a removal from a `remove wins` set or map, and that
+  spares every edit that had seen it. It's also proved that what was overwritten, removed or cleared
+  stays gone.
+
+### The types
+
+- **Registers.** It's proved that `keep all` shows every competing value, and that `latest`, `highest`
+  and `lowest` show one that no other beats. So is the rule that `shore wins` shows shore's value, or
+  all of them if none is shore's. It's only tested that "latest" follows the order of the story.
+- **Counters.** It's only tested that a counter's total is the sum of its surviving changes.
+- **Sets and maps.** It's proved that a member or a key is listed just if its addition survives, or
+  something that was written under it does. Their order and the `in` test are only tested.
+- **Clearing.** It's proved that straight after a `clear`, the operation's copy has 0 for that
+  counter, or no value for that register, and that no other counter, register or set changes. It's
+  also proved that a `clear` never undoes the addition of a map's entry. An entry whose addition was
+  removed can still go, as [Operations](#operations) explains.
+
+### Stories
+
+- **Operations.** It's proved that an operation that's refused changes nothing at any site, and that
+  otherwise its whole update is applied at once, by just the sites in contact. Deciding whether to
+  refuse it is only tested.
+- **Contact.** It's proved that sites are in contact just if a chain of links joins them, and that all
+  are linked at the start. So are the rules that `connect` adds just the links between the sites that
+  it names, that `disconnect` removes just those sites' links, and that no other step changes a link.
+- **Transfers.** It's proved that `connect`, `exchange` and `->` give the receivers and their contacts
+  just what the senders held, and that `deliver` gives them just that update. It's also proved that no
+  other copy changes, and that no site ever loses an update.
+
+### Reports
+
+- **Blame.** It's proved that a merge is blamed for exactly the cases that fail after it and held on
+  every side. The sides are the copies that meet, leaving out any whose updates another side has too.
+  Gathering the copies that meet, including the author's for a late update, is only tested.
+- **Breaches.** It's proved that when a step is checked, a case that held at a site before it and
+  fails there after it counts as a problem in the story, whoever is to blame. It's only tested that
+  every step is checked, on the right copies, and against what was really broken there before it. It's
+  also only tested that a sound story ends with "ok", and that `BROKEN FROM THE START` is right.
+- **Searching.** It's proved that a search changes no copy and no link, and that what breaks in its
+  continuations doesn't count as having broken in the story. All that it finds is only tested,
+  including "no new breach", which story it picks, and when it gives up. So is the rule that later
+  steps print just what they would without it.
+- **Output.** It's proved that the command only exits with 0 or 1 if all that it printed was written
+  out. It's only tested that it prints every story's report, and that it gives the right code and
+  message when it can't.
+
+### How the rest is checked
 
 The tests compare the command with plain models that share no code with it:
 
@@ -282,11 +353,17 @@ The tests compare the command with plain models that share no code with it:
   without the search. Smaller programs there try the ties between stories with many deliveries.
 - Written lists with equal items, and sizes and totals that many members share, are compared with
   plain arithmetic on generated expressions.
-- src/model.tests plays random stories on one fixed program, and also plays damaged programs.
+- src/fuzz/fixed_program.tests plays random stories on one fixed program, against a smaller model of
+  its own. src/fuzz/damaged.tests checks that a damaged program is refused or played without a crash.
 
-Checked at run time: an update's number and its edits' labels fit together, and only an update that
-has been made is delivered. Each story that a search reports is first played as ordinary steps, and
-has to break its condition at the last one. Only a bug in `meet` could fail these checks.
+A few things are checked as the command runs. An update's number and its edits' labels have to fit
+together, and only an update that has been made can be delivered. Each story that a search reports is
+first played as ordinary steps, and has to break its condition at the last one. Only a bug in `meet`
+could fail these checks.
+
+## How long it takes
+
+### Playing a story
 
 Time grows with the square of the number of edits. 5,000 operations of one edit each take about
 0.2 s, and 20,000 take 3 s. So do 100,000 edits that are made in loops. Conditions add to that, since
@@ -307,3 +384,49 @@ merge that breaks 28,000 cases takes about 2 s. Five kinds of story cost more:
   so one whose calls each do that, or write one register, a thousand times can take 10 to 40 s.
 - Each `disconnect` goes through all the links that are left. 10,000 of them among 200 sites, with a
   `connect all` after each, take about 1 s if there are no updates. With 100, they take two minutes.
+
+### Running a search
+
+A practical search has three or four calls, from a list of about a dozen, at three sites that are
+apart. Each further call costs ten to twenty times as much. These were measured at three such sites:
+
+| Search | 3 calls | 4 calls | 5 calls | 6 calls |
+|-|-|-|-|-|
+| Eight listed, of which six can make an update (test/search.sh) | 0.01 s | 0.05 s | 0.5 s, 140 MB | gives up |
+| The 14 in examples/supplies.meet | 0.1 s | 1.2 s, 300 MB | gives up | gives up |
+
+More sites that are apart, updates that are still undelivered, "latest wins" registers and a long
+story before the search all make it larger. After 1,000 operations, the first of these gives up at 4
+calls. A search stops early once every condition can break. Otherwise it gives up after a fixed
+amount of work, which in most of our trials took at most 5 s and 500 MB. It then reports the breaches
+that it has settled, and `FAILED: too many stories to try`, which is a failed step.
+
+## Finding your way in the code
+
+`stet test --scripts` runs the tests, and `stet prove` checks the proofs. NOTES.md lists the rules that
+must always hold, and the finer ones that this page leaves out.
+
+The code has its own words for some of the things on this page:
+
+| This page says | The code says |
+|-|-|
+| an edit | a `Change`, since `edit` is a reserved word in Stet |
+| an edit survives | a change *stands*, and a store's `standing` lists those that do |
+| sites are in contact | they are on the same *network*, and a *group* lists a network's sites |
+| a site's copy | a `Replica` |
+
+| Job | Code | Tests |
+|-|-|-|
+| Reading a program | src/syntax/ | src/syntax/ |
+| Merging copies, and reading their data | src/merge/, view.stet | src/merge/, view.tests |
+| Contact and transfers | fleet.stet, links.stet | fleet.tests |
+| Expressions | evaluate.stet, memo.stet | evaluate.tests, lists.tests, quantifiers.tests, memo.tests |
+| Operations | operation.stet | operation.tests, and src/clear/ for all about `clear` |
+| Playing a story | play.stet, authors.stet, arrivals.stet, snapshot.stet | play.tests, authors.tests |
+| Explaining a merge | explain.stet, meeting.stet | explain.tests |
+| Conditions and blame | condition.stet, findings.stet, causes.stet | findings.tests |
+| Searching | search.stet, copies.stet, budget.stet, rehearsal.stet | search.tests, budget.tests |
+| The command | main.stet | main.tests, and the scripts in test/ |
+
+Those files are in src/. The tests share the helpers in helpers.tests, and the small programs in
+samples.tests.

@@ -97,6 +97,7 @@ test "a program that can't be read is refused before any story is played" with s
   })
 }
 
+const readme: [u8] = embed "../README.md"
 const last_seat: [u8] = embed "../examples/last-seat.meet"
 const activities: [u8] = embed "../examples/activities.meet"
 const supplies: [u8] = embed "../examples/supplies.meet"
@@ -108,6 +109,13 @@ fn run_example(source: [u8]) -> CommandResult {
 
 fn verdicts(run: CommandResult) -> List<Text> {
   run.stdout.lines().filter_map(line => line.strip_prefix("  result: ")).map(verdict => "{verdict}")
+}
+
+// The fenced block of README.md that begins with `start`.
+fn readme_block(start: Str) -> Text {
+  page = readme.utf8_lossy()
+  page.split_text("```\n").first_where(block => block.starts_with(start))
+    else panic("README.md has no such block")
 }
 
 test "the example in README.md" with scenarios {
@@ -135,6 +143,18 @@ test "the example in README.md" with scenarios {
     `
   with_tool(() => {
     expect run_example(last_seat) == CommandResult { exit_code: 1, stdout: "{expected}\n" }
+  })
+
+  expect readme_block("// The smallest example") == last_seat.utf8_lossy()
+  expect readme_block(`story "the last seat"`) == "{expected}\n"
+}
+
+test "the search in README.md" with scenarios {
+  expect activities.contains(readme_block(`story "what else could go wrong"`))
+  with_tool(() => {
+    write_file("activities.meet", activities)
+    expect run_command(`activities.meet --story "what else could go wrong"`).stdout
+      .contains(readme_block("  search 3"))
   })
 }
 
